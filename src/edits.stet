@@ -1,0 +1,192 @@
+// Works out the edits that turn one version of a file into the next. A file is a list of lines.
+
+// One step of a handout: find these lines, and make them read like those.
+pub data Edit {
+  at: Size,  // The index of the first line of `find`, once the earlier edits have been made.
+  find: List<Text>,
+  replacement: List<Text>,
+  above: Size,  // This many lines at the top of both lists are only context.
+  below: Size,  // And so are this many at the bottom.
+}
+
+// Proposes that a line of the old version lives on as a line of the new one.
+pub data Anchor { before: Size, after: Size }
+
+// A beginner can't be expected to tell two places apart by their indentation.
+spec fn looks_like(file: [Text], at: Int, lines: [Text]) -> Bool {
+  0 <= at
+    and at + lines.size <= file.size
+    and every i in 0..lines.size { file[at + i].trim() == lines[i].trim() }
+}
+
+// The lines to find are in the file where the edit says, and nothing else there looks like them.
+spec fn has_one_place(file: [Text], step: Edit) -> Bool {
+  step.at + step.find.size <= file.size
+    and file[step.at..step.at + step.find.size] == step.find
+    and every other in 0..file.size + 1 {
+      if other != step.at { not looks_like(file, other, step.find) }
+    }
+}
+
+spec fn after_edit(file: [Text], step: Edit) -> [Text] {
+  if step.at + step.find.size > file.size { return file }
+  file[..step.at] + step.replacement + file[step.at + step.find.size..]
+}
+
+// What a pupil has after making the edits in order.
+pub spec fn after_edits(file: [Text], edits: [Edit]) -> [Text] {
+  last = edits.last() else return file
+  after_edit(after_edits(file, edits[..edits.size - 1]), last)
+}
+
+// Each edit has one place in the file as the pupil has it by then.
+pub spec fn each_has_one_place(file: [Text], edits: [Edit]) -> Bool {
+  last = edits.last() else return true
+  earlier = edits[..edits.size - 1]
+  each_has_one_place(file, earlier) and has_one_place(after_edits(file, earlier), last)
+}
+
+// Returns an edit for each stretch between anchors that differs, from the top down. The anchors
+// only decide how the work is cut up: poor ones make the edits longer, and never wrong.
+pub fn edits_between(before: [Text], after: [Text], anchors: [Anchor]) -> List<Edit> {
+  claim after_edits(before, result) == after
+  claim each_has_one_place(before, result)
+
+  var edits = List<Edit>(), file = copy before
+  var old_done: Size = 0, new_done: Size = 0
+  for anchor in anchors {
+    invariant old_done <= before.size and new_done <= after.size
+    invariant file == after[..new_done] + before[old_done..]
+    invariant after_edits(before, edits) == file and each_has_one_place(before, edits)
+
+    is_usable = old_done <= anchor.before < before.size
+      and new_done <= anchor.after < after.size
+      and before[anchor.before] == after[anchor.after]
+    if not is_usable { continue }
+
+    end = new_done + anchor.before - old_done
+    if make_edit(edit file, new_done, end, after[new_done..anchor.after]) is some(step) {
+      edits.push(step)
+    }
+
+    old_done = anchor.before + 1
+    new_done = anchor.after + 1
+  }
+
+  if make_edit(edit file, new_done, file.size, after[new_done..]) is some(step) { edits.push(step) }
+
+  edits
+}
+
+// Replaces file[start..end], and returns the edit that does so, or none if nothing changes.
+fn make_edit(edit file: List<Text>, start: Size, end: Size, added: [Text]) -> Edit? {
+  require start <= end <= file.size
+
+  claim file == (old file)[..start] + added + (old file)[end..]
+  claim match result {
+    some(step) => has_one_place(old file, step) and after_edit(old file, step) == file
+    none => file == old file
+  }
+
+  if file[start..end] == added { return none }
+
+  (top, bottom) = context_around(file, start, end)
+  step = Edit {
+    at: top,
+    find: copy file[top..bottom],
+    replacement: file[top..start] + added + file[end..bottom],
+    above: start - top,
+    below: bottom - end,
+  }
+
+  rest = file.split_off(end)
+  file.truncate(start)
+  file.extend(added)
+  file.append(rest)
+  step
+}
+
+const least_context = 2
+
+// Widens start..end until it's found in only one place, as the whole file always is.
+fn context_around(file: [Text], start: Size, end: Size) -> (Size, Size) {
+  require start <= end <= file.size
+
+  claim terminates
+  claim result.0 <= start and end <= result.1 <= file.size
+  claim every other in 0..file.size + 1 {
+    if other != result.0 { not looks_like(file, other, file[result.0..result.1]) }
+  }
+
+  var top = landmark_above(file, max(start - least_context + 1, 0))
+  var bottom = landmark_below(file, min(end + least_context - 1, file.size))
+  while is_repeated(file, top, bottom) {
+    invariant top <= start and end <= bottom <= file.size
+    decreases file.size - (bottom - top)
+
+    // Long strides keep a file with thousands of equal lines quick.
+    stride = (bottom - top) / 16
+    top = landmark_above(file, max(top - stride, 0))
+    bottom = landmark_below(file, min(bottom + stride, file.size))
+  }
+
+  (top, bottom)
+}
+
+// Whether a pupil would recognize the line, unlike a blank one or a lone bracket.
+pub fn is_landmark(line: Str) -> Bool {
+  line.bytes.any(byte => byte.is_letter() or byte.is_digit() or byte >= 0x80)
+}
+
+// Returns where file[top..] starts once it takes in one more landmark, or else 0.
+fn landmark_above(file: [Text], top: Size) -> Size {
+  require top <= file.size
+
+  claim result < top or result == 0
+
+  file[..top].find_last_where(line => is_landmark(line)) else 0
+}
+
+// Returns where file[..bottom] ends once it takes in one more landmark, or else the file's size.
+fn landmark_below(file: [Text], bottom: Size) -> Size {
+  require bottom <= file.size
+
+  claim result <= file.size and (result > bottom or result == file.size)
+
+  distance = file[bottom..].find_where(line => is_landmark(line)) else return file.size
+  bottom + distance + 1
+}
+
+fn is_repeated(file: [Text], top: Size, bottom: Size) -> Bool {
+  require top <= bottom <= file.size
+
+  claim if result { bottom - top < file.size }
+  claim if not result {
+    every other in 0..file.size + 1 {
+      if other != top { not looks_like(file, other, file[top..bottom]) }
+    }
+  }
+
+  lines = file[top..bottom]
+  for other in 0..file.size - lines.size + 1 {
+    invariant every seen in 0..other {
+      if seen != top { not looks_like(file, seen, lines) }
+    }
+
+    if other != top and is_found_at(file, other, lines) { return true }
+  }
+
+  false
+}
+
+fn is_found_at(file: [Text], at: Size, lines: [Text]) -> Bool {
+  require at + lines.size <= file.size
+
+  claim result == looks_like(file, at, lines)
+
+  for i, line in lines {
+    if file[at + i].trim() != line.trim() { return false }
+  }
+
+  true
+}
