@@ -1,0 +1,147 @@
+// Reads lessons.txt, which lists the lessons, what each one needs, and the courses.
+import unicode
+import ./mistake { Mistake }
+
+pub const file_name = "lessons.txt"
+
+pub type Language = en | nl
+
+pub data Lesson {
+  name: Text,
+  title: Text,
+  needs: List<Text> = [],
+  introduction: List<Text> = [],  // A blank line separates paragraphs.
+}
+
+// A course as the teacher wrote it, which may still skip a needed lesson.
+pub data Outline { name: Text, line: Size, lessons: List<Lesson> }
+
+pub data Plan {
+  title: Text? = none,
+  language: Language? = none,
+  lessons: Map<Text, Lesson> = Map(),
+  courses: Map<Text, Outline> = Map(),
+}
+
+type BadLine { message: Text }
+
+pub fn parse(text: Str) -> Plan {
+  var plan = Plan {}
+  for index, line in text.lines() {
+    plan.add_line(line.trim(), index + 1) catch e {
+      fail Mistake { file: file_name, line: index + 1, message: e.message }
+    }
+  }
+
+  if plan.courses.is_empty() {
+    message = "there's no course yet. Add a line such as `course short: circle, colour`"
+    fail Mistake { file: file_name, line: none, message }
+  }
+
+  plan
+}
+
+fn Plan.add_line(edit self, line: Str, number: Size) {
+  if line.is_empty() or line.starts_with("#") { return }
+  if line.strip_prefix(">") is some(words) {
+    @describe_lesson(words.trim())
+    return
+  }
+
+  (head, rest) = line.cut(':')
+  value = (rest else fail unknown_line()).trim()
+  match head.words().list() {
+    ["title"] => @set_title(value)
+    ["language"] => @set_language(value)
+    ["lesson", name] => @add_lesson(name, value)
+    ["needs"] => @add_needs(value)
+    ["course", name] => @add_course(name, value, number)
+    else => fail unknown_line()
+  }
+}
+
+fn unknown_line() -> BadLine {
+  BadLine {
+    message: "expected `title:`, `language:`, `lesson NAME:`, `needs:`, `>` or `course NAME:`",
+  }
+}
+
+fn Plan.set_title(edit self, title: Str) {
+  if @title is not none { fail BadLine { message: "there's a title already" } }
+  @title = title
+}
+
+fn Plan.set_language(edit self, code: Str) {
+  if @language is not none { fail BadLine { message: "there's a language already" } }
+  @language = Language.from_name(code) else fail BadLine { message: "the language is `en` or `nl`" }
+}
+
+fn Plan.add_lesson(edit self, name: Str, title: Str) {
+  check_name(name)
+  if not @courses.is_empty() { fail BadLine { message: "lessons go above the courses" } }
+  if @lessons.has(name) {
+    fail BadLine { message: "there's a lesson `{name}` already" }
+  }
+
+  if title.is_empty() {
+    fail BadLine { message: "the lesson needs a title after the colon" }
+  }
+
+  @lessons[name] = Lesson { name, title }
+}
+
+// The name of the lesson that a `needs:` or `>` line belongs to.
+fn Plan.open_lesson(self) -> Text {
+  if @courses.is_empty() and @lessons.keys().last() is some(name) { return name }
+  fail BadLine { message: "this line belongs under a lesson" }
+}
+
+fn Plan.describe_lesson(edit self, words: Str) {
+  name = @open_lesson()
+  @lessons[name].introduction.push(words)
+}
+
+// A lesson may only need those above it, so that needs can't go round in a circle.
+fn Plan.add_needs(edit self, list: Str) {
+  name = @open_lesson()
+  for need in names_in(list) {
+    if need == name or not @lessons.has(need) {
+      fail BadLine { message: "`{name}` needs `{need}`, which isn't a lesson above it" }
+    }
+
+    @lessons[name].needs.push_unique(need)
+  }
+}
+
+fn Plan.add_course(edit self, name: Str, list: Str, line: Size) {
+  check_name(name)
+  if @courses.has(name) {
+    fail BadLine { message: "there's a course `{name}` already" }
+  }
+
+  var lessons = List<Lesson>(), seen = Set<Text>()
+  for each_name in names_in(list) {
+    lesson = @lessons.get(each_name)
+      else fail BadLine { message: "there's no lesson `{each_name}`" }
+    if seen.has(each_name) {
+      fail BadLine { message: "`{each_name}` is in this course twice" }
+    }
+
+    seen.add(each_name)
+    lessons.push(lesson)
+  }
+
+  if lessons.is_empty() { fail BadLine { message: "the course has no lessons" } }
+  @courses[name] = Outline { name, line, lessons }
+}
+
+fn names_in(list: Str) -> List<Str> {
+  list.split_in(ascii_set(", \t")).filter(name => not name.is_empty())
+}
+
+// A name becomes part of a folder's name, on whatever computer a pupil has.
+fn check_name(name: Str) {
+  if not name.char_list().all(c => unicode.is_letter(c) or c.is_digit() or c is '-' | '_') {
+    fail BadLine { message: "`{name}` can't be a name: use letters, digits, - and _" }
+  }
+}

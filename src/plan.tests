@@ -1,0 +1,57 @@
+test "a plan has lessons, needs, introductions and courses" {
+  plan = parse("""
+    # Voor de brugklas
+    title: Bloemen: een begin
+    language: nl
+
+    lesson cirkel: Je eerste cirkel
+    lesson kleur: Kleur
+    lesson ideeën: Eigen ideeën
+      needs: cirkel, kleur
+      > Verzin iets.
+
+    course kort: kleur cirkel
+    """)
+  expect plan.title == "Bloemen: een begin" and plan.language == :nl
+  expect plan.lessons["ideeën"] == Lesson {
+    name: "ideeën",
+    title: "Eigen ideeën",
+    needs: ["cirkel", "kleur"],
+    introduction: ["Verzin iets."],
+  }
+
+  expect plan.courses["kort"].lessons.map(lesson => lesson.name) == ["kleur", "cirkel"]
+}
+
+test "a plan may come from Notepad" {
+  expect parse("\u{feff}lesson a: A\r\ncourse c: a\r\n").lessons["a"].title == "A"
+}
+
+fn complaint(text: Str) -> Text {
+  _ = parse(text) catch e { return "{e}" }
+  "accepted"
+}
+
+test "each mistake is reported with its line" {
+  cases = [
+    ("lesson a: A", "lessons.txt: there's no course yet"),
+    ("\nlessen a: A", "lessons.txt:2: expected `title:`"),
+    ("lesson a", "lessons.txt:1: expected `title:`"),
+    ("lesson a:", "lessons.txt:1: the lesson needs a title"),
+    ("lesson ../a: A", "lessons.txt:1: `../a` can't be a name"),
+    ("lesson a: A\nlesson a: B", "lessons.txt:2: there's a lesson `a` already"),
+    ("title: a\ntitle: b", "lessons.txt:2: there's a title already"),
+    ("language: nl\nlanguage: en", "lessons.txt:2: there's a language already"),
+    ("language: fr", "lessons.txt:1: the language is `en` or `nl`"),
+    ("needs: a", "lessons.txt:1: this line belongs under a lesson"),
+    ("lesson a: A\ncourse c: a\n> Hello", "lessons.txt:3: this line belongs under a lesson"),
+    ("lesson a: A\nneeds: a", "lessons.txt:2: `a` needs `a`, which isn't a lesson above it"),
+    ("lesson a: A\nneeds: b\nlesson b: B", "lessons.txt:2: `a` needs `b`, which isn't a lesson"),
+    ("lesson a: A\ncourse c: a\nlesson b: B", "lessons.txt:3: lessons go above the courses"),
+    ("lesson a: A\ncourse c:", "lessons.txt:2: the course has no lessons"),
+    ("lesson a: A\ncourse c: a, a", "lessons.txt:2: `a` is in this course twice"),
+    ("lesson a: A\ncourse c: a\ncourse c: a", "lessons.txt:3: there's a course `c` already"),
+    ("lesson kleur: A\ncourse c: kluer", "lessons.txt:2: there's no lesson `kluer`"),
+  ]
+  for (text, start) in cases { expect complaint(text).first_bytes(start.size) == start }
+}
