@@ -1,0 +1,166 @@
+// Reads the annotated program, and says how each of its files looks after any set of lessons.
+import ./markers { Marker }
+import ./mistake { Mistake }
+
+// A file with no markers, such as a picture or a library. Every folder gets it as it is.
+pub data Asset { name: Text, bytes: List<u8> }
+
+// A file with markers.
+pub data Source { name: Text, lines: List<Line>, line_ending: Text, has_byte_order_mark: Bool }
+
+pub data Line {
+  number: Size,  // in the annotated file
+  text: Text,
+  arrives_with: List<Text>,  // The line is there once all of these lessons have been taught,
+  leaves_with: List<Text>,   // until any of these has.
+}
+
+pub data Sketch { sources: List<Source> = [], assets: List<Asset> = [] }
+
+const byte_order_mark = "\u{feff}"
+
+// `lessons` are the names that its markers may use.
+pub fn Sketch.add_file(edit self, name: Str, take bytes: List<u8>, lessons: Set<Text>) {
+  if bytes.utf8() is some(text) {
+    if parse(name, text, lessons) is some(source) {
+      @sources.push(source)
+      return
+    }
+  } else if has_markers_in_another_encoding(bytes) {
+    fail Mistake { file: name, line: none, message: "a file with markers has to be saved as UTF-8" }
+  }
+
+  @assets.push(Asset { name, bytes })
+}
+
+// The file's lines once these lessons have been taught, in whatever order. With no lines, the file
+// isn't there.
+pub fn Source.lines_after(self, taught: Set<Text>) -> List<Line> {
+  claim every line in result { @lines.has(line) and is_due(line, taught) }
+  claim if any line in @lines { is_due(line, taught) and not line.text.is_blank() } {
+    result == @lines.filter(line => is_due(line, taught))
+  }
+
+  lines = @lines.filter(line => {
+    line.arrives_with.all(lesson => taught.has(lesson))
+      and not line.leaves_with.any(lesson => taught.has(lesson))
+  })
+
+  // The blank lines between passages don't make a file of their own.
+  if lines.all(line => line.text.is_blank()) { [] } else { lines }
+}
+
+spec fn is_due(line: Line, taught: Set<Text>) -> Bool {
+  (every lesson in line.arrives_with { taught.has(lesson) })
+    and every lesson in line.leaves_with { not taught.has(lesson) }
+}
+
+// Joins lines into a file in this one's style.
+pub fn Source.contents(self, lines: [Text]) -> Text {
+  var contents = ""
+  if @has_byte_order_mark { contents.add(byte_order_mark) }
+  for line in lines { contents.add("{line}{@line_ending}") }
+  contents
+}
+
+// Copying such a file would give its lessons away. Dropping zeros uncovers UTF-16.
+fn has_markers_in_another_encoding(bytes: [u8]) -> Bool {
+  bytes.filter(byte => 0 < byte < 0x80).utf8_lossy().lines().any(line => {
+    (markers.read_line(line) is :marker(_)) catch _ { false }
+  })
+}
+
+// Returns none if the text has no markers.
+fn parse(name: Str, text: Str, lessons: Set<Text>) -> Source? {
+  if not text.contains("@@") { return none }
+
+  // A lone CR ends a line too, as it does in an editor and on a handout.
+  unified = text.replace("\r\n", "\n").replace("\r", "\n")
+  var parser = Parser {}, is_annotated = false
+  for index, line in unified.lines() {
+    number = index + 1
+    reading = markers.read_line(line) catch e {
+      fail Mistake { file: name, line: number, message: e.message }
+    }
+
+    if reading != :code(line) { is_annotated = true }
+    match reading {
+      :code(code) => parser.add_line(code, number)
+      :marker(marker) => parser.add_marker(marker, number, lessons) catch e {
+        fail Mistake { file: name, line: number, message: e.message }
+      }
+    }
+  }
+
+  if parser.open.last() is some(passage) {
+    message = "this passage is never closed by `@@ end` or `@@ remove LESSON`"
+    fail Mistake { file: name, line: passage.opened_at, message }
+  }
+
+  if not is_annotated { return none }
+
+  Source {
+    name,
+    lines: parser.lines,
+    line_ending: if text.contains("\r\n") { "\r\n" } else { "\n" },
+    has_byte_order_mark: text.starts_with(byte_order_mark),
+  }
+}
+
+type Passage {
+  opened_at: Size,   // the number of its first marker's line
+  first_line: Size,  // an index in Parser.lines
+  added_by: Text?,
+  changed_by: List<Text> = [],  // The last of these brings the version that's being read.
+}
+
+type Parser { lines: List<Line> = [], open: List<Passage> = [] }
+
+type BadPassage { message: Text }
+
+fn Parser.add_line(edit self, text: Str, number: Size) {
+  var arrives_with = List<Text>()
+  for passage in @open {
+    if passage.added_by is some(lesson) { arrives_with.push(lesson) }
+    if passage.changed_by.last() is some(lesson) { arrives_with.push(lesson) }
+  }
+
+  @lines.push(Line { number, text, arrives_with, leaves_with: [] })
+}
+
+fn Parser.add_marker(edit self, marker: Marker, number: Size, lessons: Set<Text>) {
+  if marker is :add(lesson) | :change(lesson) | :remove(lesson) and not lessons.has(lesson) {
+    fail BadPassage { message: "there's no lesson `{lesson}`" }
+  }
+
+  match marker {
+    :start => @open.push(Passage { opened_at: number, first_line: @lines.size, added_by: none })
+    :add(lesson) =>
+      @open.push(Passage { opened_at: number, first_line: @lines.size, added_by: lesson })
+    :change(lesson) => {
+      var passage = @take_innermost()
+      @retire(passage, lesson)
+      passage.changed_by.push(lesson)
+      @open.push(passage)
+    }
+    :remove(lesson) => @retire(@take_innermost(), lesson)
+    :end => _ = @take_innermost()
+  }
+}
+
+fn Parser.take_innermost(edit self) -> Passage {
+  @open.pop() else fail BadPassage {
+    message: "no passage is open here. `@@ start` or `@@ add LESSON` opens one",
+  }
+}
+
+// Makes all that the passage has held so far leave with this lesson.
+fn Parser.retire(edit self, passage: Passage, lesson: Str) {
+  if passage.added_by == lesson or passage.changed_by.has(lesson) {
+    fail BadPassage {
+      message: "`{lesson}` already has a version of the passage from line {passage.opened_at}",
+    }
+  }
+
+  for edit line in @lines[passage.first_line..] { line.leaves_with.push(lesson) }
+}

@@ -1,0 +1,84 @@
+fn names(list: Str) -> Set<Text> { Set.of(list.words().map(word => "{word}")) }
+
+fn sketch_of(bytes: [u8]) -> Sketch {
+  var sketch = Sketch {}
+  sketch.add_file("s.js", bytes, names("a b c"))
+  sketch
+}
+
+// In `short`, a comma ends a line, and @ stands for `// @@ `.
+fn annotated(short: Str) -> Text { short.replace("@", "// @@ ").replace(",", "\n") }
+
+fn shown(short: Str, taught: Str) -> Text {
+  source = sketch_of(annotated(short)).sources[0]
+  source.lines_after(names(taught)).map(line => line.text[..]).join(",")
+}
+
+test "a passage arrives, changes and disappears" {
+  text = "top,@add a,one,@change b,two,@remove c,bottom"
+  expect shown(text, "") == "top,bottom"
+  expect shown(text, "a") == "top,one,bottom"
+  expect shown(text, "a b") == "top,two,bottom"
+  expect shown(text, each("a b c", "a c")) == "top,bottom"
+}
+
+test "the last version whose lesson was taught is the one that's shown" {
+  text = "@start,zero,@change a,one,@change b,two,@end"
+  expect shown(text, "") == "zero" and shown(text, "a") == "one"
+  expect shown(text, each("b", "a b")) == "two"
+}
+
+test "a passage that never arrived isn't changed" {
+  expect shown("top,@add a,one,@change b,two,@end", "b") == "top"
+}
+
+test "a passage inside another is there only while that one is" {
+  text = "top,@add a,one,@add b,two,@end,@remove c"
+  expect shown(text, "b") == "top" and shown(text, "a b") == "top,one,two"
+  expect shown(text, "a b c") == "top"
+}
+
+test "a file with only blank lines left isn't there" {
+  expect shown(",@add a,one,@end,,", "") == ""
+}
+
+test "a file keeps its line endings and its byte order mark" {
+  source = sketch_of("\u{feff}// @@ add a\r\nx\r\n// @@ end").sources[0]
+  expect source.contents(source.lines.map(line => line.text)) == "\u{feff}x\r\n"
+}
+
+test "a file with no markers is an asset" {
+  bytes = each(concat(["a\r\nb\n@@c"]), concat([""]), [0x89, 0, '\n', '#', '@', '@', 'x', 0xff])
+  expect sketch_of(bytes) == Sketch { assets: [Asset { name: "s.js", bytes }] }
+}
+
+fn complaint(bytes: [u8]) -> Text {
+  _ = sketch_of(bytes) catch e { return "{e}" }
+  "accepted"
+}
+
+test "a file with markers in another encoding is refused, and not handed out" {
+  text = annotated("@add a,x,@end")
+  latin = text.bytes + [0xeb]
+  wide = [0xff, 0xfe] + text.bytes.flat_map(byte => [byte, 0])
+  expect complaint(each(latin, wide)) == "s.js: a file with markers has to be saved as UTF-8"
+}
+
+test "each mistake is reported with its line" {
+  cases = [
+    ("x,@add z,@end", "s.js:2: there's no lesson `z`"),
+    ("@start,@change z,@end", "s.js:2: there's no lesson `z`"),
+    ("@start,@remove z", "s.js:2: there's no lesson `z`"),
+    ("x,@add a,@add b,@end", "s.js:2: this passage is never closed"),
+    ("@end", "s.js:1: no passage is open here"),
+    ("@change a", "s.js:1: no passage is open here"),
+    ("@start,@remove a,@end", "s.js:3: no passage is open here"),
+    ("@add a,@remove a", "s.js:2: `a` already has a version of the passage from line 1"),
+    ("@start,@change a,@change a,@end", "s.js:3: `a` already has a version"),
+    ("@ad a", "s.js:1: expected `start`"),
+    ("x; @add a", "s.js:1: a marker needs a line of its own"),
+  ]
+  for (text, start) in cases {
+    expect complaint(annotated(text)).first_bytes(start.size) == start
+  }
+}
