@@ -1,0 +1,52 @@
+// Follows one annotated file through a course.
+import ./alignment
+import ./course { Course }
+import ./edits { Edit, after_edits, each_has_one_place }
+import ./plan { Lesson }
+import ./sketch { Line, Source }
+
+// What one lesson does to one file. A version with no lines is a file that isn't there.
+pub type Step {
+  pub readonly starter: List<Text>,
+  pub readonly solution: List<Text>,
+  pub readonly edits: List<Edit>,
+}
+  claim after_edits(@starter, @edits) == @solution
+  claim each_has_one_place(@starter, @edits)
+
+// A file's steps, one for each lesson of a course.
+pub type History { pub readonly source: Source, pub readonly steps: List<Step> }
+  claim every at in 1..@steps.size { @steps[at].starter == @steps[at - 1].solution }
+
+pub fn follow(source: Source, course: Course) -> History {
+  claim result.steps.size == course.lessons.size
+  claim every at, step in result.steps {
+    step.starter == texts(version(source, course.lessons[..at]))
+      and step.solution == texts(version(source, course.lessons[..at + 1]))
+  }
+
+  var steps = List<Step>()
+  for at in 0..course.lessons.size {
+    before = version(source, course.lessons[..at])
+    after = version(source, course.lessons[..at + 1])
+    starter = texts(before)
+    solution = texts(after)
+    changes = edits.edits_between(starter, solution, alignment.anchors(before, after))
+    steps.push(Step { starter, solution, edits: changes })
+  }
+
+  History { source, steps }
+}
+
+fn version(source: Source, taught: [Lesson]) -> List<Line> {
+  // Nothing is given away early, and nothing outstays the lesson that takes it away.
+  claim every line in result {
+    (every name in line.arrives_with {
+      any lesson in taught { lesson.name == name }
+    }) and every lesson in taught { not line.leaves_with.has(lesson.name) }
+  }
+
+  source.lines_after(Set.of(taught.map(lesson => lesson.name)))
+}
+
+fn texts(lines: [Line]) -> List<Text> { lines.map(line => line.text) }

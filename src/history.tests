@@ -1,0 +1,45 @@
+import ./course
+import ./plan
+import ./sketch { Sketch }
+
+// In `short`, a comma ends a line, and @ stands for `// @@ `.
+fn steps_of(short: Str, lessons: Str) -> List<Step> {
+  parsed = plan.parse("lesson a: A\nlesson b: B\ncourse x: {lessons}")
+  var sketch = Sketch {}
+  text = short.replace("@", "// @@ ").replace(",", "\n")
+  sketch.add_file("s.js", text.bytes, Set.of(parsed.lessons.keys()))
+  follow(sketch.sources[0], course.approve(parsed.courses["x"])).steps
+}
+
+// Each edit of lesson a, without its context, as "removed>added".
+fn changes_in(short: Str) -> List<Text> {
+  steps_of(short, "a")[0].edits.map(step => {
+    removed = step.find[step.above..step.find.size - step.below]
+    added = step.replacement[step.above..step.replacement.size - step.below]
+    "{removed.join(",")}>{added.join(",")}"
+  })
+}
+
+test "each lesson starts where the last one ended, in the course's order" {
+  steps = steps_of("top,@add a,one,@end,@add b,two,@end", "b a")
+  expect steps.map(step => step.starter.join(",")) == ["top", "top,two"]
+  expect steps.map(step => step.solution.join(",")) == ["top,two", "top,one,two"]
+}
+
+test "a passage is added whole, even if it ends as its neighbor does" {
+  expect changes_in("f(,x,),@add a,g(,x,),@end") == [">g(,x,)"]
+  expect changes_in("@add a,f(,x,),@end,f(,y,)") == [">f(,x,)"]
+}
+
+test "what two versions of a passage share isn't typed again" {
+  expect changes_in("@start,f(,one,x,two,),@change a,f(,1,x,2,),@end") == ["one>1", "two>2"]
+  expect changes_in("@start,(,one,),@change a,(,1,),@end") == ["one>1"]
+}
+
+test "a shared bracket doesn't cut an edit in two" {
+  expect changes_in("@start,one,),two,@change a,1,),2,@end") == ["one,),two>1,),2"]
+}
+
+test "a version that's the same as the last needs no edit" {
+  expect changes_in("@start,one,),@change a,one,),@end").is_empty()
+}
