@@ -1,0 +1,50 @@
+// All that a handout says, in each language.
+import ./plan { Language }
+
+pub data Phrases {
+  lesson: Text,
+  out_of: Text,
+  step: Text,
+  how_to_start: Text,
+  how_to_check: Text,
+  no_edits: Text,
+  find: Text,
+  add: Text,
+  remove: Text,
+  replace: Text,
+  create_file: Text,
+  delete_file: Text,
+}
+
+pub fn phrases_in(language: Language) -> Phrases {
+  match language {
+    :en => Phrases {
+      lesson: "Lesson",
+      out_of: "of",
+      step: "Step",
+      how_to_start: "Open the folder “starter”, and do the steps in order.",
+      how_to_check: "Finished, or stuck? Compare your work with the folder “solution”.",
+      no_edits: "The code doesn’t change in this lesson. You’ll find it in the folder “starter”.",
+      find: "Find this:",
+      add: "Type in what’s marked +, so that it reads:",
+      remove: "Delete what’s marked −, so that it reads:",
+      replace: "Replace what’s marked − with what’s marked +, so that it reads:",
+      create_file: "Make a new file with this name, and type in:",
+      delete_file: "Delete this file.",
+    }
+    :nl => Phrases {
+      lesson: "Les",
+      out_of: "van",
+      step: "Stap",
+      how_to_start: "Open de map ‘starter’ en doe de stappen op volgorde.",
+      how_to_check: "Klaar, of loop je vast? Vergelijk je werk met de map ‘solution’.",
+      no_edits: "In deze les verandert de code niet. Je vindt hem in de map ‘starter’.",
+      find: "Zoek dit op:",
+      add: "Typ erbij waar een + voor staat, zodat je dit krijgt:",
+      remove: "Haal weg waar een − voor staat, zodat je dit krijgt:",
+      replace: "Vervang waar een − voor staat door waar een + voor staat, zodat je dit krijgt:",
+      create_file: "Maak een nieuw bestand met deze naam en typ daarin:",
+      delete_file: "Verwijder dit bestand.",
+    }
+  }
+}
