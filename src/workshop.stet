@@ -1,0 +1,40 @@
+// Reads the teacher's folder: her plan, and the sketch that's all the other files in it.
+import io
+import ./course { Course }
+import ./mistake { Mistake }
+import ./plan { Plan }
+import ./sketch { Sketch }
+
+pub data Workshop { plan: Plan, sketch: Sketch }
+
+pub fn load(folder: Path) -> Workshop {
+  parsed = plan.parse(io.read_text("{folder}/{plan.file_name}"))
+  lessons = Set.of(parsed.lessons.keys())
+
+  var files = Sketch {}
+  for entry in io.walk(folder, name => not is_hidden(name)) {
+    if is_hidden(entry.name) or entry.name == plan.file_name or entry.stat.kind is :folder {
+      continue
+    }
+
+    if entry.stat.kind is not :file {
+      message = "this is a link or a special file. Put a copy of the real file in its place"
+      fail Mistake { file: entry.name, line: none, message }
+    }
+
+    files.add_file(entry.name, io.read(entry.path), lessons)
+  }
+
+  Workshop { plan: parsed, sketch: files }
+}
+
+fn is_hidden(name: Str) -> Bool { name.starts_with(".") or name.contains("/.") }
+
+pub fn Workshop.course_named(self, name: Str) -> Course {
+  outline = @plan.courses.get(name) else {
+    message = "there's no course `{name}`. The courses are: {@plan.courses.keys().join(", ")}"
+    fail Mistake { file: plan.file_name, line: none, message }
+  }
+
+  course.approve(outline)
+}
