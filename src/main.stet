@@ -1,10 +1,12 @@
 // unfold: makes a starter, a solution and a handout for each lesson, from one annotated program.
 import cli
+import error
 import io
 import printf
 import ./course
 import ./materials { Materials }
 import ./mistake { Mistake }
+import ./output
 import ./workshop
 
 // Unfolds one annotated program into a starter, a solution and a handout for each lesson.
@@ -13,6 +15,7 @@ data Options { command: Command }
 
 type Command =
   | check(sketch: cli.File)  // look for mistakes, and list every course's lessons
+  | build(sketch: cli.File, course: Text, out: cli.File)  // make one course's folders in OUT
 
 Options is cli.Cli { command as "COMMAND" }
 
@@ -35,6 +38,14 @@ fn check(folder: Path) -> u8 {
   exit_code
 }
 
+fn build(folder: Path, course_name: Str, out: Path) -> u8 {
+  loaded = workshop.load(folder)
+  built = Materials(loaded, loaded.course_named(course_name))
+  output.save(built, folder, out)
+  print_summary(built)
+  0
+}
+
 fn print_summary(materials: Materials) {
   for line in materials.summary().lines() { Console.print(printf.replace_control_chars(line)) }
 }
@@ -48,9 +59,12 @@ fn main() -> u8 {
   options = cli.read<Options>("unfold") catch e { return cli.report(e) }
   match options.command {
     :check(sketch) => check(sketch.path())
+    :build(sketch, course_name, out) => build(sketch.path(), course_name, out.path())
   } catch e {
     match e {
       Mistake(mistake) => complain(refused, "{mistake}")
+      output.Refusal(_) => complain(file_trouble, "OUT has to be outside the sketch's folder")
+      error.Error(problem) => complain(file_trouble, "{problem.detail()}")
       io.Error(problem) => complain(file_trouble, "{problem.unquoted()}")
     }
   }

@@ -1,5 +1,5 @@
 // These tests run the real main on a simulated machine.
-import server/scenarios { CommandResult, run_command, write_file }
+import server/scenarios { CommandResult, read_file, read_file_bytes, run_command, write_file }
 
 const lessons = """
   lesson circle: A circle
@@ -69,5 +69,65 @@ test "a mistake in the sketch exits with 1, and a missing file with 2" with scen
       exit_code: 2,
       stderr: "unfold: in/lib/lessons.txt: no such file or folder\n",
     }
+  })
+}
+
+test "build makes a starter, a solution and a handout for each lesson" with scenarios {
+  with_sketch(() => {
+    expect run_command("build in short out") == CommandResult { stdout: short_summary }
+
+    still = "function draw() \{\n  circle(200, 200, 50);\n}\n"
+    moving = "function draw() \{\n  circle(mouseX, mouseY, 50);\n}\n"
+    expect read_file("out/01-circle/starter/sketch.js") == "function draw() \{\n}\n"
+    expect read_file("out/01-circle/solution/sketch.js") == still
+    expect read_file("out/02-mouse/starter/sketch.js") == still
+    expect read_file("out/02-mouse/solution/sketch.js") == moving
+    expect scenarios.holds(
+      read_file("out/02-mouse/handout.html"),
+      "circle(mouseX, mouseY, 50);</ins>",
+    )
+  })
+}
+
+test "every folder gets the assets, and none gets the plan or hidden files" with scenarios {
+  with_sketch(() => {
+    picture: List<u8> = [0x89, 0, '\r', '\n', 0xff]
+    write_file("in/data/tulp.png", picture)
+    for name in [".git/config", "data/.DS_Store"] { write_file("in/{name}", "x") }
+    expect run_command("build in short out").exit_code == 0
+
+    for folder in [
+      "01-circle/starter", "01-circle/solution", "02-mouse/starter", "02-mouse/solution",
+    ] {
+      expect read_file_bytes("out/{folder}/data/tulp.png") == picture
+      for name in [".git/config", "data/.DS_Store", "lessons.txt"] {
+        expect read_file("out/{folder}/{name}") is none
+      }
+    }
+  })
+}
+
+test "a course that skips a needed lesson isn't built, and the others still are" with scenarios {
+  with_sketch(() => {
+    write_file("in/lessons.txt", "{lessons}course x: mouse\n")
+    stderr = "unfold: lessons.txt:8: course `x` skips `circle`, which `mouse` needs\n"
+    expect run_command("build in x out") == CommandResult { exit_code: 1, stderr }
+    expect read_file("out/01-mouse/handout.html") is none
+    expect run_command("build in long out") == CommandResult { stdout: long_summary }
+  })
+}
+
+test "an unknown course is refused, with the names of those that there are" with scenarios {
+  with_sketch(() => {
+    stderr = "unfold: lessons.txt: there's no course `kort`. The courses are: short, long\n"
+    expect run_command("build in kort out") == CommandResult { exit_code: 1, stderr }
+  })
+}
+
+test "a course isn't built inside the sketch" with scenarios {
+  with_sketch(() => {
+    stderr = "unfold: OUT has to be outside the sketch's folder\n"
+    expect run_command("build in short {each("in", "in/out")}")
+      == CommandResult { exit_code: 2, stderr }
   })
 }
