@@ -1,6 +1,7 @@
 // unfold: makes a starter, a solution and a handout for each lesson, from one annotated program.
 import cli
 import error
+import file_trees
 import io
 import printf
 import ./course
@@ -18,6 +19,21 @@ type Command =
   | build(sketch: cli.File, course: Text, out: cli.File)  // make one course's folders in OUT
 
 Options is cli.Cli { command as "COMMAND" }
+
+// Nothing is written or removed except by saving a whole tree.
+claim never uses files except [
+  io.read,
+  io.read_text,
+  io.walk,
+  io.exists,
+  io.is_within,
+  file_trees.save_tree_with,
+  file_trees.TreeWriter.add_folder,
+  file_trees.TreeWriter.add_file,
+]
+
+// A folder is only replaced after a look that found none of the teacher's work in it.
+claim before file_trees.save_tree_with(to, _, _) { output.check_replaceable(to) returned _ }
 
 const refused: u8 = 1
 const file_trouble: u8 = 2
@@ -63,7 +79,7 @@ fn main() -> u8 {
   } catch e {
     match e {
       Mistake(mistake) => complain(refused, "{mistake}")
-      output.Refusal(_) => complain(file_trouble, "OUT has to be outside the sketch's folder")
+      output.Refusal(refusal) => complain(file_trouble, "{refusal}")
       error.Error(problem) => complain(file_trouble, "{problem.detail()}")
       io.Error(problem) => complain(file_trouble, "{problem.unquoted()}")
     }

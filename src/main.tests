@@ -1,5 +1,8 @@
 // These tests run the real main on a simulated machine.
-import server/scenarios { CommandResult, read_file, read_file_bytes, run_command, write_file }
+import server/scenarios {
+  CommandResult, check_all_or_nothing, check_concurrent, read_file, read_file_bytes, run_command,
+  write_file,
+}
 
 const lessons = """
   lesson circle: A circle
@@ -130,4 +133,45 @@ test "a course isn't built inside the sketch" with scenarios {
     expect run_command("build in short {each("in", "in/out")}")
       == CommandResult { exit_code: 2, stderr }
   })
+}
+
+test "a build replaces an earlier one, and leaves nothing of it" with scenarios {
+  with_sketch(() => {
+    expect run_command("build in long out").exit_code == 0
+    write_file("out/02-colour/.DS_Store", "x")
+    expect run_command("build in short out") == CommandResult { stdout: short_summary }
+    expect read_file("out/02-mouse/handout.html") is not none
+    expect read_file("out/02-colour/handout.html") is none
+  })
+}
+
+test "a build that would lose a changed or added file is refused" with scenarios {
+  with_sketch(() => {
+    expect run_command("build in long out").exit_code == 0
+    name = each("out/01-circle/starter/sketch.js", "out/notes.txt", "out/.git/config")
+    write_file(name, "mine")
+    stderr =
+      "unfold: {name} isn't as a build left it, and would be lost. Move it, or choose another OUT\n"
+    expect run_command("build in short out") == CommandResult { exit_code: 2, stderr }
+    expect read_file(name) == "mine" and read_file("out/02-colour/handout.html") is not none
+  })
+}
+
+test "a folder that no build made isn't replaced" with scenarios {
+  with_sketch(() => {
+    write_file("work/sketch/lessons.txt", lessons)
+    expect run_command("build {each("in", "work/sketch")} short work").exit_code == 2
+    expect read_file("work/sketch/lessons.txt") == lessons
+  })
+}
+
+test "whatever fails, the folder has the old course or the new one" with scenarios {
+  with_sketch(() => {
+    if each(false, true) { expect run_command("build in long out").exit_code == 0 }
+    check_all_or_nothing("build in short out")
+  })
+}
+
+test "two builds at once act as if one ran after the other" with scenarios {
+  with_sketch(() => check_concurrent("build in short out", "build in long out", busy: ["busy"]))
 }

@@ -1,25 +1,77 @@
-// Saves a course's folder.
+// Saves a course's folder, in place of an earlier build but never of the teacher's own work.
+import codec
 import file_trees
 import io
+import sha256
 import system
 import ./materials { Materials }
 
-pub type Refusal = inside_sketch
+// Lists a fingerprint of each file that a build wrote, so that the next can tell if it's untouched.
+const record_name = ".unfold"
+
+// File managers leave these in any folder that they show.
+const litter: List<Text> = [".DS_Store", "Thumbs.db", "desktop.ini"]
+
+pub type Refusal = inside_sketch | would_lose(Text)
+
+pub Refusal is Shown {
+  fn text(self) -> Text {
+    match self {
+      :inside_sketch => "OUT has to be outside the sketch's folder"
+      :would_lose(path) =>
+        "{path} isn't as a build left it, and would be lost. Move it, or choose another OUT"
+    }
+  }
+}
 
 // The folder appears whole or not at all.
 pub fn save(materials: Materials, sketch: Path, out: Path) {
   // The next build would take it for a part of the program.
   if io.is_within(out, sketch) { fail Refusal.inside_sketch }
+  check_replaceable(out)
 
   options = system.TreeOptions {
     max_total_bytes: Size.largest(),
     max_entries: Size.largest(),
     mode: 0o666,
-    allow_empty_target: true,
+    replace_target: true,
   }
 
   file_trees.save_tree_with(out, options, tree => {
     for name in materials.folders() { tree.add_folder(name) }
-    materials.each_file((name, bytes) => tree.add_file(name, add => add(bytes)))
+
+    var record = ""
+    materials.each_file((name, bytes) => {
+      tree.add_file(name, add => add(bytes))
+      record.add("{fingerprint(name, bytes)}\n")
+    })
+
+    tree.add_file(record_name, add => add(record))
   })
+}
+
+// Fails if there's a file in the folder that a build didn't write, or that has changed since.
+fn check_replaceable(out: Path) {
+  if not io.exists(out) { return }
+
+  record = io.read_text("{out}/{record_name}") catch io.Error { reason: :missing, .. } { "" }
+  written = Set.of(record.lines().map(line => "{line}"))
+  for entry in io.walk(out, _ => true) {
+    if entry.stat.kind is :folder or entry.name == record_name or is_litter(entry.name) { continue }
+    if entry.stat.kind is not :file
+        or not written.has(fingerprint(entry.name, io.read(entry.path))) {
+      fail Refusal.would_lose("{out}/{entry.name}")
+    }
+  }
+}
+
+fn is_litter(name: Str) -> Bool {
+  litter.any(known => name == known or name.ends_with("/{known}"))
+}
+
+fn fingerprint(name: Str, bytes: [u8]) -> Text {
+  var hash = sha256.Sha256.new()
+  hash.add(name)
+  hash.add([0])
+  codec.hex(hash.digest_with(bytes))
 }
