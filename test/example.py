@@ -1,0 +1,30 @@
+#!/usr/bin/env python3
+"""Builds both of the example's courses, and takes them as a pupil."""
+import os
+import subprocess
+import sys
+from pathlib import Path
+
+sys.dont_write_bytecode = True
+from pupil import read_folder, take_course
+
+sketch = Path(__file__).resolve().parent.parent / "examples" / "bloementuin"
+
+
+def build(course):
+    subprocess.run([os.environ["PROGRAM"], "build", sketch, course, "out"], check=True)
+    return take_course(Path("out"))
+
+
+# The long course ends with the program that the teacher runs, less her markers.
+finished = {
+    name: b"".join(line for line in data.splitlines(True) if b"@@" not in line)
+    for name, data in read_folder(sketch).items() if name != "lessons.txt"
+}
+long = build("lang")
+assert len(long) == 6 and long[-1] == finished
+
+short = build("kort")
+assert len(short) == 4
+assert ["bloem.js" in files for files in short] == [False, False, True, True]
+assert not any(b"fill" in data for files in short for data in files.values())
