@@ -175,3 +175,12 @@ test "whatever fails, the folder has the old course or the new one" with scenari
 test "two builds at once act as if one ran after the other" with scenarios {
   with_sketch(() => check_concurrent("build in short out", "build in long out", busy: ["busy"]))
 }
+
+test "a file in OUT's place is left alone" with scenarios {
+  with_sketch(() => {
+    write_file("out", "mine")
+    expect run_command("build in short out")
+      == CommandResult { exit_code: 2, stderr: "unfold: out: it isn't a folder\n" }
+    expect read_file("out") == "mine"
+  })
+}

@@ -54,9 +54,10 @@ pub fn save(materials: Materials, sketch: Path, out: Path) {
 fn check_replaceable(out: Path) {
   if not io.exists(out) { return }
 
+  entries = io.walk(out, _ => true)
   record = io.read_text("{out}/{record_name}") catch io.Error { reason: :missing, .. } { "" }
   written = Set.of(record.lines().map(line => "{line}"))
-  for entry in io.walk(out, _ => true) {
+  for entry in entries {
     if entry.stat.kind is :folder or entry.name == record_name or is_litter(entry.name) { continue }
     if entry.stat.kind is not :file
         or not written.has(fingerprint(entry.name, io.read(entry.path))) {

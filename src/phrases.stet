@@ -40,9 +40,9 @@ pub fn phrases_in(language: Language) -> Phrases {
       how_to_check: "Klaar, of loop je vast? Vergelijk je werk met de map ‘solution’.",
       no_edits: "In deze les verandert de code niet. Je vindt hem in de map ‘starter’.",
       find: "Zoek dit op:",
-      add: "Typ erbij waar een + voor staat, zodat je dit krijgt:",
-      remove: "Haal weg waar een − voor staat, zodat je dit krijgt:",
-      replace: "Vervang waar een − voor staat door waar een + voor staat, zodat je dit krijgt:",
+      add: "Typ de code met + erbij, zodat je dit krijgt:",
+      remove: "Haal de code met − weg, zodat je dit krijgt:",
+      replace: "Vervang de code met − door de code met +, zodat je dit krijgt:",
       create_file: "Maak een nieuw bestand met deze naam en typ daarin:",
       delete_file: "Verwijder dit bestand.",
     }
