@@ -17,3 +17,23 @@
    its needs.
 5. Pupils never see a passage before its lesson, or after the lesson that takes it away.
 6. A build never destroys my own work, and never leaves half a course.
+
+## Other rules
+- Of a passage's versions, pupils get the last one in the file whose lesson they've had. So the
+  program depends on which lessons were taught, and not on their order.
+- One lesson can't have two of a passage's markers, and can't be in a course twice.
+- A name has only letters, digits, - and _. Lessons go above the courses in lessons.txt.
+- Handouts are in English unless the plan says otherwise. The folders' names are always English.
+- An edit shows at least two lines on each side, where the file has them. The context reaches to a
+  line with a letter or a digit, and grows until it's unique.
+- A handout's steps go by file name, and from the top of each file down. Its line numbers are those
+  in the pupil's editor at that step.
+- A lesson that changes nothing in a course is still built. Its handout says so, and it's listed
+  with 0 edits.
+- A file with markers isn't there while it has only blank lines. It has to be UTF-8, and keeps its
+  byte order mark. All its lines, even the last, end in CR LF if any did, and otherwise in LF.
+- A marker that's mistyped, after code or in an unknown kind of comment is refused.
+- Names that begin with a dot, empty folders and permissions aren't copied. A link is refused.
+- `build` ignores missing needs in other courses. `check` reports them for every course.
+- OUT has to be outside SKETCH, in a folder that exists. A build lists what it wrote in OUT/.unfold.
+  When it replaces OUT, it discards empty folders, .DS_Store, Thumbs.db and desktop.ini.
