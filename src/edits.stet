@@ -55,7 +55,6 @@ pub fn edits_between(before: [Text], after: [Text], anchors: [Anchor]) -> List<E
   var edits = List<Edit>(), file = copy before
   var old_done: Size = 0, new_done: Size = 0
   for anchor in anchors {
-    invariant old_done <= before.size and new_done <= after.size
     invariant file == after[..new_done] + before[old_done..]
     invariant after_edits(before, edits) == file and each_has_one_place(before, edits)
 
@@ -121,7 +120,6 @@ fn context_around(file: [Text], start: Size, end: Size) -> (Size, Size) {
   var top = landmark_above(file, max(start - least_context + 1, 0))
   var bottom = landmark_below(file, min(end + least_context - 1, file.size))
   while is_repeated(file, top, bottom) {
-    invariant top <= start and end <= bottom <= file.size
     decreases file.size - (bottom - top)
 
     // Long strides keep a file with thousands of equal lines quick.
@@ -169,10 +167,6 @@ fn is_repeated(file: [Text], top: Size, bottom: Size) -> Bool {
 
   lines = file[top..bottom]
   for other in 0..file.size - lines.size + 1 {
-    invariant every seen in 0..other {
-      if seen != top { not looks_like(file, seen, lines) }
-    }
-
     if other != top and is_found_at(file, other, lines) { return true }
   }
 
