@@ -166,6 +166,7 @@ test "a folder that no build made isn't replaced" with scenarios {
 }
 
 test "whatever fails, the folder has the old course or the new one" with scenarios {
+  set_time_limit(120s)
   with_sketch(() => {
     if each(false, true) { expect run_command("build in long out").exit_code == 0 }
     check_all_or_nothing("build in short out")
