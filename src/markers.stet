@@ -1,4 +1,5 @@
 // Recognizes the teacher's comments, such as `// @@ add colour`, in any language's text.
+import unicode
 
 pub type Marker =
   | start         // opens a passage that's there before the first lesson
@@ -25,16 +26,16 @@ table Comment | opener: Str | closer: Str {
 }
 
 pub fn read_line(line: Str) -> Reading {
-  words = marker_text(line) else {
-    if has_stray_marker(line) { fail BadMarker.misplaced }
-    return :code(line)
-  }
+  // Wherever a marker stands and whatever is around it, it's never passed on as code.
+  claim if succeeds and result is :code(code) { spells_no_marker(code) }
+
+  words = marker_text(line) else return as_code(line)
 
   // Code that's commented out, so that the finished program doesn't run it.
   if words.strip_prefix("|") is some(code) {
     if code.is_empty() { return :code("") }
     indentation = line[..line.size - line.trim_start().size]
-    return :code("{indentation}{code.trim_prefix(" ")}")
+    return as_code("{indentation}{code.trim_prefix(" ")}")
   }
 
   match words.words().list() {
@@ -45,6 +46,20 @@ pub fn read_line(line: Str) -> Reading {
     ["end"] => :marker(:end)
     else => fail BadMarker.unknown
   }
+}
+
+// The markers that hold code back or stand in for it, as README.md writes them.
+spec fn spells_no_marker(line: [u8]) -> Bool {
+  every at in 0..line.size {
+    not (appears_at(line, "@@", at) and spells_marker(line[at + 2..]))
+  }
+}
+
+spec fn spells_marker(after: [u8]) -> Bool {
+  after.starts_with(" |")
+    or after.starts_with(" add ")
+    or after.starts_with(" change ")
+    or after.starts_with(" remove ")
 }
 
 // Returns what follows the @@, if the line is a comment that begins with it.
@@ -61,19 +76,45 @@ fn marker_text(line: Str) -> Str? {
 }
 
 // A marker after code, or in an unknown kind of comment, would otherwise reach the pupils along
-// with the passage that it should hold back. Ruby's `@@start` isn't one.
-fn has_stray_marker(line: Str) -> Bool {
-  var rest = line
-  while rest.cut_text("@@") is (before, some(after)) {
-    is_set_apart = after.starts_with(" ")
-      or Comment.all.any(comment => before.trim_end().ends_with(comment.opener))
-    if is_set_apart
-        and after.words().first() is some("start" | "add" | "change" | "remove" | "end") {
-      return true
-    }
+// with the passage that it should hold back.
+fn as_code(line: Str) -> Reading {
+  claim if succeeds { result is :code(code) and spells_no_marker(code) }
 
-    rest = after
+  if not line.contains("@@") { return :code(line) }
+
+  for at in 0..line.size {
+    if line.bytes[at..].starts_with("@@") and is_meant_as_marker(line[..at], line[at + 2..]) {
+      fail BadMarker.misplaced
+    }
   }
 
-  false
+  :code(line)
+}
+
+const spaces = ascii_set(" \t")
+const no_break_space = "\u{a0}"  // Some keyboards make it easy to type one after an @.
+const word_bytes = ascii_set_where(c => c is 'a'..='z' | 'A'..='Z' | '0'..='9' | '_')
+
+// Judges an @@ by the text around it. Programs have it too, as in Ruby's `@@start`, the pattern
+// `@@|#` or a map that's drawn as `# @@ #`.
+fn is_meant_as_marker(before: Str, after: Str) -> Bool {
+  claim if spells_marker(after) { result }
+
+  gap = after.skip(0, spaces)
+  words = after[gap..]
+  is_spaced = gap > 0
+  is_in_comment = Comment.all.any(comment => before.trim_end().ends_with(comment.opener))
+  if words.starts_with("|") { return is_spaced or is_in_comment or words.starts_with("| ") }
+
+  word_end = words.skip(0, word_bytes)
+  match words[..word_end] {
+    "" => is_in_comment and words.starts_with(no_break_space)
+    "start" | "end" => is_spaced or is_in_comment
+    "add" | "change" | "remove" => is_spaced or is_in_comment or begins_with_name(words[word_end..])
+    else => is_spaced and is_in_comment  // It's mistyped as well.
+  }
+}
+
+fn begins_with_name(text: Str) -> Bool {
+  text.trim_start().chars.first() is some(c) and (unicode.is_letter(c) or c.is_digit())
 }

@@ -40,6 +40,39 @@ test "a marker in the wrong place is refused" {
   expect read_line(line) fails :misplaced
 }
 
+test "commented-out code in the wrong place is refused" {
+  line = each("y // @@ | z", "/// @@ | z", "<!-- @@ | <p>z</p>", "y //@@|z", "' @@| z", "' @@ |")
+  expect read_line(line) fails :misplaced
+}
+
+test "a marker in the wrong place is refused however it's spaced" {
+  line = each("x /* @@ end*/", "<p><!--@@start-->", "'@@add ë", "' @@\tend", "y // @@\u{a0}| z")
+  expect read_line(line) fails :misplaced
+}
+
+test "a marker is refused with an @ too many, or after commented-out code" {
+  line = each("// @@@ add a", "// @@@ | z", "// @@ | x(); // @@ add a", "// @@ | // @@ | z")
+  expect read_line(line) fails :misplaced
+}
+
+test "a marker that's both mistyped and in the wrong place is refused" {
+  expect read_line(each("y // @@ chnage b", "/* @@ ad a", "/// @@ End")) fails :misplaced
+}
+
+test "a program's own uses of @@ are left as they are" {
+  line = each(
+    "@@change = 5",
+    "x = 1; @@count += @@added",
+    "/^(?:@@|#)/",
+    "\"# @@ #\",",
+    "|@@|",
+    "// @@@ Kleuren @@@",
+    "where body @@ query",
+    "@@ -1,2 +1,2 @@",
+  )
+  expect read_line(line) == :code(line)
+}
+
 test "a line without @@ is always code" (line: Text) {
   if not line.contains("@@") { expect read_line(line) == :code(line) }
 }
