@@ -30,8 +30,10 @@
   in the pupil's editor at that step.
 - A lesson that changes nothing in a course is still built. Its handout says so, and it's listed
   with 0 edits.
-- A file with markers isn't there while it has only blank lines. It has to be UTF-8, and keeps its
-  byte order mark. All its lines, even the last, end in CR LF if any did, and otherwise in LF.
+- A file with markers isn't there while it has only blank lines. It keeps its byte order mark. All
+  its lines, even the last, end in CR LF if any did, and otherwise in LF.
+- A file with markers has to be UTF-8 with no zero bytes, or it's refused. In one that isn't text in
+  any encoding, such as a picture, only a flawless marker counts, and `@@ |` doesn't.
 - A marker that's mistyped, after code or in an unknown kind of comment is refused, and so is one
   after `@@ |`. These pass as code, since programs have them too: a single @, and outside the known
   kinds of comment, `@@start`, `@@end` or `@@|x` with no space, or `@@` and some other word.

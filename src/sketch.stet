@@ -1,4 +1,5 @@
 // Reads the annotated program, and says how each of its files looks after any set of lessons.
+import ./encodings
 import ./markers { Marker }
 import ./mistake { Mistake }
 
@@ -21,16 +22,15 @@ const byte_order_mark = "\u{feff}"
 
 // `lessons` are the names that its markers may use.
 pub fn Sketch.add_file(edit self, name: Str, take bytes: List<u8>, lessons: Set<Text>) {
-  if bytes.utf8() is some(text) {
-    if parse(name, text, lessons) is some(source) {
-      @sources.push(source)
-      return
-    }
-  } else if has_markers_in_another_encoding(bytes) {
+  if encodings.hides_markers(bytes) {
     fail Mistake { file: name, line: none, message: "a file with markers has to be saved as UTF-8" }
   }
 
-  @assets.push(Asset { name, bytes })
+  if bytes.utf8() is some(text) and parse(name, text, lessons) is some(source) {
+    @sources.push(source)
+  } else {
+    @assets.push(Asset { name, bytes })
+  }
 }
 
 // The file's lines once these lessons have been taught, in whatever order. With no lines, the file
@@ -63,19 +63,11 @@ pub fn Source.contents(self, lines: [Text]) -> Text {
   contents
 }
 
-// Copying such a file would give its lessons away. Dropping zeros uncovers UTF-16.
-fn has_markers_in_another_encoding(bytes: [u8]) -> Bool {
-  bytes.filter(byte => 0 < byte < 0x80).utf8_lossy().lines().any(line => {
-    (markers.read_line(line) is :marker(_)) catch _ { false }
-  })
-}
-
 // Returns none if the text has no markers.
 fn parse(name: Str, text: Str, lessons: Set<Text>) -> Source? {
   if not text.contains("@@") { return none }
 
-  // A lone CR ends a line too, as it does in an editor and on a handout.
-  unified = text.replace("\r\n", "\n").replace("\r", "\n")
+  unified = encodings.unify_line_endings(text)
   var parser = Parser {}, is_annotated = false
   for index, line in unified.lines() {
     number = index + 1

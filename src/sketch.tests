@@ -1,3 +1,5 @@
+import random
+
 fn names(list: Str) -> Set<Text> { Set.of(list.words().map(word => "{word}")) }
 
 fn sketch_of(bytes: [u8]) -> Sketch {
@@ -62,6 +64,42 @@ test "a file with markers in another encoding is refused, and not handed out" {
   latin = text.bytes + [0xeb]
   wide = [0xff, 0xfe] + text.bytes.flat_map(byte => [byte, 0])
   expect complaint(each(latin, wide)) == "s.js: a file with markers has to be saved as UTF-8"
+}
+
+// Every way to save the text that isn't UTF-8. One byte can only hold the first 256 characters.
+fn in_each_encoding(text: Str) -> List<u8> {
+  wide = "{each("", byte_order_mark)}{text}".char_list().map(c => u32(Int(c)))
+  match each(0..5) {
+    0 => "é\n{text}".char_list().map(c => u8.of(Int(c)) else '?')
+    1 => wide.flat_map(code => copy code.le_bytes()[..2])
+    2 => wide.flat_map(code => copy code.be_bytes()[2..])
+    3 => wide.flat_map(code => copy code.le_bytes()[..])
+    else => wide.flat_map(code => copy code.be_bytes()[..])
+  }
+}
+
+test "any sign of a marker is enough to refuse a file in another encoding" {
+  short = each("@add a,x,@end", "@add ë,x,@remove é", "‘x’,@| y", "x; @add a,y; @remove b", "@ad a")
+  bytes = in_each_encoding(annotated(short).replace("\n", each("\n", "\r\n", "\r")))
+  expect complaint(bytes) == "s.js: a file with markers has to be saved as UTF-8"
+}
+
+test "a file in another encoding with no markers is an asset" {
+  bytes = in_each_encoding("‘één’\r\n@@count = 1\n// add a\n")
+  expect sketch_of(bytes) == Sketch { assets: [Asset { name: "s.js", bytes }] }
+}
+
+test "markers in UTF-16 that were appended to a UTF-8 file are refused" {
+  first = annotated(each("x,", "@add b,x,@end,"))
+  bytes = first.bytes + annotated("@add a,x,@end").bytes.flat_map(byte => [byte, 0])
+  expect complaint(bytes) == "s.js: a file with markers has to be saved as UTF-8"
+}
+
+test "a picture isn't refused for bytes that happen to look like a marker" {
+  var rng = random.new(1)
+  noise = List.filled_by(2000, _ => u8(rng.below(256)))
+  bytes = concat([noise, each("@@ |", "\n#@@|", "; @@ x"), noise])
+  expect sketch_of(bytes) == Sketch { assets: [Asset { name: "s.js", bytes }] }
 }
 
 test "each mistake is reported with its line" {

@@ -1,0 +1,53 @@
+// Copes with the ways in which an editor may have saved a file.
+import ./markers { read_line }
+
+// Where an ASCII character's byte is in its unit. The unit's other bytes are zeros.
+table Encoding | unit_size: Size | ascii_at: Size {
+  single_byte  | 1               | 0
+  utf16_little | 2               | 0
+  utf16_big    | 2               | 1
+  utf32_little | 4               | 0
+  utf32_big    | 4               | 3
+}
+
+// A lone CR ends a line too, as it does in an editor and on a handout.
+pub fn unify_line_endings(text: Str) -> Text { text.replace("\r\n", "\n").replace("\r", "\n") }
+
+// Whether the file has markers but isn't plain UTF-8. Copying it would give its lessons away.
+pub fn hides_markers(bytes: [u8]) -> Bool {
+  // With only ASCII letters and no byte order mark, UTF-16 is valid UTF-8 that's full of zeros.
+  if bytes.utf8() is not none and not bytes.has(0) { return false }
+
+  for encoding in Encoding.all {
+    text = encoding.read_text(bytes) else continue
+    if not unify_line_endings(text).lines().all(line => is_plain_code(line)) { return true }
+  }
+
+  // It may still be text, as in a mix of encodings. But a large picture will have `@@ |` somewhere
+  // by chance, so here only a flawless marker counts.
+  ascii = unify_line_endings(bytes.filter(byte => 0 < byte < 0x80).utf8_lossy())
+  ascii.lines().any(line => (read_line(line) is :marker(_)) catch _ { false })
+}
+
+fn is_plain_code(line: Str) -> Bool {
+  (read_line(line) == :code(line)) catch _ { false }
+}
+
+// Markers are ASCII apart from lessons' names, so one letter stands for every other character.
+// Returns none if there's a control character that text doesn't have, as there is in any picture.
+fn Encoding.read_text(self, bytes: [u8]) -> Text? {
+  var text = ""
+  for unit in bytes.chunks(@unit_size) {
+    byte = unit.get(@ascii_at) else break
+    is_ascii = byte < 0x80 and unit.sum(each_byte => Int(each_byte)) == byte
+    if not is_ascii {
+      text.add("ë")
+    } else if byte < ' ' and not byte.is_space() {
+      return none
+    } else {
+      text.push(byte)
+    }
+  }
+
+  text
+}
