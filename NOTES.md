@@ -37,6 +37,7 @@
 - A marker that's mistyped, after code or in an unknown kind of comment is refused, and so is one
   after `@@ |`. These pass as code, since programs have them too: a single @, and outside the known
   kinds of comment, `@@start`, `@@end` or `@@|x` with no space, or `@@` and some other word.
+- A `@@ |` line loses the spaces at its end.
 - Names that begin with a dot, empty folders and permissions aren't copied. A link is refused.
 - `build` ignores missing needs in other courses. `check` reports them for every course.
 - OUT has to be outside SKETCH, in a folder that exists. A build lists what it wrote in OUT/.unfold.

@@ -1,19 +1,33 @@
 """A pupil who knows only the built folders, and follows each handout to the letter."""
 from html.parser import HTMLParser
 
+BOM = "\ufeff"
+
+# How each instruction begins, in English and in Dutch.
+ORDERS = {
+    "find": ("Find this", "Zoek dit op"),
+    "add": ("Type in what’s marked +", "Typ de code met +"),
+    "remove": ("Delete what’s marked −", "Haal de code met −"),
+    "replace": ("Replace what’s marked − with what’s marked +",
+                "Vervang de code met − door de code met +"),
+    "create": ("Make a new file", "Maak een nieuw bestand"),
+    "delete": ("Delete this file", "Verwijder dit bestand"),
+}
+
 
 class Handout(HTMLParser):
-    """Each step's file, and its listings as rows of [tag, line number, text]."""
+    """Each step's file, its orders, and its listings as rows of [tag, line number, text]."""
 
     def __init__(self, path):
         super().__init__()
-        self.steps, self.inside = [], None
+        self.steps, self.inside, self.is_in_step = [], None, False
         self.feed(path.read_bytes().decode())
 
     def handle_starttag(self, tag, attributes):
         self.inside = tag
         if tag == "section":
-            self.steps.append({"file": "", "listings": []})
+            self.steps.append({"file": "", "orders": [], "listings": []})
+            self.is_in_step = True
         elif tag == "pre":
             self.steps[-1]["listings"].append([])
         elif tag in ("span", "ins", "del"):
@@ -21,10 +35,15 @@ class Handout(HTMLParser):
 
     def handle_endtag(self, tag):
         self.inside = None
+        if tag == "section":
+            self.is_in_step = False
 
     def handle_data(self, text):
         if self.inside == "code":
             self.steps[-1]["file"] += text
+        elif self.inside == "p" and self.is_in_step:
+            [order] = [order for order, words in ORDERS.items() if text.startswith(words)]
+            self.steps[-1]["orders"].append(order)
         elif self.inside in ("span", "ins", "del"):
             self.steps[-1]["listings"][-1][-1][2] += text
 
@@ -38,7 +57,15 @@ def texts(rows, *tags):
     return [text for tag, _, text in rows if not tags or tag in tags]
 
 
-def make_edit(lines, find, outcome):
+def check_context(lines, at, find, above, below):
+    """Two lines on each side, out to one with a letter or a digit, unless the file ends first."""
+    sides = [(above, 0, at == 0), (below, -1, at + len(find) == len(lines))]
+    for count, outermost, is_at_end in sides:
+        assert is_at_end or (count >= 2 and any(map(str.isalnum, texts(find)[outermost]))), find
+
+
+def make_edit(lines, order, find, outcome):
+    """Returns the index of the first line that changes."""
     wanted = [text.strip() for text in texts(find)]
     bare = [line.strip() for line in lines]
     places = [at for at, line in enumerate(bare)
@@ -50,25 +77,49 @@ def make_edit(lines, find, outcome):
     assert texts(find) != texts(outcome), "the step changes nothing"
     for rows in (find, outcome):
         assert [number for _, number, _ in rows] == list(range(at + 1, at + 1 + len(rows)))
-    lines[at:at + len(find)] = texts(outcome)
+
+    deleted, typed = texts(find, "del"), texts(outcome, "ins")
+    assert order == ("replace" if deleted and typed else "remove" if deleted else "add"), order
+    tags = [tag for tag, _, _ in (find if deleted else outcome)]
+    above = tags.index("del" if deleted else "ins")
+    check_context(lines, at, find, above, len(find) - above - len(deleted))
+
+    lines[at + above:at + above + len(deleted)] = typed
+    assert lines[at:at + len(outcome)] == texts(outcome), "the marks don't give what it should read"
+    return at + above
 
 
-def follow(handout, files, newline):
+def style_of(data):
+    """What an editor keeps without showing it: the byte order mark, and how lines end."""
+    return BOM if data.startswith(BOM.encode()) else "", "\r\n" if b"\r\n" in data else "\n"
+
+
+def follow(handout, files, solution):
+    """No handout can show a new file's style, so that alone is taken from the solution."""
+    places = []
     for step in Handout(handout).steps:
-        name, listings = step["file"], step["listings"]
-        if not listings:
+        name, orders, listings = step["file"], step["orders"], step["listings"]
+        if orders == ["delete"]:
+            assert not listings
             del files[name]
+            places.append((name, 0))
             continue
-        if len(listings) == 1:
+        if orders == ["create"]:
             assert name not in files
-            lines = texts(listings[0], "ins")
+            bom, newline = style_of(solution[name])
+            [rows] = listings
+            lines = texts(rows, "ins")
+            places.append((name, 0))
         else:
-            lines = files[name].decode().split(newline)[:-1]
-            make_edit(lines, *listings)
-        files[name] = "".join(line + newline for line in lines).encode()
+            assert len(orders) == 2 and orders[0] == "find", orders
+            bom, newline = style_of(files[name])
+            lines = files[name].decode().removeprefix(bom).split(newline)[:-1]
+            places.append((name, make_edit(lines, orders[1], *listings)))
+        files[name] = (bom + "".join(line + newline for line in lines)).encode()
+    assert places == sorted(set(places)), "the steps don't go by file name, and from the top down"
 
 
-def take_course(out, newline="\n"):
+def take_course(out):
     """Checks each lesson, and returns the files before the first and after each."""
     stages = []
     for lesson in sorted(p for p in out.iterdir() if p.is_dir()):
@@ -76,7 +127,8 @@ def take_course(out, newline="\n"):
         if not stages:
             stages.append(dict(files))
         assert files == stages[-1], f"{lesson} doesn't start with the last solution"
-        follow(lesson / "handout.html", files, newline)
-        assert files == read_folder(lesson / "solution"), f"{lesson}: the edits give something else"
+        solution = read_folder(lesson / "solution")
+        follow(lesson / "handout.html", files, solution)
+        assert files == solution, f"{lesson}: the edits give something else"
         stages.append(files)
     return stages
