@@ -1,4 +1,5 @@
 // Works out the edits that turn one version of a file into the next. A file is a list of lines.
+import unicode
 
 // One step of a handout: find these lines, and make them read like those.
 pub data Edit {
@@ -28,6 +29,27 @@ spec fn has_one_place(file: [Text], step: Edit) -> Bool {
     }
 }
 
+// The lines that are shown as context are the same on both sides, and what's between them isn't.
+pub spec fn marks_its_change(step: Edit) -> Bool {
+  step.above + step.below <= min(step.find.size, step.replacement.size)
+    and step.find[..step.above] == step.replacement[..step.above]
+    and step.find[step.find.size - step.below..]
+      == step.replacement[step.replacement.size - step.below..]
+    and step.find != step.replacement
+}
+
+// On each side, the context either reaches the file's edge, or has two lines or more, of which the
+// outermost has a letter or a digit.
+spec fn has_enough_context(file: [Text], step: Edit) -> Bool {
+  (step.at == 0 or (step.above >= 2 and step.find.first() is some(top) and has_word(top)))
+    and (step.at + step.find.size == file.size
+      or (step.below >= 2 and step.find.last() is some(bottom) and has_word(bottom)))
+}
+
+spec fn has_word(line: Str) -> Bool {
+  any c in line.chars { unicode.is_letter(c) or c.is_digit() }
+}
+
 spec fn after_edit(file: [Text], step: Edit) -> [Text] {
   if step.at + step.find.size > file.size { return file }
   file[..step.at] + step.replacement + file[step.at + step.find.size..]
@@ -46,17 +68,28 @@ pub spec fn each_has_one_place(file: [Text], edits: [Edit]) -> Bool {
   each_has_one_place(file, earlier) and has_one_place(after_edits(file, earlier), last)
 }
 
+// Each edit marks just what it changes, and shows enough of the file as the pupil has it by then.
+pub spec fn each_has_context(file: [Text], edits: [Edit]) -> Bool {
+  last = edits.last() else return true
+  earlier = edits[..edits.size - 1]
+  each_has_context(file, earlier)
+    and marks_its_change(last)
+    and has_enough_context(after_edits(file, earlier), last)
+}
+
 // Returns an edit for each stretch between anchors that differs, from the top down. The anchors
 // only decide how the work is cut up: poor ones make the edits longer, and never wrong.
 pub fn edits_between(before: [Text], after: [Text], anchors: [Anchor]) -> List<Edit> {
   claim after_edits(before, result) == after
   claim each_has_one_place(before, result)
+  claim each_has_context(before, result)
 
   var edits = List<Edit>(), file = copy before
   var old_done: Size = 0, new_done: Size = 0
   for anchor in anchors {
     invariant file == after[..new_done] + before[old_done..]
     invariant after_edits(before, edits) == file and each_has_one_place(before, edits)
+    invariant each_has_context(before, edits)
 
     is_usable = old_done <= anchor.before < before.size
       and new_done <= anchor.after < after.size
@@ -87,6 +120,10 @@ fn make_edit(edit file: List<Text>, start: Size, end: Size, added: [Text]) -> Ed
     none => file == old file
   }
 
+  claim if result is some(step) {
+    marks_its_change(step) and has_enough_context(old file, step)
+  }
+
   if file[start..end] == added { return none }
 
   (top, bottom) = context_around(file, start, end)
@@ -113,6 +150,8 @@ fn context_around(file: [Text], start: Size, end: Size) -> (Size, Size) {
 
   claim terminates
   claim result.0 <= start and end <= result.1 <= file.size
+  claim result.0 == 0 or (result.0 + 2 <= start and has_word(file[result.0]))
+  claim result.1 == file.size or (result.1 >= end + 2 and has_word(file[result.1 - 1]))
   claim every other in 0..file.size + 1 {
     if other != result.0 { not looks_like(file, other, file[result.0..result.1]) }
   }
@@ -120,6 +159,8 @@ fn context_around(file: [Text], start: Size, end: Size) -> (Size, Size) {
   var top = landmark_above(file, max(start - least_context + 1, 0))
   var bottom = landmark_below(file, min(end + least_context - 1, file.size))
   while is_repeated(file, top, bottom) {
+    invariant top == 0 or (top + 2 <= start and has_word(file[top]))
+    invariant bottom == file.size or (bottom >= end + 2 and has_word(file[bottom - 1]))
     decreases file.size - (bottom - top)
 
     // Long strides keep a file with thousands of equal lines quick.
@@ -133,14 +174,16 @@ fn context_around(file: [Text], start: Size, end: Size) -> (Size, Size) {
 
 // Whether a pupil would recognize the line, unlike a blank one or a lone bracket.
 pub fn is_landmark(line: Str) -> Bool {
-  line.bytes.any(byte => byte.is_letter() or byte.is_digit() or byte >= 0x80)
+  claim result == has_word(line)
+
+  line.chars.any(c => unicode.is_letter(c) or c.is_digit())
 }
 
 // Returns where file[top..] starts once it takes in one more landmark, or else 0.
 fn landmark_above(file: [Text], top: Size) -> Size {
   require top <= file.size
 
-  claim result < top or result == 0
+  claim result == 0 or (result < top and has_word(file[result]))
 
   file[..top].find_last_where(line => is_landmark(line)) else 0
 }
@@ -149,7 +192,7 @@ fn landmark_above(file: [Text], top: Size) -> Size {
 fn landmark_below(file: [Text], bottom: Size) -> Size {
   require bottom <= file.size
 
-  claim result <= file.size and (result > bottom or result == file.size)
+  claim result == file.size or (bottom < result < file.size and has_word(file[result - 1]))
 
   distance = file[bottom..].find_where(line => is_landmark(line)) else return file.size
   bottom + distance + 1

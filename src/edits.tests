@@ -15,6 +15,10 @@ test "context reaches past blank lines and brackets to a line with a word" {
   expect insertion("a|b|}||}||c|d", 4).find == lines("b|}||}||c")
 }
 
+test "a rule, a picture or a no-break space isn't a word, but a letter of any alphabet is" {
+  expect insertion("a|b|───|\u{a0}|🌷|·|é|c", 4).find == lines("b|───|\u{a0}|🌷|·|é")
+}
+
 test "context grows while another place looks the same, whatever its indentation" {
   expect insertion("one|a|b|c|d|two|  a|  b|  c|  d|three", 3).find == lines("one|a|b|c|d|two")
 }

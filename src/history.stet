@@ -1,7 +1,7 @@
 // Follows one annotated file through a course.
 import ./alignment
 import ./course { Course }
-import ./edits { Edit, after_edits, each_has_one_place }
+import ./edits { Edit, after_edits, each_has_context, each_has_one_place }
 import ./plan { Lesson }
 import ./sketch { Line, Source }
 
@@ -13,6 +13,7 @@ pub type Step {
 }
   claim after_edits(@starter, @edits) == @solution
   claim each_has_one_place(@starter, @edits)
+  claim each_has_context(@starter, @edits)
 
 // A file's steps, one for each lesson of a course.
 pub type History { pub readonly source: Source, pub readonly steps: List<Step> }

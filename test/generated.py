@@ -13,7 +13,7 @@ from pupil import take_course
 
 LESSONS = ["a", "b", "c", "d", "ë"]
 LINES = ["x();", "  x();", "\tx(); ", "y();", "}", "}", "", " ", "<b>&amp;'\"</pre>", "één 🌷",
-         "// note", "@@count = 1", "a | b", "/* c */"]
+         "// note", "@@count = 1", "a | b", "/* c */", "// ───"]
 COMMENTS = [("//", ""), ("#", ""), ("--", ""), (";", ""), ("%", ""), ("/*", "*/"), ("<!--", "-->")]
 ENCODINGS = ["utf-16-le", "utf-16-be", "utf-32-le", "utf-32-be"]
 BOM = "\ufeff"
