@@ -1,6 +1,6 @@
 // Reads the annotated program, and says how each of its files looks after any set of lessons.
 import ./encodings
-import ./markers { Marker }
+import ./markers { Marker, Reading }
 import ./mistake { Mistake }
 
 // A file with no markers, such as a picture or a library. Every folder gets it as it is.
@@ -67,19 +67,40 @@ pub fn Source.contents(self, lines: [Text]) -> Text {
 fn parse(name: Str, text: Str, lessons: Set<Text>) -> Source? {
   if not text.contains("@@") { return none }
 
-  unified = encodings.unify_line_endings(text)
-  var parser = Parser {}, is_annotated = false
-  for index, line in unified.lines() {
-    number = index + 1
+  written = encodings.unify_line_endings(text)
+  lines = written.lines()
+  readings = read_lines(name, lines)
+  if readings == lines.map(line => Reading.code(line)) { return none }
+
+  Source {
+    name,
+    lines: code_lines(name, readings, lessons),
+    line_ending: if text.contains("\r\n") { "\r\n" } else { "\n" },
+    has_byte_order_mark: text.starts_with(byte_order_mark),
+  }
+}
+
+fn read_lines(name: Str, lines: [Str]) -> List<Reading> {
+  var readings = List<Reading>()
+  for at, line in lines {
     reading = markers.read_line(line) catch e {
-      fail Mistake { file: name, line: number, message: e.message }
+      fail Mistake { file: name, line: at + 1, message: e.message }
     }
 
-    if reading != :code(line) { is_annotated = true }
+    readings.push(reading)
+  }
+
+  readings
+}
+
+// Works out which lessons bring each line of code, and which take it away.
+fn code_lines(name: Str, file: [Reading], lessons: Set<Text>) -> List<Line> {
+  var parser = Parser {}
+  for at, reading in file {
     match reading {
-      :code(code) => parser.add_line(code, number)
-      :marker(marker) => parser.add_marker(marker, number, lessons) catch e {
-        fail Mistake { file: name, line: number, message: e.message }
+      :code(code) => parser.add_line(code, at + 1)
+      :marker(marker) => parser.add_marker(marker, at + 1, lessons) catch e {
+        fail Mistake { file: name, line: at + 1, message: e.message }
       }
     }
   }
@@ -89,14 +110,7 @@ fn parse(name: Str, text: Str, lessons: Set<Text>) -> Source? {
     fail Mistake { file: name, line: passage.opened_at, message }
   }
 
-  if not is_annotated { return none }
-
-  Source {
-    name,
-    lines: parser.lines,
-    line_ending: if text.contains("\r\n") { "\r\n" } else { "\n" },
-    has_byte_order_mark: text.starts_with(byte_order_mark),
-  }
+  parser.lines
 }
 
 type Passage {
