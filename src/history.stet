@@ -47,7 +47,7 @@ fn version(source: Source, taught: [Lesson]) -> List<Line> {
     }) and every lesson in taught { not line.leaves_with.has(lesson.name) }
   }
 
-  source.lines_after(Set.of(taught.map(lesson => lesson.name)))
+  source.lines_after(taught.map(lesson => lesson.name))
 }
 
 fn texts(lines: [Line]) -> List<Text> { lines.map(line => line.text) }

@@ -1,13 +1,23 @@
 // Reads the annotated program, and says how each of its files looks after any set of lessons.
+part proofs/sketch
+
 import ./encodings
 import ./markers { Marker, Reading }
 import ./mistake { Mistake }
+import ./passages
 
 // A file with no markers, such as a picture or a library. Every folder gets it as it is.
 pub data Asset { name: Text, bytes: List<u8> }
 
 // A file with markers.
-pub data Source { name: Text, lines: List<Line>, line_ending: Text, has_byte_order_mark: Bool }
+pub type Source {
+  pub readonly name: Text,
+  pub readonly readings: ProofOnly<List<Reading>>,  // each line of the teacher's file
+  lines: List<Line>,
+  line_ending: Text,
+  has_byte_order_mark: Bool,
+}
+  claim follow_markers(@lines, @readings, @readings.size)
 
 pub data Line {
   number: Size,  // in the annotated file
@@ -35,22 +45,26 @@ pub fn Sketch.add_file(edit self, name: Str, take bytes: List<u8>, lessons: Set<
 
 // The file's lines once these lessons have been taught, in whatever order. With no lines, the file
 // isn't there.
-pub fn Source.lines_after(self, taught: Set<Text>) -> List<Line> {
+pub fn Source.lines_after(self, taught: [Text]) -> List<Line> {
   claim every line in result { @lines.has(line) and is_due(line, taught) }
   claim if any line in @lines { is_due(line, taught) and not line.text.is_blank() } {
     result == @lines.filter(line => is_due(line, taught))
   }
 
+  claim result.map(line => line.text) == passages.shown(@readings, taught)
+
+  proof due_lines_are_shown(@lines, @readings, taught, @readings.size)
+  known = Set.of(taught)
   lines = @lines.filter(line => {
-    line.arrives_with.all(lesson => taught.has(lesson))
-      and not line.leaves_with.any(lesson => taught.has(lesson))
+    line.arrives_with.all(lesson => known.has(lesson))
+      and not line.leaves_with.any(lesson => known.has(lesson))
   })
 
   // The blank lines between passages don't make a file of their own.
   if lines.all(line => line.text.is_blank()) { [] } else { lines }
 }
 
-spec fn is_due(line: Line, taught: Set<Text>) -> Bool {
+spec fn is_due(line: Line, taught: [Text]) -> Bool {
   (every lesson in line.arrives_with { taught.has(lesson) })
     and every lesson in line.leaves_with { not taught.has(lesson) }
 }
@@ -65,6 +79,11 @@ pub fn Source.contents(self, lines: [Text]) -> Text {
 
 // Returns none if the text has no markers.
 fn parse(name: Str, text: Str, lessons: Set<Text>) -> Source? {
+  claim if succeeds and result is some(source) {
+    source.name == name
+      and are_readings_of(source.readings, encodings.unify_line_endings(text).lines())
+  }
+
   if not text.contains("@@") { return none }
 
   written = encodings.unify_line_endings(text)
@@ -74,15 +93,26 @@ fn parse(name: Str, text: Str, lessons: Set<Text>) -> Source? {
 
   Source {
     name,
+    readings: proof_only(readings),
     lines: code_lines(name, readings, lessons),
     line_ending: if text.contains("\r\n") { "\r\n" } else { "\n" },
     has_byte_order_mark: text.starts_with(byte_order_mark),
   }
 }
 
+spec fn are_readings_of(readings: [Reading], lines: [Str]) -> Bool {
+  readings.size == lines.size and every at, line in lines {
+    markers.read_line(line) returns reading and readings[at] == reading
+  }
+}
+
 fn read_lines(name: Str, lines: [Str]) -> List<Reading> {
+  claim if succeeds { are_readings_of(result, lines) }
+
   var readings = List<Reading>()
   for at, line in lines {
+    invariant are_readings_of(readings, lines[..at])
+
     reading = markers.read_line(line) catch e {
       fail Mistake { file: name, line: at + 1, message: e.message }
     }
@@ -95,10 +125,20 @@ fn read_lines(name: Str, lines: [Str]) -> List<Reading> {
 
 // Works out which lessons bring each line of code, and which take it away.
 fn code_lines(name: Str, file: [Reading], lessons: Set<Text>) -> List<Line> {
+  claim if succeeds { follow_markers(result, file, file.size) }
+
   var parser = Parser {}
   for at, reading in file {
+    invariant are_open(parser.open, file, at)
+    invariant follow_markers(parser.lines, file, at)
+    invariant hold_their_lines(parser.open, parser.lines)
+
     match reading {
-      :code(code) => parser.add_line(code, at + 1)
+      :code(code) => {
+        arrives_with = lessons_that_bring(parser.open)
+        proof open_passages_bring(parser.open, file, at, arrives_with)
+        parser.lines.push(Line { number: at + 1, text: code, arrives_with, leaves_with: [] })
+      }
       :marker(marker) => parser.add_marker(marker, at + 1, lessons) catch e {
         fail Mistake { file: name, line: at + 1, message: e.message }
       }
@@ -118,20 +158,25 @@ type Passage {
   first_line: Size,  // an index in Parser.lines
   added_by: Text?,
   changed_by: List<Text> = [],  // The last of these brings the version that's being read.
+  version_at: Size,             // the number of the line with that version's marker
 }
 
 type Parser { lines: List<Line> = [], open: List<Passage> = [] }
 
 type BadPassage { message: Text }
 
-fn Parser.add_line(edit self, text: Str, number: Size) {
-  var arrives_with = List<Text>()
-  for passage in @open {
-    if passage.added_by is some(lesson) { arrives_with.push(lesson) }
-    if passage.changed_by.last() is some(lesson) { arrives_with.push(lesson) }
+fn lessons_that_bring(open: [Passage]) -> List<Text> {
+  claim are_lessons_of(result, open)
+
+  var lessons = List<Text>()
+  for at, passage in open {
+    invariant are_lessons_of(lessons, open[..at])
+
+    if passage.added_by is some(lesson) { lessons.push(lesson) }
+    if passage.changed_by.last() is some(lesson) { lessons.push(lesson) }
   }
 
-  @lines.push(Line { number, text, arrives_with, leaves_with: [] })
+  lessons
 }
 
 fn Parser.add_marker(edit self, marker: Marker, number: Size, lessons: Set<Text>) {
@@ -140,18 +185,22 @@ fn Parser.add_marker(edit self, marker: Marker, number: Size, lessons: Set<Text>
   }
 
   match marker {
-    :start => @open.push(Passage { opened_at: number, first_line: @lines.size, added_by: none })
-    :add(lesson) =>
-      @open.push(Passage { opened_at: number, first_line: @lines.size, added_by: lesson })
+    :start => @open_passage(number, none)
+    :add(lesson) => @open_passage(number, lesson)
     :change(lesson) => {
       var passage = @take_innermost()
       @retire(passage, lesson)
       passage.changed_by.push(lesson)
+      passage.version_at = number
       @open.push(passage)
     }
     :remove(lesson) => @retire(@take_innermost(), lesson)
     :end => _ = @take_innermost()
   }
+}
+
+fn Parser.open_passage(edit self, number: Size, take added_by: Text?) {
+  @open.push(Passage { opened_at: number, version_at: number, first_line: @lines.size, added_by })
 }
 
 fn Parser.take_innermost(edit self) -> Passage {

@@ -13,7 +13,7 @@ fn annotated(short: Str) -> Text { short.replace("@", "// @@ ").replace(",", "\n
 
 fn shown(short: Str, taught: Str) -> Text {
   source = sketch_of(annotated(short)).sources[0]
-  source.lines_after(names(taught)).map(line => line.text[..]).join(",")
+  source.lines_after(names(taught).keys()).map(line => line.text[..]).join(",")
 }
 
 test "a passage arrives, changes and disappears" {
@@ -49,9 +49,14 @@ test "a file keeps its line endings and its byte order mark" {
   expect source.contents(source.lines.map(line => line.text)) == "\u{feff}x\r\n"
 }
 
+fn is_kept_as_asset(bytes: [u8]) -> Bool {
+  sketch = sketch_of(bytes)
+  sketch.sources.is_empty() and sketch.assets == [Asset { name: "s.js", bytes }]
+}
+
 test "a file with no markers is an asset" {
   bytes = each(concat(["a\r\nb\n@@c"]), concat([""]), [0x89, 0, '\n', '#', '@', '@', 'x', 0xff])
-  expect sketch_of(bytes) == Sketch { assets: [Asset { name: "s.js", bytes }] }
+  expect is_kept_as_asset(bytes)
 }
 
 fn complaint(bytes: [u8]) -> Text {
@@ -86,7 +91,7 @@ test "any sign of a marker is enough to refuse a file in another encoding" {
 
 test "a file in another encoding with no markers is an asset" {
   bytes = in_each_encoding("‘één’\r\n@@count = 1\n// add a\n")
-  expect sketch_of(bytes) == Sketch { assets: [Asset { name: "s.js", bytes }] }
+  expect is_kept_as_asset(bytes)
 }
 
 test "markers in UTF-16 that were appended to a UTF-8 file are refused" {
@@ -99,7 +104,7 @@ test "a picture isn't refused for bytes that happen to look like a marker" {
   var rng = random.new(1)
   noise = List.filled_by(2000, _ => u8(rng.below(256)))
   bytes = concat([noise, each("@@ |", "\n#@@|", "; @@ x"), noise])
-  expect sketch_of(bytes) == Sketch { assets: [Asset { name: "s.js", bytes }] }
+  expect is_kept_as_asset(bytes)
 }
 
 test "each mistake is reported with its line" {
