@@ -2,6 +2,7 @@
 import ./alignment
 import ./course { Course }
 import ./edits { Edit, after_edits, each_has_context, each_has_one_place }
+import ./passages
 import ./plan { Lesson }
 import ./sketch { Line, Source }
 
@@ -19,12 +20,20 @@ pub type Step {
 pub type History { pub readonly source: Source, pub readonly steps: List<Step> }
   claim every at in 1..@steps.size { @steps[at].starter == @steps[at - 1].solution }
 
-pub fn follow(source: Source, course: Course) -> History {
-  claim result.steps.size == course.lessons.size
-  claim every at, step in result.steps {
-    step.starter == texts(version(source, course.lessons[..at]))
-      and step.solution == texts(version(source, course.lessons[..at + 1]))
+// Each step goes from the file as the markers show it before that lesson, to the file after it.
+pub spec fn History.follows(self, source: Source, course: Course) -> Bool {
+  identical(@source, source) and @steps.size == course.lessons.size and every at, step in @steps {
+    step.starter == shown_after(source, course.lessons[..at])
+      and step.solution == shown_after(source, course.lessons[..at + 1])
   }
+}
+
+pub spec fn shown_after(source: Source, taught: [Lesson]) -> [Text] {
+  passages.shown(source.readings, taught.map(lesson => lesson.name))
+}
+
+pub fn follow(source: Source, course: Course) -> History {
+  claim result.follows(source, course)
 
   var steps = List<Step>()
   for at in 0..course.lessons.size {
@@ -46,6 +55,8 @@ fn version(source: Source, taught: [Lesson]) -> List<Line> {
       any lesson in taught { lesson.name == name }
     }) and every lesson in taught { not line.leaves_with.has(lesson.name) }
   }
+
+  claim result.map(line => line.text) == shown_after(source, taught)
 
   source.lines_after(taught.map(lesson => lesson.name))
 }

@@ -32,6 +32,22 @@ const byte_order_mark = "\u{feff}"
 
 // `lessons` are the names that its markers may use.
 pub fn Sketch.add_file(edit self, name: Str, take bytes: List<u8>, lessons: Set<Text>) {
+  spec contents = old bytes
+
+  // The file is added in one way or the other. If it's UTF-8, it's only an asset if it's all code.
+  claim if succeeds and @assets == old @assets {
+    @sources.last() is some(source)
+      and identical(@sources, old @sources + [source])
+      and contents.utf8() is some(text)
+      and source.is_read_from(name, text)
+  }
+
+  claim if succeeds and @assets != old @assets {
+    identical(@sources, old @sources)
+      and @assets == old @assets + [Asset { name, bytes: contents }]
+      and if contents.utf8() is some(text) { has_only_code(text) }
+  }
+
   if encodings.hides_markers(bytes) {
     fail Mistake { file: name, line: none, message: "a file with markers has to be saved as UTF-8" }
   }
@@ -71,17 +87,26 @@ spec fn is_due(line: Line, taught: [Text]) -> Bool {
 
 // Joins lines into a file in this one's style.
 pub fn Source.contents(self, lines: [Text]) -> Text {
+  claim result == @saved_as(lines)
+
   var contents = ""
   if @has_byte_order_mark { contents.add(byte_order_mark) }
   for line in lines { contents.add("{line}{@line_ending}") }
   contents
 }
 
+pub spec fn Source.saved_as(self, lines: [Text]) -> [u8] {
+  (if @has_byte_order_mark { byte_order_mark.bytes } else { [] })
+    + lines.flat_map(line => line.bytes + @line_ending.bytes)
+}
+
 // Returns none if the text has no markers.
 fn parse(name: Str, text: Str, lessons: Set<Text>) -> Source? {
-  claim if succeeds and result is some(source) {
-    source.name == name
-      and are_readings_of(source.readings, encodings.unify_line_endings(text).lines())
+  claim if succeeds {
+    match result {
+      some(source) => source.is_read_from(name, text)
+      none => has_only_code(text)
+    }
   }
 
   if not text.contains("@@") { return none }
@@ -97,6 +122,16 @@ fn parse(name: Str, text: Str, lessons: Set<Text>) -> Source? {
     lines: code_lines(name, readings, lessons),
     line_ending: if text.contains("\r\n") { "\r\n" } else { "\n" },
     has_byte_order_mark: text.starts_with(byte_order_mark),
+  }
+}
+
+spec fn Source.is_read_from(self, name: Str, text: Str) -> Bool {
+  @name == name and are_readings_of(@readings, encodings.unify_line_endings(text).lines())
+}
+
+spec fn has_only_code(text: Str) -> Bool {
+  not text.contains("@@") or every line in encodings.unify_line_endings(text).lines() {
+    markers.read_line(line) returns :code(code) and code == line
   }
 }
 
