@@ -14,7 +14,7 @@ pub data Edit {
 pub data Anchor { before: Size, after: Size }
 
 // A beginner can't be expected to tell two places apart by their indentation.
-spec fn looks_like(file: [Text], at: Int, lines: [Text]) -> Bool {
+pub spec fn looks_like(file: [Text], at: Int, lines: [Text]) -> Bool {
   0 <= at
     and at + lines.size <= file.size
     and every i in 0..lines.size { file[at + i].trim() == lines[i].trim() }
@@ -30,7 +30,7 @@ spec fn has_one_place(file: [Text], step: Edit) -> Bool {
 }
 
 // The lines that are shown as context are the same on both sides, and what's between them isn't.
-pub spec fn marks_its_change(step: Edit) -> Bool {
+spec fn marks_its_change(step: Edit) -> Bool {
   step.above + step.below <= min(step.find.size, step.replacement.size)
     and step.find[..step.above] == step.replacement[..step.above]
     and step.find[step.find.size - step.below..]
@@ -46,7 +46,7 @@ spec fn has_enough_context(file: [Text], step: Edit) -> Bool {
       or (step.below >= 2 and step.find.last() is some(bottom) and has_word(bottom)))
 }
 
-spec fn has_word(line: Str) -> Bool {
+pub spec fn has_word(line: Str) -> Bool {
   any c in line.chars { unicode.is_letter(c) or c.is_digit() }
 }
 
@@ -75,6 +75,15 @@ pub spec fn each_has_context(file: [Text], edits: [Edit]) -> Bool {
   each_has_context(file, earlier)
     and marks_its_change(last)
     and has_enough_context(after_edits(file, earlier), last)
+}
+
+pub proof fn holds_partway(file: [Text], edits: [Edit], count: Size) {
+  require count <= edits.size and each_has_one_place(file, edits) and each_has_context(file, edits)
+
+  claim each_has_one_place(file, edits[..count]) and each_has_context(file, edits[..count])
+  decreases edits.size
+
+  if count < edits.size { holds_partway(file, edits[..edits.size - 1], count) }
 }
 
 // Returns an edit for each stretch between anchors that differs, from the top down. The anchors

@@ -1,8 +1,8 @@
 // Lays out a lesson's edits as one web page, to read on a screen or to print.
 import markup
 import ./course { Course }
-import ./edits { Edit }
-import ./history { History, Step }
+import ./history { History }
+import ./instructions { Change, Instruction }
 import ./phrases { Phrases, phrases_in }
 import ./plan { Plan }
 
@@ -19,10 +19,9 @@ pub fn page(plan: Plan, course: Course, histories: [History], at: Size) -> Html 
 
   var sections = List<Html>()
   for history in histories {
-    step = history.steps[at]
-    for change in step.edits {
+    for instruction in instructions.for_step(history.steps[at]) {
       heading: Html = "<h2>{words.step} {sections.size + 1} <code>{history.source.name}</code></h2>"
-      sections.push("<section>\n{heading}\n{instructions(step, change, words)}\n</section>\n")
+      sections.push("<section>\n{heading}\n{explanation(instruction, words)}\n</section>\n")
     }
   }
 
@@ -57,35 +56,39 @@ fn paragraphs(lines: [Text]) -> List<Html> {
   found
 }
 
-fn instructions(step: Step, change: Edit, words: Phrases) -> Html {
-  if step.solution.is_empty() { return "<p>{words.delete_file}</p>" }
+fn explanation(instruction: Instruction, words: Phrases) -> Html {
+  match instruction {
+    :create_file(lines) => "<p>{words.create_file}</p>\n<pre>\n{rows(0, lines, :added)}</pre>"
+    :delete_file => "<p>{words.delete_file}</p>"
+    :change_lines(change) => {
+      action = if change.removed.is_empty() {
+        words.add
+      } else if change.added.is_empty() {
+        words.remove
+      } else {
+        words.replace
+      }
 
-  outcome = listing(change, change.replacement, :added)
-  if step.starter.is_empty() { return "<p>{words.create_file}</p>\n{outcome}" }
-
-  context = change.above + change.below
-  action = if change.find.size == context {
-    words.add
-  } else if change.replacement.size == context {
-    words.remove
-  } else {
-    words.replace
+      find = listing(change, change.removed, :removed)
+      outcome = listing(change, change.added, :added)
+      "<p>{words.find}</p>\n{find}\n<p>{action}</p>\n{outcome}"
+    }
   }
-
-  "<p>{words.find}</p>\n{listing(change, change.find, :removed)}\n<p>{action}</p>\n{outcome}"
 }
 
 type Mark = context | added | removed
 
-// Shows one side of an edit, numbered as in the pupil's editor, with `mark` on all but its context.
-fn listing(change: Edit, lines: [Text], mark: Mark) -> Html {
-  var rows = List<Html>()
-  for i, line in lines {
-    is_changed = change.above <= i < lines.size - change.below
-    rows.push(row(change.at + i + 1, line, if is_changed { mark } else { :context }))
-  }
+// Shows one side of a change: the marked lines, between the same context as the other side has.
+fn listing(change: Change, marked: [Text], mark: Mark) -> Html {
+  start = change.at + change.above.size
+  above = rows(change.at, change.above, :context)
+  below = rows(start + marked.size, change.below, :context)
+  "<pre>\n{above}{rows(start, marked, mark)}{below}</pre>"
+}
 
-  "<pre>\n{rows}</pre>"
+// The first of the lines has this index. They're numbered from 1, as in the pupil's editor.
+fn rows(at: Int, lines: [Text], mark: Mark) -> List<Html> {
+  List.filled_by(lines.size, i => row(at + i + 1, lines[i], mark))
 }
 
 fn row(number: Int, line: Str, mark: Mark) -> Html {

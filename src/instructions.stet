@@ -1,0 +1,92 @@
+// Decides what a handout tells a pupil to do to a file, apart from the words and the layout.
+import ./edits { Edit, after_edits, has_word, looks_like }
+import ./history { Step }
+
+pub type Instruction = create_file(List<Text>) | delete_file | change_lines(Change)
+
+// The pupil finds `above`, `removed` and `below` in a row, and types `added` in place of `removed`.
+pub data Change {
+  at: Size,  // the index of the first of those lines
+  above: List<Text>,
+  removed: List<Text>,  // marked −
+  added: List<Text>,    // marked +
+  below: List<Text>,
+}
+
+// A pupil who starts with `starter` can follow each instruction in turn, and ends with `solution`.
+pub spec fn lead_to(instructions: [Instruction], starter: [Text], solution: [Text]) -> Bool {
+  can_follow_all(starter, instructions) and after_all(starter, instructions) == solution
+}
+
+spec fn can_follow_all(file: [Text], instructions: [Instruction]) -> Bool {
+  last = instructions.last() else return true
+  earlier = instructions[..instructions.size - 1]
+  can_follow_all(file, earlier) and can_follow(after_all(file, earlier), last)
+}
+
+spec fn after_all(file: [Text], instructions: [Instruction]) -> [Text] {
+  last = instructions.last() else return file
+  after_one(after_all(file, instructions[..instructions.size - 1]), last)
+}
+
+// The pupil only deletes what's marked − and types what's marked +.
+spec fn after_one(file: [Text], instruction: Instruction) -> [Text] {
+  match instruction {
+    :create_file(lines) => lines
+    :delete_file => []
+    :change_lines(change) => {
+      start = change.at + change.above.size
+      if start + change.removed.size > file.size { return file }
+      file[..start] + change.added + file[start + change.removed.size..]
+    }
+  }
+}
+
+spec fn can_follow(file: [Text], instruction: Instruction) -> Bool {
+  match instruction {
+    :create_file(lines) => file.is_empty() and not lines.is_empty()
+    :delete_file => not file.is_empty()
+    :change_lines(change) => change.removed != change.added and is_easy_to_find(file, change)
+  }
+}
+
+spec fn is_easy_to_find(file: [Text], change: Change) -> Bool {
+  find = change.above + change.removed + change.below
+  end = change.at + find.size
+  end <= file.size
+    and file[change.at..end] == find
+    and (every other in 0..file.size + 1 {
+      other == change.at or not looks_like(file, other, find)
+    })
+    and (change.at == 0 or (change.above.size >= 2 and has_word(change.above[0])))
+    and (end == file.size
+      or (change.below.size >= 2 and has_word(change.below[change.below.size - 1])))
+}
+
+pub fn for_step(step: Step) -> List<Instruction> {
+  claim lead_to(result, step.starter, step.solution)
+
+  if step.starter == step.solution { return [] }
+  if step.starter.is_empty() { return [:create_file(step.solution)] }
+  if step.solution.is_empty() { return [:delete_file] }
+
+  var instructions = List<Instruction>()
+  for at, each_edit in step.edits {
+    invariant lead_to(instructions, step.starter, after_edits(step.starter, step.edits[..at]))
+
+    proof edits.holds_partway(step.starter, step.edits, at + 1)
+    instructions.push(:change_lines(split_up(each_edit)))
+  }
+
+  instructions
+}
+
+fn split_up(whole: Edit) -> Change {
+  Change {
+    at: whole.at,
+    above: whole.find[..whole.above],
+    removed: whole.find[whole.above..whole.find.size - whole.below],
+    added: whole.replacement[whole.above..whole.replacement.size - whole.below],
+    below: whole.find[whole.find.size - whole.below..],
+  }
+}
