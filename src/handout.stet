@@ -1,15 +1,17 @@
 // Lays out a lesson's edits as one web page, to read on a screen or to print.
 import markup
 import ./course { Course }
-import ./history { History }
 import ./instructions { Change, Instruction }
 import ./phrases { Phrases, phrases_in }
 import ./plan { Plan }
 
 const style: Html = embed "style.html"
 
+// What a lesson has a pupil do to one file.
+pub data FileWork { name: Text, instructions: List<Instruction> }
+
 // The handout for the course's lesson at this index.
-pub fn page(plan: Plan, course: Course, histories: [History], at: Size) -> Html {
+pub fn page(plan: Plan, course: Course, at: Size, files: [FileWork]) -> Html {
   require at < course.lessons.size
 
   lesson = course.lessons[at]
@@ -18,9 +20,9 @@ pub fn page(plan: Plan, course: Course, histories: [History], at: Size) -> Html 
   workshop = if plan.title is some(title) { "{title} · " } else { "" }
 
   var sections = List<Html>()
-  for history in histories {
-    for instruction in instructions.for_step(history.steps[at]) {
-      heading: Html = "<h2>{words.step} {sections.size + 1} <code>{history.source.name}</code></h2>"
+  for file in files {
+    for instruction in file.instructions {
+      heading: Html = "<h2>{words.step} {sections.size + 1} <code>{file.name}</code></h2>"
       sections.push("<section>\n{heading}\n{explanation(instruction, words)}\n</section>\n")
     }
   }

@@ -10,7 +10,9 @@ fn handout_for(short: Str, settings: Str = "") -> Text {
   var sketch = Sketch {}
   text = short.replace("@", "// @@ ").replace(",", "\n")
   sketch.add_file("s.js", text.bytes, Set.of(parsed.lessons.keys()))
-  page(parsed, chosen, [history.follow(sketch.sources[0], chosen)], 1).into_text()
+  step = history.follow(sketch.sources[0], chosen).steps[1]
+  work = FileWork { name: "s.js", instructions: instructions.for_step(step) }
+  page(parsed, chosen, 1, [work]).into_text()
 }
 
 test "a step shows the lines to find and what they become, numbered and escaped" {

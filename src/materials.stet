@@ -1,15 +1,21 @@
 // Decides what's in a course's folder, and what it's all called.
 import unicode
 import ./course { Course }
-import ./handout
-import ./history { History }
+import ./handout { FileWork }
+import ./history { History, shown_after }
+import ./instructions
+import ./plan { Lesson }
 import ./workshop { Workshop }
 
 pub type Materials { workshop: read Workshop, course: Course, histories: List<History> }
+  claim @histories.size == @workshop.sketch.sources.size
+  claim every i, source in @workshop.sketch.sources { @histories[i].follows(source, @course) }
 
 type Stage = starter | solution
 
 pub fn Materials.new(workshop: Workshop, take course: Course) -> Materials {
+  claim identical(result.workshop, workshop) and result.course == old course
+
   histories = workshop.sketch.sources.map(source => history.follow(source, course))
   Materials { workshop, course, histories }
 }
@@ -44,12 +50,18 @@ pub fn Materials.folders(self) -> List<Text> {
 
 // Passes on each file's name and contents, one at a time, since there may be many large pictures.
 pub fn Materials.each_file<E>(self, add: fn(Str, [u8]) fails E) {
+  // Whatever is passed on belongs to the lesson in whose folder it goes.
+  claim before pass_on(name, bytes, _) {
+    any at in 0..@course.lessons.size { @belongs_to(at, name, bytes) }
+  } except [add]
+
   for at in 0..@course.lessons.size {
     lesson = @lesson_folder(at)
-    add("{lesson}/handout.html", handout.page(@workshop.plan, @course, @histories, at).text())
+    page = handout.page(@workshop.plan, @course, at, @work(at))
+    pass_on("{lesson}/handout.html", page.text(), add)
     for stage in Stage.all {
       folder = "{lesson}/{stage.name}"
-      for asset in @workshop.sketch.assets { add("{folder}/{asset.name}", asset.bytes) }
+      for asset in @workshop.sketch.assets { pass_on("{folder}/{asset.name}", asset.bytes, add) }
       for file in @histories {
         lines = match stage {
           :starter => file.steps[at].starter
@@ -57,9 +69,56 @@ pub fn Materials.each_file<E>(self, add: fn(Str, [u8]) fails E) {
         }
 
         if not lines.is_empty() {
-          add("{folder}/{file.source.name}", file.source.contents(lines))
+          pass_on("{folder}/{file.source.name}", file.source.contents(lines), add)
         }
       }
     }
   }
+}
+
+// A claim can name this function's calls, and not a parameter's.
+fn pass_on<E>(name: Str, bytes: [u8], add: fn(Str, [u8]) fails E) { add(name, bytes) }
+
+spec fn Materials.belongs_to(self, at: Size, name: [u8], bytes: [u8]) -> Bool {
+  lesson = @lesson_folder(at)
+  (name == "{lesson}/handout.html"
+      and bytes == handout.page(@workshop.plan, @course, at, @work(at)).text())
+    or @is_in_program(name, bytes, "{lesson}/starter", @course.lessons[..at])
+    or @is_in_program(name, bytes, "{lesson}/solution", @course.lessons[..at + 1])
+}
+
+// It's an asset, or a file as the markers show it after these lessons.
+spec fn Materials.is_in_program(
+  self,
+  name: [u8],
+  bytes: [u8],
+  folder: [u8],
+  taught: [Lesson],
+) -> Bool {
+  (any asset in @workshop.sketch.assets {
+    name == folder + "/" + asset.name and bytes == asset.bytes
+  })
+    or any source in @workshop.sketch.sources {
+      lines = shown_after(source, taught)
+      name == folder + "/" + source.name and lines.size > 0 and bytes == source.saved_as(lines)
+    }
+}
+
+// What this lesson's handout has a pupil do.
+fn Materials.work(self, at: Size) -> List<FileWork> {
+  require at < @course.lessons.size
+
+  claim result.size == @workshop.sketch.sources.size
+  claim every i, source in @workshop.sketch.sources {
+    result[i].name == source.name
+      and instructions.lead_to(
+        result[i].instructions,
+        shown_after(source, @course.lessons[..at]),
+        shown_after(source, @course.lessons[..at + 1]),
+      )
+  }
+
+  @histories.map(file => {
+    FileWork { name: file.source.name, instructions: instructions.for_step(file.steps[at]) }
+  })
 }
