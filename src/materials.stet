@@ -55,23 +55,55 @@ pub fn Materials.each_file<E>(self, add: fn(Str, [u8]) fails E) {
     any at in 0..@course.lessons.size { @belongs_to(at, name, bytes) }
   } except [add]
 
+  // No lesson goes without its handout, or a file of its starter or its solution.
+  claim if succeeds {
+    every at in 0..@course.lessons.size { @is_complete(at) }
+  } except [add]
+
   for at in 0..@course.lessons.size {
+    invariant every earlier in 0..at { @is_complete(earlier) }
+
     lesson = @lesson_folder(at)
     page = handout.page(@workshop.plan, @course, at, @work(at))
     pass_on("{lesson}/handout.html", page.text(), add)
-    for stage in Stage.all {
-      folder = "{lesson}/{stage.name}"
-      for asset in @workshop.sketch.assets { pass_on("{folder}/{asset.name}", asset.bytes, add) }
-      for file in @histories {
-        lines = match stage {
-          :starter => file.steps[at].starter
-          :solution => file.steps[at].solution
-        }
+    @pass_on_program("{lesson}/starter", at, :starter, add)
+    @pass_on_program("{lesson}/solution", at, :solution, add)
+  }
+}
 
-        if not lines.is_empty() {
-          pass_on("{folder}/{file.source.name}", file.source.contents(lines), add)
-        }
-      }
+fn Materials.pass_on_program<E>(
+  self,
+  folder: Str,
+  at: Size,
+  stage: Stage,
+  add: fn(Str, [u8]) fails E,
+) {
+  require at < @course.lessons.size
+
+  spec taught = @course.lessons[..if stage is :starter { at } else { at + 1 }]
+  claim if succeeds { @has_program(folder, taught) } except [add]
+
+  for done, asset in @workshop.sketch.assets {
+    invariant every i in 0..done {
+      was_passed_on(folder + "/" + @workshop.sketch.assets[i].name)
+    }
+
+    pass_on("{folder}/{asset.name}", asset.bytes, add)
+  }
+
+  for done, file in @histories {
+    invariant every asset in @workshop.sketch.assets { was_passed_on(folder + "/" + asset.name) }
+    invariant every source in @workshop.sketch.sources[..done] {
+      shown_after(source, taught).is_empty() or was_passed_on(folder + "/" + source.name)
+    }
+
+    lines = match stage {
+      :starter => file.steps[at].starter
+      :solution => file.steps[at].solution
+    }
+
+    if not lines.is_empty() {
+      pass_on("{folder}/{file.source.name}", file.source.contents(lines), add)
     }
   }
 }
@@ -102,6 +134,24 @@ spec fn Materials.is_in_program(
       lines = shown_after(source, taught)
       name == folder + "/" + source.name and lines.size > 0 and bytes == source.saved_as(lines)
     }
+}
+
+spec fn Materials.is_complete(self, at: Size) -> Bool {
+  lesson = @lesson_folder(at)
+  was_passed_on("{lesson}/handout.html")
+    and @has_program("{lesson}/starter", @course.lessons[..at])
+    and @has_program("{lesson}/solution", @course.lessons[..at + 1])
+}
+
+spec fn Materials.has_program(self, folder: [u8], taught: [Lesson]) -> Bool {
+  (every asset in @workshop.sketch.assets { was_passed_on(folder + "/" + asset.name) })
+    and every source in @workshop.sketch.sources {
+      shown_after(source, taught).is_empty() or was_passed_on(folder + "/" + source.name)
+    }
+}
+
+spec fn was_passed_on(path: [u8]) -> Bool {
+  any pass_on(name, _, _) returned _ { name == path }
 }
 
 // What this lesson's handout has a pupil do.
