@@ -6,7 +6,7 @@ import ./plan { Lesson, Outline }
 pub type Course { pub readonly name: Text, pub readonly lessons: List<Lesson> }
   claim needs_come_first(@lessons)
 
-spec fn needs_come_first(lessons: [Lesson]) -> Bool {
+pub spec fn needs_come_first(lessons: [Lesson]) -> Bool {
   every at, lesson in lessons {
     every need in lesson.needs {
       any earlier in 0..at { lessons[earlier].name == need }

@@ -1,5 +1,6 @@
 // Reads lessons.txt, which lists the lessons, what each one needs, and the courses.
 import unicode
+import ./encodings
 import ./mistake { Mistake }
 
 pub const file_name = "lessons.txt"
@@ -16,18 +17,24 @@ pub data Lesson {
 // A course as the teacher wrote it, which may still skip a needed lesson.
 pub data Outline { name: Text, line: Size, lessons: List<Lesson> }
 
-pub data Plan {
-  title: Text? = none,
-  language: Language? = none,
-  lessons: Map<Text, Lesson> = Map(),
-  courses: Map<Text, Outline> = Map(),
+pub type Plan {
+  pub readonly title: Text? = none,
+  pub readonly language: Language? = none,
+  pub readonly lessons: Map<Text, Lesson> = Map(),
+  pub readonly courses: Map<Text, Outline> = Map(),
 }
+  claim every name, lesson in @lessons { lesson.name == name }
+  // A course has copies of its lessons. None is out of date, which could hide one of its needs.
+  claim every _, outline in @courses {
+    every lesson in outline.lessons { @lessons.get(lesson.name) == lesson }
+  }
 
 type BadLine { message: Text }
 
 pub fn parse(text: Str) -> Plan {
   var plan = Plan {}
-  for index, line in text.lines() {
+  written = encodings.unify_line_endings(text)
+  for index, line in written.lines() {
     plan.add_line(line.trim(), index + 1) catch e {
       fail Mistake { file: file_name, line: index + 1, message: e.message }
     }

@@ -27,6 +27,16 @@ test "a plan may come from Notepad" {
   expect parse("\u{feff}lesson a: A\r\ncourse c: a\r\n").lessons["a"].title == "A"
 }
 
+test "a lone CR ends a line, so that a need isn't taken for a part of the title" {
+  lesson = parse("lesson a: A\nlesson b: B\r  needs: a\ncourse c: b").lessons["b"]
+  expect lesson == Lesson { name: "b", title: "B", needs: ["a"] }
+}
+
+test "a lesson's needs may be on several lines" {
+  plan = parse("lesson a: A\nlesson b: B\nlesson c: C\nneeds: a\n> Hi\nneeds: b a\ncourse x: c")
+  expect plan.courses["x"].lessons[0].needs == ["a", "b"]
+}
+
 fn complaint(text: Str) -> Text {
   _ = parse(text) catch e { return "{e}" }
   "accepted"

@@ -31,6 +31,13 @@ pub fn load(folder: Path) -> Workshop {
 fn is_hidden(name: Str) -> Bool { name.starts_with(".") or name.contains("/.") }
 
 pub fn Workshop.course_named(self, name: Str) -> Course {
+  // It's the course that was asked for, and no other course's needs can get it refused.
+  claim match @plan.courses.get(name) {
+    some(outline) => succeeds == course.needs_come_first(outline.lessons)
+      and if succeeds { result.lessons == outline.lessons }
+    none => fails
+  }
+
   outline = @plan.courses.get(name) else {
     message = "there's no course `{name}`. The courses are: {@plan.courses.keys().join(", ")}"
     fail Mistake { file: plan.file_name, line: none, message }
