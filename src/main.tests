@@ -157,6 +157,42 @@ test "a build that would lose a changed or added file is refused" with scenarios
   })
 }
 
+test "a file isn't discarded for being like a built file, the record or litter" with scenarios {
+  with_sketch(() => {
+    expect run_command("build in long out").exit_code == 0
+    built = read_file("out/01-circle/starter/sketch.js") else panic("it was built")
+    name = each("01-circle/starter/copy.js", "01-circle/.unfold", "my Thumbs.db", "Thumbs.db/mine")
+    write_file("out/{name}", built)
+    expect run_command("build in short out").exit_code == 2
+    expect read_file("out/{name}") == built
+  })
+}
+
+test "a build whose record has been emptied isn't replaced" with scenarios {
+  with_sketch(() => {
+    expect run_command("build in long out").exit_code == 0
+    write_file("out/.unfold", "")
+    expect run_command("build in short out").exit_code == 2
+    expect read_file("out/02-colour/handout.html") is not none
+  })
+}
+
+test "a mistake in the sketch leaves the earlier build as it was" with scenarios {
+  with_sketch(() => {
+    expect run_command("build in long out").exit_code == 0
+    write_file("in/z.js", "y // @@ | z\n")
+    expect run_command("build in short out").exit_code == 1
+    expect read_file("out/02-colour/handout.html") is not none
+    expect read_file("out/01-circle/starter/z.js") is none
+  })
+}
+
+test "a wrong command line, or an OUT in a missing folder, exits with 2" with scenarios {
+  with_sketch(() => {
+    expect run_command(each("build in short", "unfold in", "build in short no/out")).exit_code == 2
+  })
+}
+
 test "a folder that no build made isn't replaced" with scenarios {
   with_sketch(() => {
     write_file("work/sketch/lessons.txt", lessons)

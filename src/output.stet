@@ -52,18 +52,38 @@ pub fn save(materials: Materials, sketch: Path, out: Path) {
 
 // Fails if there's a file in the folder that a build didn't write, or that has changed since.
 fn check_replaceable(out: Path) {
+  claim if succeeds {
+    io.exists(out) returned false or any io.walk(folder, _, _) returned entries {
+      folder == out and every entry in entries { can_be_spared(entry) }
+    }
+  }
+
   if not io.exists(out) { return }
 
   entries = io.walk(out, _ => true)
   record = io.read_text("{out}/{record_name}") catch io.Error { reason: :missing, .. } { "" }
   written = Set.of(record.lines().map(line => "{line}"))
-  for entry in entries {
+  for at, entry in entries {
+    invariant every earlier in entries[..at] { can_be_spared(earlier) }
+
     if entry.stat.kind is :folder or entry.name == record_name or is_litter(entry.name) { continue }
     if entry.stat.kind is not :file
         or not written.has(fingerprint(entry.name, io.read(entry.path))) {
       fail Refusal.would_lose("{out}/{entry.name}")
     }
   }
+}
+
+// It holds nothing, or it has been read, and the record has that name with those contents.
+spec fn can_be_spared(entry: io.WalkEntry) -> Bool {
+  entry.stat.kind is :folder
+    or entry.name == record_name
+    or is_litter(entry.name)
+    or (entry.stat.kind is :file and any io.read(path, _) returned bytes {
+      path == entry.path and any io.read_text(_, _) returned record {
+        record.lines().has(fingerprint(entry.name, bytes))
+      }
+    })
 }
 
 fn is_litter(name: Str) -> Bool {
