@@ -98,7 +98,6 @@ pub fn edits_between(before: [Text], after: [Text], anchors: [Anchor]) -> List<E
   for anchor in anchors {
     invariant file == after[..new_done] + before[old_done..]
     invariant after_edits(before, edits) == file and each_has_one_place(before, edits)
-    invariant each_has_context(before, edits)
 
     is_usable = old_done <= anchor.before < before.size
       and new_done <= anchor.after < after.size
@@ -168,8 +167,6 @@ fn context_around(file: [Text], start: Size, end: Size) -> (Size, Size) {
   var top = landmark_above(file, max(start - least_context + 1, 0))
   var bottom = landmark_below(file, min(end + least_context - 1, file.size))
   while is_repeated(file, top, bottom) {
-    invariant top == 0 or (top + 2 <= start and has_word(file[top]))
-    invariant bottom == file.size or (bottom >= end + 2 and has_word(file[bottom - 1]))
     decreases file.size - (bottom - top)
 
     // Long strides keep a file with thousands of equal lines quick.

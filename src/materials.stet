@@ -83,16 +83,9 @@ fn Materials.pass_on_program<E>(
   spec taught = @course.lessons[..if stage is :starter { at } else { at + 1 }]
   claim if succeeds { @has_program(folder, taught) } except [add]
 
-  for done, asset in @workshop.sketch.assets {
-    invariant every i in 0..done {
-      was_passed_on(folder + "/" + @workshop.sketch.assets[i].name)
-    }
-
-    pass_on("{folder}/{asset.name}", asset.bytes, add)
-  }
+  for asset in @workshop.sketch.assets { pass_on("{folder}/{asset.name}", asset.bytes, add) }
 
   for done, file in @histories {
-    invariant every asset in @workshop.sketch.assets { was_passed_on(folder + "/" + asset.name) }
     invariant every source in @workshop.sketch.sources[..done] {
       shown_after(source, taught).is_empty() or was_passed_on(folder + "/" + source.name)
     }

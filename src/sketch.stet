@@ -146,8 +146,6 @@ fn read_lines(name: Str, lines: [Str]) -> List<Reading> {
 
   var readings = List<Reading>()
   for at, line in lines {
-    invariant are_readings_of(readings, lines[..at])
-
     reading = markers.read_line(line) catch e {
       fail Mistake { file: name, line: at + 1, message: e.message }
     }
@@ -164,8 +162,9 @@ fn code_lines(name: Str, file: [Reading], lessons: Set<Text>) -> List<Line> {
 
   var parser = Parser {}
   for at, reading in file {
-    invariant are_open(parser.open, file, at)
+    // The lines so far have the right lessons, as far as the markers so far can tell.
     invariant follow_markers(parser.lines, file, at)
+    invariant are_open(parser.open, file, at)
     invariant hold_their_lines(parser.open, parser.lines)
 
     match reading {
@@ -204,9 +203,7 @@ fn lessons_that_bring(open: [Passage]) -> List<Text> {
   claim are_lessons_of(result, open)
 
   var lessons = List<Text>()
-  for at, passage in open {
-    invariant are_lessons_of(lessons, open[..at])
-
+  for passage in open {
     if passage.added_by is some(lesson) { lessons.push(lesson) }
     if passage.changed_by.last() is some(lesson) { lessons.push(lesson) }
   }

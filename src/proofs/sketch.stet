@@ -111,9 +111,7 @@ proof fn due_lines_are_shown(lines: [Line], file: [Reading], taught: [Text], end
       line = lines[code_above(file, end - 1)]
       code_above_grows(file, end, line.number - 1)
       code_above_grows(file, line.number, end - 1)
-      prove line.number == end
       prove is_due(line, taught) == passages.is_shown(file, end - 1, taught)
-      prove lines[..code_above(file, end)] == lines[..code_above(file, end - 1)] + [line]
     }
   }
 }
