@@ -25,8 +25,8 @@ pub fn hides_markers(bytes: [u8]) -> Bool {
 
   // It may still be text, as in a mix of encodings. But a large picture will have `@@ |` somewhere
   // by chance, so here only a flawless marker counts.
-  ascii = unify_line_endings(bytes.filter(byte => 0 < byte < 0x80).utf8_lossy())
-  ascii.lines().any(line => (read_line(line) is :marker(_)) catch _ { false })
+  ascii = bytes.filter(byte => 0 < byte < 0x80).utf8_lossy()
+  ascii.split_in(ascii_set("\r\n")).any(line => (read_line(line) is :marker(_)) catch _ { false })
 }
 
 fn is_plain_code(line: Str) -> Bool {
@@ -39,6 +39,8 @@ fn Encoding.read_text(self, bytes: [u8]) -> Text? {
   var text = ""
   for unit in bytes.chunks(@unit_size) {
     byte = unit.get(@ascii_at) else break
+    if unit.size == 4 and not unit.has(0) { return none }  // No character is that large.
+
     is_ascii = byte < 0x80 and unit.sum(each_byte => Int(each_byte)) == byte
     if not is_ascii {
       text.add("ë")

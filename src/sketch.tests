@@ -96,7 +96,8 @@ test "a file in another encoding with no markers is an asset" {
 
 test "markers in UTF-16 that were appended to a UTF-8 file are refused" {
   first = annotated(each("x,", "@add b,x,@end,"))
-  bytes = first.bytes + annotated("@add a,x,@end").bytes.flat_map(byte => [byte, 0])
+  appended = annotated("@add a,x,@end").replace("\n", each("\n", "\r\n", "\r"))
+  bytes = first.bytes + appended.bytes.flat_map(byte => [byte, 0])
   expect complaint(bytes) == "s.js: a file with markers has to be saved as UTF-8"
 }
 
