@@ -35,9 +35,11 @@
 - A file with markers has to be UTF-8 with no zero bytes, or it's refused. In one that isn't text in
   any encoding, such as a picture, only a flawless marker counts, and `@@ |` doesn't.
 - A marker that's mistyped, after code or in an unknown kind of comment is refused, and so is one
-  after `@@ |`. These pass as code, since programs have them too: a single @, and outside the known
-  kinds of comment, `@@start`, `@@end` or `@@|x` with no space, or `@@` and some other word.
+  after `@@ |`. Programs have @ too, so a marker with a single @ passes as code. So may one with two
+  slips at once, as in `' @@ ad a`, or with no spaces in an unknown comment, as in `'@@end`.
 - A `@@ |` line loses the spaces at its end.
+- A lone CR ends a line, in lessons.txt too. A handout doesn't show a new file's line endings or
+  byte order mark, so in those a pupil's file may differ from the solution.
 - Names that begin with a dot, empty folders and permissions aren't copied. A link is refused.
 - `build` ignores missing needs in other courses. `check` reports them for every course.
 - OUT has to be outside SKETCH, in a folder that exists. A build lists what it wrote in OUT/.unfold.

@@ -69,23 +69,37 @@ folder named after it, so keep that folder inside SKETCH, beside `lessons.txt`.
 
 ## What's proved, and what's only tested
 
-Proved, for all inputs:
-- Making a lesson's edits in order turns each file's starter lines into exactly its solution lines,
-  and those are the next lesson's starter lines.
-- The lines that an edit says to find are in exactly one place in the file at that point, even if
-  you ignore indentation.
+The proofs start once each line has been read as code or as a marker, and the plan as lessons and
+needs. They stop at a handout's list of steps, and at the names and bytes that are handed over to be
+saved. Between those, for all inputs that are accepted:
+- A lesson's starter has exactly the lines that the markers show after the earlier lessons, and its
+  solution those that they show after this one, which is the next starter. So a line is never there
+  before the lessons that bring it, or after one that takes it away. src/passages.stet defines that.
+- Every lesson gets a handout, each file that its starter and its solution should have, and nothing
+  else. The handout is made from that lesson's own steps.
+- A pupil who does those steps in order, typing only what's marked + and deleting only what's
+  marked −, turns the starter's lines into exactly the solution's. A step's unmarked lines are the
+  same on both sides.
+- The lines that a step says to find are in exactly one place in the file at that point, even if
+  you ignore indentation. Above and below the change they reach the file's edge, or else are at
+  least two, out to one with a letter or a digit.
+- A line with `@@ |`, `@@ add `, `@@ change ` or `@@ remove ` in it is never read as code that still
+  has those. A UTF-8 file is only copied whole if every line of it reads as plain code.
 - A course is approved if, and only if, every lesson comes after all that it needs. Then no longer
   chain of needs is broken either.
-- A line is never there before the lessons that bring it, or after one that takes it away.
-- Nothing is written except by saving OUT as a whole, after the check for your own work has passed.
+- Nothing is written except by saving OUT as a whole. Before that, each file that was found there
+  has been matched with the last build's record, apart from the record and file managers' litter.
 
 Only tested:
-- Reading the plan and the markers, which says what each lesson needs and which lessons a line
-  belongs to, and turning lines and edits into files and handouts. A script reads the built
-  handouts and follows them as a pupil would, on the example and on random workshops, which it also
-  compares with a plain model.
-- That edits are small and keep to your passages.
-- That the check for your own work finds it, and that a crash, a full disk or a second build at the
-  same time leaves a whole course. A file that you save in OUT while a build is running isn't noticed.
+- Reading the plan, finding the sketch's files, and telling which marker a line is. That a sound
+  sketch is accepted, and that other faulty markers, or markers in another encoding, are refused.
+- Turning steps into HTML, with its words and line numbers, naming a lesson's folder, choosing a
+  file's line endings and byte order mark, and writing the files. A script reads the built handouts
+  and follows them as a pupil would, on the example and on random workshops. It also compares those
+  with a plain model, and gives each a slip that has to be refused.
+- That edits are small, keep to your passages and go from the top down.
+- That the record's fingerprints tell your work from a build's, what counts as litter, and that a
+  crash, a full disk or a second build at the same time leaves a whole course.
 
-Nothing checks that a lesson's program runs, since `unfold` doesn't know its language.
+A file that you save in OUT while a build is running isn't noticed, and may be lost. Nothing checks
+that a lesson's program runs, since `unfold` doesn't know its language.
