@@ -97,6 +97,7 @@ Only tested:
   file's line endings and byte order mark, and writing the files. A script reads the built handouts
   and follows them as a pupil would, on the example and on random workshops. It also compares those
   with a plain model, and gives each a slip that has to be refused.
+- That the commands hand these parts the sketch and the course that you named, and their exit codes.
 - That edits are small, keep to your passages and go from the top down.
 - That the record's fingerprints tell your work from a build's, what counts as litter, and that a
   crash, a full disk or a second build at the same time leaves a whole course.

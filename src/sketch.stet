@@ -173,8 +173,15 @@ fn code_lines(name: Str, file: [Reading], lessons: Set<Text>) -> List<Line> {
         proof open_passages_bring(parser.open, file, at, arrives_with)
         parser.lines.push(Line { number: at + 1, text: code, arrives_with, leaves_with: [] })
       }
-      :marker(marker) => parser.add_marker(marker, at + 1, lessons) catch e {
-        fail Mistake { file: name, line: at + 1, message: e.message }
+      :marker(marker) => {
+        parser.add_marker(marker, at + 1, lessons) catch e {
+          fail Mistake { file: name, line: at + 1, message: e.message }
+        }
+
+        // Proving this part of the invariant by itself keeps the search short.
+        prove every line in parser.lines {
+          leaves_as_marked(line.leaves_with, file, line.number - 1, at + 1)
+        }
       }
     }
   }
