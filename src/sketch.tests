@@ -126,3 +126,24 @@ test "each mistake is reported with its line" {
     expect complaint(annotated(text)).first_bytes(start.size) == start
   }
 }
+
+// Lesson b's answer, held back only by this line.
+fn with_change_marker(line: Str) -> Text { "// @@ add a\n// @@ | old\n{line}\nanswer\n// @@ end\n" }
+
+test "a marker with one @ is refused" {
+  line =
+    each("// @ change b", "#@change b", "x; /* @Change b*/", "<!-- @ @ change b-->", "// @ | x")
+  expect complaint(with_change_marker(line)).starts_with("s.js:3: this looks like a marker")
+}
+
+test "a marker that names a lesson is refused with two slips too" {
+  line = each("' @@ chnage b", "x; //@@chnage b", "// @@@ Change b", "/// @@wijzig b")
+  expect complaint(with_change_marker(line)).starts_with("s.js:3: this looks like a marker")
+}
+
+test "a file in which every marker has one @ isn't handed out whole" {
+  expect complaint("x\n// @add b\nanswer\n// @end\n")
+    .starts_with("s.js:2: this looks like a marker")
+  expect complaint(in_each_encoding("// @add b\nanswer\n// @end\n"))
+    == "s.js: a file with markers has to be saved as UTF-8"
+}
