@@ -147,3 +147,58 @@ test "a file in which every marker has one @ isn't handed out whole" {
   expect complaint(in_each_encoding("// @add b\nanswer\n// @end\n"))
     == "s.js: a file with markers has to be saved as UTF-8"
 }
+
+// What pupils get after each lesson, apart from indentation, or none if the file is refused.
+fn stages_of(text: Str) -> List<List<Text>>? {
+  sketch = sketch_of(text) catch _ { return none }
+  ["", "a", "a b", "a b c"].map(taught => {
+    sketch.sources[0].lines_after(names(taught).keys()).map(line => "{line.text.trim()}")
+  })
+}
+
+// The text with a key missed, hit twice, hit too late or shifted, or with a stray space.
+fn slips_of(text: Str) -> List<Text> {
+  var slips = List<Text>()
+  for at in 0..text.size {
+    key = text[at..at + 1]
+    rest = text[at + 1..]
+    late = "{rest.first_bytes(1)}{key}{rest[min(1, rest.size)..]}"
+    for ending in [
+      "{rest}",
+      "{key}{key}{rest}",
+      late,
+      "{key.upper_ascii()}{rest}",
+      " {key}{rest}",
+    ] {
+      slips.push("{text[..at]}{ending}")
+    }
+  }
+
+  slips
+}
+
+test "no slip of the finger in a marker changes what pupils get without a refusal" {
+  (opener, closer) = each(("//", ""), ("#", ""), ("--", ""), ("/*", " */"), ("<!--", " -->"))
+  gap = each(" ", "")
+  file = annotated("@start,@| old,@change a,one,@add b,two,@end,@remove c,last")
+  lines = file.lines().map(line => {
+    if line.strip_prefix("// @@ ") is some(words) {
+      "{opener}{gap}@@{gap}{words}{closer}"
+    } else {
+      "{line}"
+    }
+  })
+
+  meant = stages_of(lines.join("\n"))
+  expect meant is not none
+  for at, line in lines {
+    if not line.contains("@@") { continue }
+
+    end = line.find('|') else line.size  // What follows is the teacher's code.
+    for slip in slips_of(line[..end]) {
+      typed = "{slip}{line[end..]}"
+      stages = stages_of((lines[..at] + [typed] + lines[at + 1..]).join("\n"))
+      if stages is not none { expect (typed, stages) == (typed, meant) }
+    }
+  }
+}
