@@ -35,8 +35,8 @@
 - A file with markers has to be UTF-8 with no zero bytes, or it's refused. In one that isn't text in
   any encoding, such as a picture, only a flawless marker counts, and `@@ |` doesn't.
 - A marker that's mistyped, after code or in an unknown kind of comment is refused, and so is one
-  after `@@ |`. Programs have @ too, so a marker with a single @ passes as code. So may one with two
-  slips at once, as in `' @@ ad a`, or with no spaces in an unknown comment, as in `'@@end`.
+  after `@@ |`. So is a comment with one @ that goes on as a marker does, with a lesson's name or,
+  in a file with markers, a |. A line with no @ is code, and one with several slips may be.
 - A `@@ |` line loses the spaces at its end.
 - A lone CR ends a line, in lessons.txt too. A handout doesn't show a new file's line endings or
   byte order mark, so in those a pupil's file may differ from the solution.

@@ -1,5 +1,5 @@
 // Copes with the ways in which an editor may have saved a file.
-import ./markers { read_line }
+import ./markers { has_marker, read_line }
 
 // Where an ASCII character's byte is in its unit. The unit's other bytes are zeros.
 table Encoding | unit_size: Size | ascii_at: Size {
@@ -14,23 +14,19 @@ table Encoding | unit_size: Size | ascii_at: Size {
 pub fn unify_line_endings(text: Str) -> Text { text.replace("\r\n", "\n").replace("\r", "\n") }
 
 // Whether the file has markers but isn't plain UTF-8. Copying it would give its lessons away.
-pub fn hides_markers(bytes: [u8]) -> Bool {
+pub fn hides_markers(bytes: [u8], lessons: Set<Text>) -> Bool {
   // With only ASCII letters and no byte order mark, UTF-16 is valid UTF-8 that's full of zeros.
   if bytes.utf8() is not none and not bytes.has(0) { return false }
 
   for encoding in Encoding.all {
     text = encoding.read_text(bytes) else continue
-    if not unify_line_endings(text).lines().all(line => is_plain_code(line)) { return true }
+    if unify_line_endings(text).lines().any(line => has_marker(line, lessons)) { return true }
   }
 
   // It may still be text, as in a mix of encodings. But a large picture will have `@@ |` somewhere
   // by chance, so here only a flawless marker counts.
   ascii = bytes.filter(byte => 0 < byte < 0x80).utf8_lossy()
   ascii.split_in(ascii_set("\r\n")).any(line => (read_line(line) is :marker(_)) catch _ { false })
-}
-
-fn is_plain_code(line: Str) -> Bool {
-  (read_line(line) == :code(line)) catch _ { false }
 }
 
 // Markers are ASCII apart from lessons' names, so one letter stands for every other character.

@@ -13,6 +13,7 @@ pub type Reading = code(Text) | marker(Marker)
 pub table BadMarker | message: Str {
   unknown           | "expected `start`, `add LESSON`, `change LESSON`, `remove LESSON`, `end` or `|` after @@"
   misplaced         | "a marker needs a line of its own, in a comment such as `// @@ end` or `# @@ end`"
+  mistyped          | "this looks like a marker with a slip in it. Write it as in `// @@ add LESSON` or `// @@ | code`"
 }
 
 table Comment | opener: Str | closer: Str {
@@ -46,6 +47,47 @@ pub fn read_line(line: Str) -> Reading {
     ["end"] => :marker(:end)
     else => fail BadMarker.unknown
   }
+}
+
+// Whether the line shows that its file has markers, even if this one is faulty.
+pub fn has_marker(line: Str, lessons: Set<Text>) -> Bool {
+  claim if not result { read_line(line) returns :code(code) and code == line }
+
+  reading = read_line(line) catch _ { return true }
+  reading != :code(line) or names_a_lesson(line, lessons)
+}
+
+// Fails if what was read as code is a marker that's too badly typed for `read_line` to know.
+pub fn check_code(code: Str, lessons: Set<Text>) {
+  if names_a_lesson(code, lessons) or is_mistyped_bar(code) { fail BadMarker.mistyped }
+}
+
+// A lesson's name gives away `// @ change mouse` and `' @@ chnage mouse`. With one @ the word has
+// to be a marker's, since `// @param mouse` is common.
+fn names_a_lesson(line: Str, lessons: Set<Text>) -> Bool {
+  (before, some(after)) = line.cut('@') else return false
+  text = without_closer(after).replace("@", "")
+  [word, name] = text.words().list() else return false
+  lessons.has(name)
+    and (ends_with_opener(before) or not before.bytes.any(byte => word_bytes.has(byte)))
+    and (after.has('@') or word.lower_ascii() is "add" | "change" | "remove")
+}
+
+// As in `// @ | code`.
+fn is_mistyped_bar(line: Str) -> Bool {
+  (before, some(_)) = line.cut('|') else return false
+  lead = before.bytes.filter(byte => byte != '@' and not spaces.has(byte))
+  before.has('@') and Comment.all.any(comment => lead == comment.opener)
+}
+
+fn ends_with_opener(text: Str) -> Bool {
+  Comment.all.any(comment => text.trim_end().ends_with(comment.opener))
+}
+
+fn without_closer(text: Str) -> Str {
+  var rest = text.trim_end()
+  for comment in Comment.all { rest = rest.trim_suffix(comment.closer) }
+  rest
 }
 
 // The markers that hold code back or stand in for it, as README.md writes them.
@@ -103,7 +145,7 @@ fn is_meant_as_marker(before: Str, after: Str) -> Bool {
   gap = after.skip(0, spaces)
   words = after[gap..]
   is_spaced = gap > 0
-  is_in_comment = Comment.all.any(comment => before.trim_end().ends_with(comment.opener))
+  is_in_comment = ends_with_opener(before)
   if words.starts_with("|") { return is_spaced or is_in_comment or words.starts_with("| ") }
 
   word_end = words.skip(0, word_bytes)

@@ -48,7 +48,7 @@ pub fn Sketch.add_file(edit self, name: Str, take bytes: List<u8>, lessons: Set<
       and if contents.utf8() is some(text) { has_only_code(text) }
   }
 
-  if encodings.hides_markers(bytes) {
+  if encodings.hides_markers(bytes, lessons) {
     fail Mistake { file: name, line: none, message: "a file with markers has to be saved as UTF-8" }
   }
 
@@ -109,13 +109,13 @@ fn parse(name: Str, text: Str, lessons: Set<Text>) -> Source? {
     }
   }
 
-  if not text.contains("@@") { return none }
+  if not text.contains("@") { return none }
 
   written = encodings.unify_line_endings(text)
   lines = written.lines()
-  readings = read_lines(name, lines)
-  if readings == lines.map(line => Reading.code(line)) { return none }
+  if not lines.any(line => markers.has_marker(line, lessons)) { return none }
 
+  readings = read_lines(name, lines, lessons)
   Source {
     name,
     readings: proof_only(readings),
@@ -130,7 +130,7 @@ spec fn Source.is_read_from(self, name: Str, text: Str) -> Bool {
 }
 
 spec fn has_only_code(text: Str) -> Bool {
-  not text.contains("@@") or every line in encodings.unify_line_endings(text).lines() {
+  not text.contains("@") or every line in encodings.unify_line_endings(text).lines() {
     markers.read_line(line) returns :code(code) and code == line
   }
 }
@@ -141,16 +141,18 @@ spec fn are_readings_of(readings: [Reading], lines: [Str]) -> Bool {
   }
 }
 
-fn read_lines(name: Str, lines: [Str]) -> List<Reading> {
+fn read_lines(name: Str, lines: [Str], lessons: Set<Text>) -> List<Reading> {
   claim if succeeds { are_readings_of(result, lines) }
 
   var readings = List<Reading>()
   for at, line in lines {
-    reading = markers.read_line(line) catch e {
+    {
+      reading = markers.read_line(line)
+      if reading is :code(code) { markers.check_code(code, lessons) }
+      readings.push(reading)
+    } catch e {
       fail Mistake { file: name, line: at + 1, message: e.message }
     }
-
-    readings.push(reading)
   }
 
   readings

@@ -202,3 +202,19 @@ test "no slip of the finger in a marker changes what pupils get without a refusa
     }
   }
 }
+
+test "a program's own uses of @ are code, even beside a lesson's name" {
+  line = each(
+    "// @param a",
+    " * @see b",
+    "// @add a circle",
+    "// @change handler",
+    "<input @change b>",
+    "draw @@ fill a",
+    "# juf@school.nl | a",
+  )
+  expect stages_of(with_change_marker(line))?.get(1) == ["old", line.trim(), "answer"]
+  expect is_kept_as_asset(line)
+}
+
+test "a map with one @ before a bar is an asset" { expect is_kept_as_asset("#####\n# @ |\n") }
