@@ -218,3 +218,13 @@ test "a program's own uses of @ are code, even beside a lesson's name" {
 }
 
 test "a map with one @ before a bar is an asset" { expect is_kept_as_asset("#####\n# @ |\n") }
+
+test "a library whose comments begin with @@ is an asset" {
+  core_js = "// @@match logic\nfixRegExpWellKnownSymbolLogic('match');\n  // @@replace logic\n"
+  expect is_kept_as_asset(core_js)
+  expect is_kept_as_asset(in_each_encoding(core_js))
+}
+
+test "a map with a row that begins with #@@ is an asset" {
+  expect is_kept_as_asset("######\n#@@..#\n# @@ #\n######\n")
+}
