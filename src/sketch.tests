@@ -228,3 +228,9 @@ test "a library whose comments begin with @@ is an asset" {
 test "a map with a row that begins with #@@ is an asset" {
   expect is_kept_as_asset("######\n#@@..#\n# @@ #\n######\n")
 }
+
+test "a program's own @@ doesn't make a file one with markers, wherever it stands" {
+  before = each("", "x = ", "  // ", "//", "# ", "#", "-- ", ";", "% ", "/* ", "<!-- ", "x // ")
+  after = each("iterator", "count = 0", "species logic", "ending", "", "..#", " #", " -1,2 +1,2 @@")
+  expect is_kept_as_asset("one\n{before}@@{after}{each("", " */", " -->")}\ntwo\n")
+}
