@@ -37,6 +37,9 @@
 - A marker that's mistyped, after code or in an unknown kind of comment is refused, and so is one
   after `@@ |`. So is a comment with one @ that goes on as a marker does, with a lesson's name or,
   in a file with markers, a |. A line with no @ is code, and one with several slips may be.
+- In a file with markers, any other comment that begins with @@ is refused. A file with only such
+  comments, as a library's `// @@match logic`, is copied, unless one has a space and a word after
+  the @@, has a marker's word, or is a word and a lesson's name.
 - A `@@ |` line loses the spaces at its end.
 - A lone CR ends a line, in lessons.txt too. A handout doesn't show a new file's line endings or
   byte order mark, so in those a pupil's file may differ from the solution.

@@ -84,7 +84,8 @@ saved. Between those, for all inputs that are accepted:
   you ignore indentation. Above and below the change they reach the file's edge, or else are at
   least two, out to one with a letter or a digit.
 - A line with `@@ |`, `@@ add `, `@@ change ` or `@@ remove ` in it is never read as code that still
-  has those. A UTF-8 file is only copied whole if every line of it reads as plain code.
+  has those. A UTF-8 file is only copied whole if it has no such line, and none that reads as a
+  marker.
 - A course is approved if, and only if, every lesson comes after all that it needs. Then no longer
   chain of needs is broken either.
 - Nothing is written except by saving OUT as a whole. Before that, each file that was found there

@@ -49,12 +49,26 @@ pub fn read_line(line: Str) -> Reading {
   }
 }
 
-// Whether the line shows that its file has markers, even if this one is faulty.
+// Whether the line shows that its file has markers, even if this one is faulty. A comment can
+// begin with @@ and not show that, as `// @@match logic` does in a library.
 pub fn has_marker(line: Str, lessons: Set<Text>) -> Bool {
-  claim if not result { read_line(line) returns :code(code) and code == line }
+  claim if not result { is_unmarked(line) }
 
-  reading = read_line(line) catch _ { return true }
-  reading != :code(line) or names_a_lesson(line, lessons)
+  _ = as_code(line) catch _ { return true }
+  if names_a_lesson(line, lessons) { return true }
+
+  reading = read_line(line) catch _ { return has_keyword(line) }
+  reading != :code(line)
+}
+
+// No marker is spelled anywhere in the line, and it can't be read as anything but itself.
+pub spec fn is_unmarked(line: Str) -> Bool {
+  spells_no_marker(line) and if read_line(line) returns reading { reading == :code(line) }
+}
+
+fn has_keyword(line: Str) -> Bool {
+  lowered = line.lower_ascii()
+  lowered.split_in(punctuation).any(word => word is "start" | "add" | "change" | "remove" | "end")
 }
 
 // Fails if what was read as code is a marker that's too badly typed for `read_line` to know.
@@ -120,7 +134,7 @@ fn marker_text(line: Str) -> Str? {
 // A marker after code, or in an unknown kind of comment, would otherwise reach the pupils along
 // with the passage that it should hold back.
 fn as_code(line: Str) -> Reading {
-  claim if succeeds { result is :code(code) and spells_no_marker(code) }
+  claim if succeeds { result == :code(line) and spells_no_marker(line) }
 
   if not line.contains("@@") { return :code(line) }
 
@@ -135,6 +149,7 @@ fn as_code(line: Str) -> Reading {
 
 const spaces = ascii_set(" \t")
 const no_break_space = "\u{a0}"  // Some keyboards make it easy to type one after an @.
+const punctuation = ascii_set_where(c => c is not 'a'..='z' | 'A'..='Z')
 const word_bytes = ascii_set_where(c => c is 'a'..='z' | 'A'..='Z' | '0'..='9' | '_')
 
 // Judges an @@ by the text around it. Programs have it too, as in Ruby's `@@start`, the pattern

@@ -34,7 +34,7 @@ const byte_order_mark = "\u{feff}"
 pub fn Sketch.add_file(edit self, name: Str, take bytes: List<u8>, lessons: Set<Text>) {
   spec contents = old bytes
 
-  // The file is added in one way or the other. If it's UTF-8, it's only an asset if it's all code.
+  // The file is added in one way or the other. If it's UTF-8, it's only an asset if it's unmarked.
   claim if succeeds and @assets == old @assets {
     @sources.last() is some(source)
       and identical(@sources, old @sources + [source])
@@ -45,7 +45,7 @@ pub fn Sketch.add_file(edit self, name: Str, take bytes: List<u8>, lessons: Set<
   claim if succeeds and @assets != old @assets {
     identical(@sources, old @sources)
       and @assets == old @assets + [Asset { name, bytes: contents }]
-      and if contents.utf8() is some(text) { has_only_code(text) }
+      and if contents.utf8() is some(text) { has_no_markers(text) }
   }
 
   if encodings.hides_markers(bytes, lessons) {
@@ -105,7 +105,7 @@ fn parse(name: Str, text: Str, lessons: Set<Text>) -> Source? {
   claim if succeeds {
     match result {
       some(source) => source.is_read_from(name, text)
-      none => has_only_code(text)
+      none => has_no_markers(text)
     }
   }
 
@@ -129,10 +129,9 @@ spec fn Source.is_read_from(self, name: Str, text: Str) -> Bool {
   @name == name and are_readings_of(@readings, encodings.unify_line_endings(text).lines())
 }
 
-spec fn has_only_code(text: Str) -> Bool {
-  not text.contains("@") or every line in encodings.unify_line_endings(text).lines() {
-    markers.read_line(line) returns :code(code) and code == line
-  }
+spec fn has_no_markers(text: Str) -> Bool {
+  not text.contains("@")
+    or every line in encodings.unify_line_endings(text).lines() { markers.is_unmarked(line) }
 }
 
 spec fn are_readings_of(readings: [Reading], lines: [Str]) -> Bool {

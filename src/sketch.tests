@@ -234,3 +234,13 @@ test "a program's own @@ doesn't make a file one with markers, wherever it stand
   after = each("iterator", "count = 0", "species logic", "ending", "", "..#", " #", " -1,2 +1,2 @@")
   expect is_kept_as_asset("one\n{before}@@{after}{each("", " */", " -->")}\ntwo\n")
 }
+
+test "a file whose markers are all wrong in the same way isn't taken for a library" {
+  line = each("//@@Add Kleur", "// @@: add b", "#@@(add b)", "//@@voeg b", "// @@ voeg toe b")
+  expect complaint("{line}\nanswer\n").starts_with("s.js:1: expected `start`")
+}
+
+test "in a file with markers, any other comment that begins with @@ is refused" {
+  line = each("// @@match logic", "//@@circle();", "// @@ / old", "// @@")
+  expect complaint(with_change_marker(line)).starts_with("s.js:3: expected `start`")
+}
