@@ -135,6 +135,21 @@ test "a course isn't built inside the sketch" with scenarios {
   })
 }
 
+test "a built course that was put in the sketch isn't handed out" with scenarios {
+  with_sketch(() => {
+    expect run_command("build in long out").exit_code == 0
+    for name in [".unfold", "03-mouse/solution/sketch.js"] {
+      write_file("in/last-year/{name}", read_file("out/{name}") else panic("it was built"))
+    }
+
+    stderr = "unfold: last-year/.unfold: this folder holds a built course, and pupils would get "
+      + "its solutions. Move it out of the sketch\n"
+    expect run_command(each("build in short out", "check in"))
+      == CommandResult { exit_code: 1, stderr }
+    expect read_file("out/01-circle/starter/last-year/03-mouse/solution/sketch.js") is none
+  })
+}
+
 test "a build replaces an earlier one, and leaves nothing of it" with scenarios {
   with_sketch(() => {
     expect run_command("build in long out").exit_code == 0
