@@ -150,6 +150,23 @@ test "a built course that was put in the sketch isn't handed out" with scenarios
   })
 }
 
+test "wherever a course was built, no starter gets its solutions" with scenarios {
+  with_sketch(() => {
+    for (name, text) in [("lessons.txt", lessons), ("sketch.js", program)] {
+      write_file("copy/{name}", text)
+    }
+
+    write_file("in/data/notes.txt", "x")
+    place = each("in/kort", "in/data/kort", "in/.old", "in/data/.old", "inner")
+    expect run_command("build copy {each("short", "long")} {place}").exit_code == 0
+
+    is_hidden_or_outside = place.contains("/.") or not place.starts_with("in/")
+    expect run_command("build in short out").exit_code == if is_hidden_or_outside { 0 } else { 1 }
+    leak = "out/01-circle/starter/{place.trim_prefix("in/")}/01-circle/solution/sketch.js"
+    expect read_file(leak) is none
+  })
+}
+
 test "a build replaces an earlier one, and leaves nothing of it" with scenarios {
   with_sketch(() => {
     expect run_command("build in long out").exit_code == 0
