@@ -44,6 +44,8 @@
 - A lone CR ends a line, in lessons.txt too. A handout doesn't show a new file's line endings or
   byte order mark, so in those a pupil's file may differ from the solution.
 - Names that begin with a dot, empty folders and permissions aren't copied. A link is refused.
+- A sketch with a built course in it is refused, unless that's in a hidden folder. It's known by its
+  .unfold, so a single lesson's folder passes for a part of the program.
 - `build` ignores missing needs in other courses. `check` reports them for every course.
 - OUT has to be outside SKETCH, in a folder that exists. A build lists what it wrote in OUT/.unfold.
   When it replaces OUT, it discards empty folders, .DS_Store, Thumbs.db and desktop.ini.

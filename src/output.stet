@@ -7,7 +7,7 @@ import system
 import ./materials { Materials }
 
 // Lists a fingerprint of each file that a build wrote, so that the next can tell if it's untouched.
-const record_name = ".unfold"
+pub const record_name = ".unfold"
 
 // File managers leave these in any folder that they show.
 const litter: List<Text> = [".DS_Store", "Thumbs.db", "desktop.ini"]

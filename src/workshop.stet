@@ -2,6 +2,7 @@
 import io
 import ./course { Course }
 import ./mistake { Mistake }
+import ./output
 import ./plan { Plan }
 import ./sketch { Sketch }
 
@@ -13,6 +14,13 @@ pub fn load(folder: Path) -> Workshop {
 
   var files = Sketch {}
   for entry in io.walk(folder, name => not is_hidden(name)) {
+    // A build's files have no markers, so they'd be copied into every starter.
+    if entry.name.split('/').last() == output.record_name {
+      message = "this folder holds a built course, and pupils would get its solutions. "
+        + "Move it out of the sketch"
+      fail Mistake { file: entry.name, line: none, message }
+    }
+
     if is_hidden(entry.name) or entry.name == plan.file_name or entry.stat.kind is :folder {
       continue
     }
