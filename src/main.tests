@@ -1,4 +1,5 @@
 // These tests run the real main on a simulated machine.
+import sim
 import server/scenarios {
   CommandResult, check_all_or_nothing, check_concurrent, read_file, read_file_bytes, run_command,
   write_file,
@@ -186,6 +187,33 @@ test "a build that would lose a changed or added file is refused" with scenarios
       "unfold: {name} isn't as a build left it, and would be lost. Move it, or choose another OUT\n"
     expect run_command("build in short out") == CommandResult { exit_code: 2, stderr }
     expect read_file(name) == "mine" and read_file("out/02-colour/handout.html") is not none
+  })
+}
+
+// Builds the short course, and saves a file just before the build's nth file operation. Returns
+// none if the build ended first, and otherwise whether it had written all of the new course by
+// then.
+fn save_during_build(operation: Int, name: Str, text: Str) -> Bool? {
+  (_, was_written) = sim.pause_at_file_operation(
+    operation,
+    1m,
+    () => run_command("build in short out"),
+    _ => {
+      write_file(name, text)
+      scenarios.main_host().edit_disk(disk => {
+        disk.files.any((path, _) => path.ends_with("/.unfold") and path != "out/.unfold")
+      })
+    },
+  )
+
+  was_written
+}
+
+test "a file that's saved in OUT while the course is being written isn't lost" with scenarios {
+  with_sketch(() => {
+    expect run_command("build in long out").exit_code == 0
+    expect save_during_build(50, "out/notes.txt", "mine") == false
+    expect read_file("out/notes.txt") == "mine"
   })
 }
 
