@@ -217,6 +217,22 @@ test "a file that's saved in OUT while the course is being written isn't lost" w
   })
 }
 
+test "whenever a file is saved before all of the course is written, it's kept" with scenarios {
+  set_time_limit(120s)
+  with_sketch(() => {
+    built = "out/01-circle/starter/sketch.js"
+    (is_rebuild, name) = each((true, built), (true, "out/new/notes.txt"), (false, built))
+    if is_rebuild { expect run_command("build in short out").exit_code == 0 }
+
+    mine = "function mine() \{\n}\n"  // It's as long as the built file.
+    last = 120
+    operation = each(1..=last)
+    was_written = save_during_build(operation, name, mine)
+    if operation == last { expect was_written != false }  // So no operation was left out.
+    if was_written == false { expect read_file(name) == mine }
+  })
+}
+
 test "a file isn't discarded for being like a built file, the record or litter" with scenarios {
   with_sketch(() => {
     expect run_command("build in long out").exit_code == 0
