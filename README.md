@@ -100,8 +100,10 @@ Only tested:
   with a plain model, and gives each a slip that has to be refused.
 - That the commands hand these parts the sketch and the course that you named, and their exit codes.
 - That edits are small, keep to your passages and go from the top down.
-- That the record's fingerprints tell your work from a build's, what counts as litter, and that a
-  crash, a full disk or a second build at the same time leaves a whole course.
+- That the record's fingerprints tell your work from a build's, what counts as litter, and that OUT
+  is looked at again once the course is written. That a crash, a full disk or a second build at the
+  same time leaves a whole course.
 
-A file that you save in OUT while a build is running isn't noticed, and may be lost. Nothing checks
-that a lesson's program runs, since `unfold` doesn't know its language.
+A file that you save in OUT during a build stops it, except in the last moments, while the new course
+is flushed to the disk. Then the file may be lost. Nothing checks that a lesson's program runs, since
+`unfold` doesn't know its language.

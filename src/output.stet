@@ -28,6 +28,8 @@ pub Refusal is Shown {
 pub fn save(materials: Materials, sketch: Path, out: Path) {
   // The next build would take it for a part of the program.
   if io.is_within(out, sketch) { fail Refusal.inside_sketch }
+
+  seen = snapshot(out)
   check_replaceable(out)
 
   options = system.TreeOptions {
@@ -47,7 +49,16 @@ pub fn save(materials: Materials, sketch: Path, out: Path) {
     })
 
     tree.add_file(record_name, add => add(record))
+
+    // Writing takes a while, and the teacher may have saved something meanwhile.
+    if snapshot(out) != seen { check_replaceable(out) }
   })
+}
+
+// Tells whether a folder has changed, without reading its files.
+fn snapshot(folder: Path) -> List<(Text, io.Stat)> {
+  if not io.exists(folder) { return [] }
+  io.walk(folder, _ => true).map(entry => (entry.name, entry.stat))
 }
 
 // Fails if there's a file in the folder that a build didn't write, or that has changed since.
