@@ -65,17 +65,17 @@ fn snapshot(folder: Path) -> List<(Text, io.Stat)> {
 fn check_replaceable(out: Path) {
   claim if succeeds {
     io.exists(out) returned false or any io.walk(folder, _, _) returned entries {
-      folder == out and every entry in entries { can_be_spared(entry) }
+      folder == out and every entry in entries { can_be_spared(entry, out) }
     }
   }
 
   if not io.exists(out) { return }
 
   entries = io.walk(out, _ => true)
-  record = io.read_text("{out}/{record_name}") catch io.Error { reason: :missing, .. } { "" }
+  record = io.read_text(record_path(out)) catch io.Error { reason: :missing, .. } { "" }
   written = Set.of(record.lines().map(line => "{line}"))
   for at, entry in entries {
-    invariant every earlier in entries[..at] { can_be_spared(earlier) }
+    invariant every earlier in entries[..at] { can_be_spared(earlier, out) }
 
     if entry.stat.kind is :folder or entry.name == record_name or is_litter(entry.name) { continue }
     if entry.stat.kind is not :file
@@ -86,16 +86,18 @@ fn check_replaceable(out: Path) {
 }
 
 // It holds nothing, or it has been read, and the record has that name with those contents.
-spec fn can_be_spared(entry: io.WalkEntry) -> Bool {
+spec fn can_be_spared(entry: io.WalkEntry, out: Path) -> Bool {
   entry.stat.kind is :folder
     or entry.name == record_name
     or is_litter(entry.name)
     or (entry.stat.kind is :file and any io.read(path, _) returned bytes {
-      path == entry.path and any io.read_text(_, _) returned record {
-        record.lines().has(fingerprint(entry.name, bytes))
+      path == entry.path and any io.read_text(from, _) returned record {
+        from == record_path(out) and record.lines().has(fingerprint(entry.name, bytes))
       }
     })
 }
+
+fn record_path(out: Path) -> Path { "{out}/{record_name}" }
 
 fn is_litter(name: Str) -> Bool {
   litter.any(known => name == known or name.ends_with("/{known}"))
