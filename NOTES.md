@@ -8,6 +8,15 @@
 - **Does a lesson need the lesson that added a passage which it changes?** Only if the teacher says
   so. If a course skips the lesson that adds a passage, the passage never appears there, and
   changes to it are left out.
+- **Should a version that no pupil sees be refused?** With `change c` above `change b`, a course
+  of b and then c never shows c's version. Nor is a passage shown if its `remove` is taught before
+  its `add`. Both build with no warning, since a course may reorder its lessons.
+- **Should there be a way to have a file copied or left out?** There's none. A drawing in text with
+  `| @@ |` in it is refused, and a row such as `#@@|x#` is read as a marker. An editor's backup,
+  such as `sketch.js~`, is handed out, and gets steps of its own in the handouts.
+- **Is it worth wider file access to close rule 6's last gap?** A file that's saved in OUT while a
+  new course is being flushed to the disk may be lost. To look at the old folder after the swap,
+  `unfold` would need to edit the folder that holds OUT, and not only OUT.
 
 ## Rules that must always hold
 1. If I make a handout's edits in my starter, I have that lesson's solution, exactly.

@@ -62,10 +62,11 @@ comes after those that it needs.
 | `@@ end` | Closes the passage, which stays. |
 | `@@ \| code` | A line that pupils get as plain code. Use it for old versions, so that your own copy still runs. |
 
-A marker has a line of its own, in a `//`, `#`, `--`, `;`, `%`, `/* */` or `<!-- -->` comment.
-Passages can be inside each other. Put a whole file in a passage to have it arrive or disappear.
-Files without markers, such as pictures, are copied into every folder. Processing wants a sketch's
-folder named after it, so keep that folder inside SKETCH, beside `lessons.txt`.
+A marker has a line of its own, in a `//`, `#`, `--`, `;`, `%`, `/* */` or `<!-- -->` comment. Write
+a passage's versions in the order of their lessons: pupils get the last one whose lesson they've
+had. Passages can be inside each other. Put a whole file in a passage to have it arrive or
+disappear. Files without markers, such as pictures, are copied into every folder. Processing wants a
+sketch's folder named after it, so keep that folder inside SKETCH, beside `lessons.txt`.
 
 ## What's proved, and what's only tested
 
@@ -75,8 +76,8 @@ saved. Between those, for all inputs that are accepted:
 - A lesson's starter has exactly the lines that the markers show after the earlier lessons, and its
   solution those that they show after this one, which is the next starter. So a line is never there
   before the lessons that bring it, or after one that takes it away. src/passages.stet defines that.
-- Every lesson gets a handout, each file that its starter and its solution should have, and nothing
-  else. The handout is made from that lesson's own steps.
+- Every lesson gets a handout, and each file that its starter and its solution should have, with the
+  right lines. The handout is made from that lesson's own steps.
 - A pupil who does those steps in order, typing only what's marked + and deleting only what's
   marked −, turns the starter's lines into exactly the solution's. A step's unmarked lines are the
   same on both sides.
@@ -88,12 +89,14 @@ saved. Between those, for all inputs that are accepted:
   marker.
 - A course is approved if, and only if, every lesson comes after all that it needs. Then no longer
   chain of needs is broken either.
-- Nothing is written except by saving OUT as a whole. Before that, each file that was found there
-  has been matched with the last build's record, apart from the record and file managers' litter.
+- Nothing is written except by saving OUT as a whole. Before that begins, each file that's found
+  there is matched with the last build's record, apart from the record and file managers' litter.
 
 Only tested:
 - Reading the plan, finding the sketch's files, and telling which marker a line is. That a sound
-  sketch is accepted, and that other faulty markers, or markers in another encoding, are refused.
+  sketch is accepted. That other faulty markers, markers in another encoding, and a built course in
+  the sketch are refused.
+- That a lesson's folders get no other files than those above.
 - Turning steps into HTML, with its words and line numbers, naming a lesson's folder, choosing a
   file's line endings and byte order mark, and writing the files. A script reads the built handouts
   and follows them as a pupil would, on the example and on random workshops. It also compares those
@@ -104,6 +107,6 @@ Only tested:
   is looked at again once the course is written. That a crash, a full disk or a second build at the
   same time leaves a whole course.
 
-A file that you save in OUT during a build stops it, except in the last moments, while the new course
-is flushed to the disk. Then the file may be lost. Nothing checks that a lesson's program runs, since
-`unfold` doesn't know its language.
+A file that you save in OUT during a build stops it, except in the last moments, while the new
+course is flushed to the disk. Then the file may be lost. Nothing checks that a lesson's program
+runs, since `unfold` doesn't know its language.
