@@ -68,7 +68,7 @@ pub spec fn is_unmarked(line: Str) -> Bool {
 
 fn has_keyword(line: Str) -> Bool {
   lowered = line.lower_ascii()
-  lowered.split_in(punctuation).any(word => word is "start" | "add" | "change" | "remove" | "end")
+  lowered.split_in(non_letters).any(word => word is "start" | "add" | "change" | "remove" | "end")
 }
 
 // Fails if what was read as code is a marker that's too badly typed for `read_line` to know.
@@ -149,7 +149,7 @@ fn as_code(line: Str) -> Reading {
 
 const spaces = ascii_set(" \t")
 const no_break_space = "\u{a0}"  // Some keyboards make it easy to type one after an @.
-const punctuation = ascii_set_where(c => c is not 'a'..='z' | 'A'..='Z')
+const non_letters = ascii_set_where(c => c is not 'a'..='z' | 'A'..='Z')
 const word_bytes = ascii_set_where(c => c is 'a'..='z' | 'A'..='Z' | '0'..='9' | '_')
 
 // Judges an @@ by the text around it. Programs have it too, as in Ruby's `@@start`, the pattern
