@@ -1,35 +1,32 @@
 # Notes
 
 ## Open questions about the spec
-- **What are "short and long versions"?** They're taken to be courses: named lists of lessons, of
-  which the teacher may have any number. A lesson has one handout, with no short and long form.
-- **When must an edit's context match only one place?** In the file as the pupil has it on reaching
-  that edit, with the handout's earlier edits made. The handout says to work in order.
-- **Does a lesson need the lesson that added a passage which it changes?** Only if the teacher says
-  so. If a course skips the lesson that adds a passage, the passage never appears there, and
-  changes to it are left out.
-- **Should a version that no pupil sees be refused?** With `change c` above `change b`, a course
-  of b and then c never shows c's version. Nor is a passage shown if its `remove` is taught before
-  its `add`. Both build with no warning, since a course may reorder its lessons.
-- **Should there be a way to have a file copied or left out?** There's none. A drawing in text with
-  `| @@ |` in it is refused, and a row such as `#@@|x#` is read as a marker. An editor's backup,
-  such as `sketch.js~`, is handed out, and gets steps of its own in the handouts.
-- **Is it worth wider file access to close rule 6's last gap?** A file that's saved in OUT while a
-  new course is being flushed to the disk may be lost. To look at the old folder after the swap,
-  `unfold` would need to edit the folder that holds OUT, and not only OUT.
+- **Should a version get a warning if it's replaced before its passage arrives?** With `add a`,
+  `change b` and `change c`, a course of b, c and then a never shows b's version. Only a's gets a
+  warning, since the rule asks whether c is taught before b, and it isn't.
 
 ## Rules that must always hold
 1. If I make a handout's edits in my starter, I have that lesson's solution, exactly.
 2. A lesson's solution is the next lesson's starter.
-3. The lines that an edit tells me to find are in only one place in my file.
+3. The lines that an edit tells me to find are in only one place in my file, as I have it at that
+   step.
 4. A course that skips a needed lesson, or teaches it too late, is refused. No other is refused for
-   its needs.
+   its needs, and only the needs that I write count.
 5. Pupils never see a passage before its lesson, or after the lesson that takes it away.
-6. A build never destroys my own work, and never leaves half a course.
+6. A build never destroys my own work, and never leaves half a course. README.md states the one gap,
+   which isn't worth wider file access.
+7. Nothing that I leave out reaches a pupil's folder or a handout.
+8. A warning never changes what's built, and the version that it names is in none of that course's
+   folders.
 
 ## Other rules
+- Short and long versions are courses. A lesson has one handout in each course.
 - Of a passage's versions, pupils get the last one in the file whose lesson they've had. So the
   program depends on which lessons were taught, and not on their order.
+- An `add` or `change` marker whose lesson is taught gets a warning if the course skips the lesson
+  that adds its passage, or else teaches a lower `change` or `remove` of that passage earlier. The
+  warning names the first of those to be taught. Markers of passages around or inside it don't count.
+- Warnings go to standard output under their course's lessons, by file name and then by line.
 - One lesson can't have two of a passage's markers, and can't be in a course twice.
 - A name has only letters, digits, - and _. Lessons go above the courses in lessons.txt.
 - Handouts are in English unless the plan says otherwise. The folders' names are always English.
@@ -49,12 +46,23 @@
 - In a file with markers, any other comment that begins with @@ is refused. A file with only such
   comments, as a library's `// @@match logic`, is copied, unless one has a space and a word after
   the @@, has a marker's word, or is a word and a lesson's name.
+- The refusal of a faulty marker mentions `copy:` if no line of that file is a sound marker. `@@ |`
+  counts as one, and so does a well-formed marker for a lesson that doesn't exist.
 - A `@@ |` line loses the spaces at its end.
 - A lone CR ends a line, in lessons.txt too. A handout doesn't show a new file's line endings or
   byte order mark, so in those a pupil's file may differ from the solution.
-- Names that begin with a dot, empty folders and permissions aren't copied. A link is refused.
-- A sketch with a built course in it is refused, unless that's in a hidden folder. It's known by its
-  .unfold, so a single lesson's folder passes for a part of the program.
+- Empty folders and permissions aren't copied. A link is refused, unless it's left out.
+- These files and folders are always left out, even if `copy:` names them: the plan, Thumbs.db,
+  desktop.ini, and a name that begins with a dot, ends in ~ or .bak, or begins and ends with #.
+  Capitals count, so A.BAK is handed out.
+- The path after `copy:` or `ignore:` has to be spelled as the folder lists it, so `./notes` and
+  `Notes` don't name `notes`. It has to name something even inside a folder that's left out.
+- `ignore:` wins over `copy:`, whichever comes first or names the smaller part.
+- A flawless `add`, `change` or `remove` for one of the lessons is refused under `copy:` in any
+  encoding. Where the file isn't UTF-8, lessons are told apart only by the ASCII in their names.
+- A sketch with a built course in it is refused, unless that's in a folder that's left out. It's
+  known by its .unfold, so a single lesson's folder passes for a part of the program. To ignore
+  only the .unfold doesn't get it accepted.
 - `build` ignores missing needs in other courses. `check` reports them for every course.
 - OUT has to be outside SKETCH, in a folder that exists. A build lists what it wrote in OUT/.unfold.
   When it replaces OUT, it discards empty folders, .DS_Store, Thumbs.db and desktop.ini.
