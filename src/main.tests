@@ -297,3 +297,13 @@ test "a file in OUT's place is left alone" with scenarios {
     expect read_file("out") == "mine"
   })
 }
+
+test "a file with a tab or a line break in its name is refused by check and build" with scenarios {
+  with_sketch(() => {
+    write_file("in/petal{each("\t", "\n")}list.txt", "8\n")
+    stderr = "unfold: petal\u{fffd}list.txt: this name has a tab, a line break or another control "
+      + "character in it. Rename it\n"
+    expect run_command(each("check in", "build in short out"))
+      == CommandResult { exit_code: 1, stderr }
+  })
+}
