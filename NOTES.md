@@ -29,6 +29,8 @@
 - Warnings go to standard output under their course's lessons, by file name and then by line.
 - One lesson can't have two of a passage's markers, and can't be in a course twice.
 - A name has only letters, digits, - and _. Lessons go above the courses in lessons.txt.
+- A file is refused if its path has a control character or over 126 parts, or would be over 4096
+  bytes in any course's folder. So is a plan that gives a lesson a folder name of over 255 bytes.
 - Handouts are in English unless the plan says otherwise. The folders' names are always English.
 - An edit shows at least two lines on each side, where the file has them. The context reaches to a
   line with a letter or a digit, and grows until it's unique.

@@ -4,6 +4,7 @@ import ./course { Course }
 import ./handout { FileWork }
 import ./history { History, shown_after }
 import ./instructions
+import ./names
 import ./plan { Lesson }
 import ./workshop { Workshop }
 
@@ -32,20 +33,18 @@ pub fn Materials.summary(self) -> Text {
   "{heading}\n{unicode.format_table(rows, [:left, :left, :left])}"
 }
 
-// The numbers are all as long as each other, so that the folders sort in the course's order.
 fn Materials.lesson_folder(self, at: Size) -> Text {
-  width = max("{@course.lessons.size}".size, 2)
-  "{(at + 1).zero_pad(width)}-{@course.lessons[at].name}"
+  names.lesson_folder(@course.lessons[at].name, at, @course.lessons.size)
 }
 
 // The folders that have to be there even with no file in them, as a first starter may be.
 pub fn Materials.folders(self) -> List<Text> {
-  var names = List<Text>()
+  var folders = List<Text>()
   for at in 0..@course.lessons.size {
-    for stage in Stage.all { names.push("{@lesson_folder(at)}/{stage.name}") }
+    for stage in Stage.all { folders.push("{@lesson_folder(at)}/{stage.name}") }
   }
 
-  names
+  folders
 }
 
 // Passes on each file's name and contents, one at a time, since there may be many large pictures.

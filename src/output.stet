@@ -5,6 +5,7 @@ import io
 import sha256
 import system
 import ./materials { Materials }
+import ./names
 
 // Lists a fingerprint of each file that a build wrote, so that the next can tell if it's untouched.
 pub const record_name = ".unfold"
@@ -35,6 +36,8 @@ pub fn save(materials: Materials, sketch: Path, out: Path) {
   options = system.TreeOptions {
     max_total_bytes: Size.largest(),
     max_entries: Size.largest(),
+    max_name_bytes: names.max_path_bytes,
+    max_depth: names.max_depth,
     mode: 0o666,
     replace_target: true,
   }

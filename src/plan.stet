@@ -2,6 +2,7 @@
 import unicode
 import ./encodings
 import ./mistake { Mistake }
+import ./names
 
 pub const file_name = "lessons.txt"
 
@@ -16,6 +17,11 @@ pub data Lesson {
 
 // A course as the teacher wrote it, which may still skip a needed lesson.
 pub data Outline { name: Text, line: Size, lessons: List<Lesson> }
+
+// The name of each lesson's folder.
+pub fn Outline.folders(self) -> List<Text> {
+  List.filled_by(@lessons.size, at => names.lesson_folder(@lessons[at].name, at, @lessons.size))
+}
 
 pub type Plan {
   pub readonly title: Text? = none,
@@ -139,7 +145,13 @@ fn Plan.add_course(edit self, name: Str, list: Str, line: Size) {
   }
 
   if lessons.is_empty() { fail BadLine { message: "the course has no lessons" } }
-  @courses[name] = Outline { name, line, lessons }
+
+  outline = Outline { name, line, lessons }
+  if outline.folders().first_where(folder => folder.size > names.max_part_bytes) is some(folder) {
+    fail BadLine { message: "`{folder}` is too long for a folder. Give the lesson a shorter name" }
+  }
+
+  @courses[name] = outline
 }
 
 fn names_in(list: Str) -> List<Str> {

@@ -1,7 +1,9 @@
 // Reads the teacher's folder: her plan, and the sketch that's all the other files in it.
 import io
+import printf
 import ./course { Course }
 import ./mistake { Mistake }
+import ./names
 import ./output
 import ./plan { Plan }
 import ./sketch { Sketch }
@@ -11,6 +13,8 @@ pub data Workshop { plan: Plan, sketch: Sketch }
 pub fn load(folder: Path) -> Workshop {
   parsed = plan.parse(io.read_text("{folder}/{plan.file_name}"))
   lessons = Set.of(parsed.lessons.keys())
+  folders = parsed.courses.values().flat_map(outline => outline.folders())
+  longest_folder = folders.max_by(name => name.size) else panic("a plan has a course with a lesson")
 
   var files = Sketch {}
   for entry in io.walk(folder, name => not is_hidden(name)) {
@@ -23,6 +27,10 @@ pub fn load(folder: Path) -> Workshop {
 
     if is_hidden(entry.name) or entry.name == plan.file_name or entry.stat.kind is :folder {
       continue
+    }
+
+    if names.problem(entry.name, longest_folder) is some(message) {
+      fail Mistake { file: printf.replace_control_chars(entry.name), line: none, message }
     }
 
     if entry.stat.kind is not :file {

@@ -1,0 +1,28 @@
+// Says which names a build can write, so that the others are refused before it begins.
+
+// A path in OUT may have this many parts, and this many bytes.
+pub const max_depth = 128
+pub const max_path_bytes = 4096
+
+// Disks allow no more in one part of a path.
+pub const max_part_bytes = 255
+
+// The numbers are all as long as each other, so that the folders sort in the course's order.
+pub fn lesson_folder(lesson: Str, at: Size, lesson_count: Size) -> Text {
+  width = max("{lesson_count}".size, 2)
+  "{(at + 1).zero_pad(width)}-{lesson}"
+}
+
+// Why one of the sketch's files can't be written in this lesson's folder, or none if it can.
+pub fn problem(name: Str, folder: Str) -> Text? {
+  path = "{folder}/solution/{name}"
+  if name.char_list().any(c => c < ' ' or '\u{7f}' <= c <= '\u{9f}') {
+    "this name has a tab, a line break or another control character in it. Rename it"
+  } else if path.split('/').count() > max_depth {
+    "this file is too many folders deep. Move it up"
+  } else if path.size > max_path_bytes {
+    "this file's path is too long. Shorten it"
+  } else {
+    none
+  }
+}
