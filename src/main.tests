@@ -307,3 +307,12 @@ test "a file with a tab or a line break in its name is refused by check and buil
       == CommandResult { exit_code: 1, stderr }
   })
 }
+
+const no_name = "unfold: OUT has to end in a folder's name, and not in . or ..\n"
+
+test "an OUT that ends in a dot is refused with the reason" with scenarios {
+  with_sketch(() => {
+    write_file("out/.DS_Store", "")
+    expect run_command("build in short out/.") == CommandResult { exit_code: 2, stderr: no_name }
+  })
+}
