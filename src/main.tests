@@ -316,3 +316,23 @@ test "an OUT that ends in a dot is refused with the reason" with scenarios {
     expect run_command("build in short out/.") == CommandResult { exit_code: 2, stderr: no_name }
   })
 }
+
+test "however OUT is spelled, it's built if and only if its last part is a name" with scenarios {
+  set_time_limit(120s)
+  with_sketch(() => {
+    write_file("work/old/.DS_Store", "")
+    start = each("", "./", "work/", "work/./", "work/old/../", "work/old//")
+    (last, is_name) = each((".", false), ("..", false), ("o", true), (".o", true), ("o..", true))
+    out = "{start}{last}{each("", "/", "//")}"
+    built = CommandResult { stdout: short_summary }
+    expect run_command("build in short {out}")
+      == if is_name { built } else { CommandResult { exit_code: 2, stderr: no_name } }
+  })
+}
+
+test "an OUT with no name is refused as such, whatever else is wrong" with scenarios {
+  with_sketch(() => {
+    expect run_command("build in {each("short", "kort")} {each("in/.", "in/..", "missing/.", "/")}")
+      == CommandResult { exit_code: 2, stderr: no_name }
+  })
+}
