@@ -66,5 +66,6 @@
   known by its .unfold, so a single lesson's folder passes for a part of the program. To ignore
   only the .unfold doesn't get it accepted.
 - `build` ignores missing needs in other courses. `check` reports them for every course.
+- OUT's last part can't be . or .., even with a slash after it. Nor can OUT be /.
 - OUT has to be outside SKETCH, in a folder that exists. A build lists what it wrote in OUT/.unfold.
   When it replaces OUT, it discards empty folders, .DS_Store, Thumbs.db and desktop.ini.

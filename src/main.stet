@@ -75,7 +75,10 @@ fn main() -> u8 {
   options = cli.read<Options>("unfold") catch e { return cli.report(e) }
   match options.command {
     :check(sketch) => check(sketch.path())
-    :build(sketch, course_name, out) => build(sketch.path(), course_name, out.path())
+    :build(sketch, course_name, out) => {
+      output.check_name(out.setting().path_text())
+      build(sketch.path(), course_name, out.path())
+    }
   } catch e {
     match e {
       Mistake(mistake) => complain(refused, "{mistake}")

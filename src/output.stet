@@ -13,16 +13,24 @@ pub const record_name = ".unfold"
 // File managers leave these in any folder that they show.
 const litter: List<Text> = [".DS_Store", "Thumbs.db", "desktop.ini"]
 
-pub type Refusal = inside_sketch | would_lose(Text)
+pub type Refusal = no_name | inside_sketch | would_lose(Text)
 
 pub Refusal is Shown {
   fn text(self) -> Text {
     match self {
+      :no_name => "OUT has to end in a folder's name, and not in . or .."
       :inside_sketch => "OUT has to be outside the sketch's folder"
       :would_lose(path) =>
         "{path} isn't as a build left it, and would be lost. Move it, or choose another OUT"
     }
   }
+}
+
+// The new folder takes the old one's place by name. `out` is as it was typed, since a Path drops
+// the dot in `a/./`.
+pub fn check_name(out: Str) {
+  last = out.split('/').filter(name => not name.is_empty()).last() else fail Refusal.no_name
+  if last is "." | ".." { fail Refusal.no_name }
 }
 
 // The folder appears whole or not at all.
