@@ -68,6 +68,13 @@ had. Passages can be inside each other. Put a whole file in a passage to have it
 disappear. Files without markers, such as pictures, are copied into every folder. Processing wants a
 sketch's folder named after it, so keep that folder inside SKETCH, beside `lessons.txt`.
 
+If a course teaches a version's lesson and still never shows it, you get a warning under the
+course's lessons, and the course is built all the same. That happens if it skips the lesson that
+adds the passage, or teaches a lower `change` or `remove` of the passage earlier:
+
+    warning: x.js:4: the version for `c` is never shown, as the course skips `b`
+    warning: x.js:9: the version for `c` is never shown, as `b` is taught first
+
 ## What's proved, and what's only tested
 
 The proofs start once each line has been read as code or as a marker, and the plan as lessons and

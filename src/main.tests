@@ -336,3 +336,63 @@ test "an OUT with no name is refused as such, whatever else is wrong" with scena
       == CommandResult { exit_code: 2, stderr: no_name }
   })
 }
+
+const three_lessons = "lesson a: A\nlesson b: B\nlesson c: C\n"
+const whole_course = "{three_lessons}course all: a, b, c\n"
+
+// The names are paths inside the sketch, which is the folder s.
+fn with_files(files: [(Str, Str)], scene: fn()) {
+  scenarios.run(main, autostart: false, () => {
+    for (name, text) in files { write_file("s/{name}", text) }
+    scene()
+  })
+}
+
+test "build warns of versions that are never shown, and builds without them" with scenarios {
+  x = "// @@ add a\n// @@ | one\n// @@ change c\nthree\n// @@ change b\n// @@ | two\n// @@ end\n"
+  w = "k\n// @@ add c\n// @@ | late\n// @@ change b\n// @@ | later\n// @@ remove a\n"
+  with_files([("lessons.txt", whole_course), ("x.js", x), ("w.js", w)], () => {
+    stdout = """
+      all: 3 lessons
+        01-a  1 edit   A
+        02-b  1 edit   B
+        03-c  0 edits  C
+        warning: w.js:2: the version for `c` is never shown, as `a` is taught first
+        warning: w.js:4: the version for `b` is never shown, as `a` is taught first
+        warning: x.js:3: the version for `c` is never shown, as `b` is taught first
+
+      """
+    expect run_command("build s all o") == CommandResult { stdout }
+    expect read_file("o/03-c/solution/x.js") == "two\n"
+    expect read_file("o/03-c/solution/w.js") == "k\n"
+  })
+}
+
+test "check puts each warning under its own course" with scenarios {
+  plan = "{three_lessons}course short: a, c\ncourse all: a, b, c\n"
+  x = "k\n// @@ add b\n// @@ | one\n// @@ change c\ntwo\n// @@ add a\ninner\n// @@ end\n// @@ end\n"
+  with_files([("lessons.txt", plan), ("x.js", x)], () => {
+    stdout = """
+      short: 2 lessons
+        01-a  0 edits  A
+        02-c  0 edits  C
+        warning: x.js:4: the version for `c` is never shown, as the course skips `b`
+      all: 3 lessons
+        01-a  0 edits  A
+        02-b  1 edit   B
+        03-c  1 edit   C
+
+      """
+    expect run_command("check s") == CommandResult { stdout }
+  })
+}
+
+test "warnings go by the whole of a file's name" with scenarios {
+  names = ["B.js", "a-b.js", "a.js", "a/z.js", "a0.js"]
+  with_files([("lessons.txt", whole_course)], () => {
+    for name in names.reversed() { write_file("s/{name}", "// @@ add b\n// @@ remove a\n") }
+    expect run_command("check s").stdout.lines()[4..].map(line => "{line}") == names.map(name => {
+      "  warning: {name}:1: the version for `b` is never shown, as `a` is taught first"
+    })
+  })
+}

@@ -6,6 +6,7 @@ import ./history { History, shown_after }
 import ./instructions
 import ./names
 import ./plan { Lesson }
+import ./warnings
 import ./workshop { Workshop }
 
 pub type Materials { workshop: read Workshop, course: Course, histories: List<History> }
@@ -21,7 +22,7 @@ pub fn Materials.new(workshop: Workshop, take course: Course) -> Materials {
   Materials { workshop, course, histories }
 }
 
-// The course's name, and a line for each lesson with how much work it is.
+// The course's name, a line for each lesson with how much work it is, and any warnings.
 pub fn Materials.summary(self) -> Text {
   var rows = List<List<Text>>()
   for at, lesson in @course.lessons {
@@ -30,7 +31,12 @@ pub fn Materials.summary(self) -> Text {
   }
 
   heading = "{@course.name}: {@course.lessons.size.with_noun("lesson", "lessons")}"
-  "{heading}\n{unicode.format_table(rows, [:left, :left, :left])}"
+  var summary = "{heading}\n{unicode.format_table(rows, [:left, :left, :left])}"
+  for source in @workshop.sketch.sources {
+    for warning in warnings.lost_versions(source, @course) { summary.add("  {warning}\n") }
+  }
+
+  summary
 }
 
 fn Materials.lesson_folder(self, at: Size) -> Text {

@@ -14,6 +14,7 @@ pub type Source {
   pub readonly name: Text,
   pub readonly readings: ProofOnly<List<Reading>>,  // each line of the teacher's file
   lines: List<Line>,
+  pub readonly versions: List<Version>,  // from the top down
   line_ending: Text,
   has_byte_order_mark: Bool,
 }
@@ -24,6 +25,15 @@ pub data Line {
   text: Text,
   arrives_with: List<Text>,  // The line is there once all of these lessons have been taught,
   leaves_with: List<Text>,   // until any of these has.
+}
+
+// What an `add` or a `change` marker begins. Only its own passage's lessons are named here.
+pub data Version {
+  line: Size,  // the number of its marker's line
+  lesson: Text,
+  opened_at: Size,  // the number of the line with its passage's first marker
+  added_by: Text?,
+  leaves_with: Set<Text> = Set(),  // the lessons that change or remove the passage lower down
 }
 
 pub data Sketch { sources: List<Source> = [], assets: List<Asset> = [] }
@@ -116,10 +126,12 @@ fn parse(name: Str, text: Str, lessons: Set<Text>) -> Source? {
   if not lines.any(line => markers.has_marker(line, lessons)) { return none }
 
   readings = read_lines(name, lines, lessons)
+  parser = read_passages(name, readings, lessons)
   Source {
     name,
     readings: proof_only(readings),
-    lines: code_lines(name, readings, lessons),
+    lines: parser.lines,
+    versions: parser.versions,
     line_ending: if text.contains("\r\n") { "\r\n" } else { "\n" },
     has_byte_order_mark: text.starts_with(byte_order_mark),
   }
@@ -157,9 +169,9 @@ fn read_lines(name: Str, lines: [Str], lessons: Set<Text>) -> List<Reading> {
   readings
 }
 
-// Works out which lessons bring each line of code, and which take it away.
-fn code_lines(name: Str, file: [Reading], lessons: Set<Text>) -> List<Line> {
-  claim if succeeds { follow_markers(result, file, file.size) }
+// Works out which lessons bring each line of code and each version, and which take it away.
+fn read_passages(name: Str, file: [Reading], lessons: Set<Text>) -> Parser {
+  claim if succeeds { follow_markers(result.lines, file, file.size) }
 
   var parser = Parser {}
   for at, reading in file {
@@ -192,18 +204,19 @@ fn code_lines(name: Str, file: [Reading], lessons: Set<Text>) -> List<Line> {
     fail Mistake { file: name, line: passage.opened_at, message }
   }
 
-  parser.lines
+  parser
 }
 
 type Passage {
-  opened_at: Size,   // the number of its first marker's line
-  first_line: Size,  // an index in Parser.lines
+  opened_at: Size,      // the number of its first marker's line
+  first_line: Size,     // an index in Parser.lines
+  first_version: Size,  // an index in Parser.versions
   added_by: Text?,
   changed_by: List<Text> = [],  // The last of these brings the version that's being read.
   version_at: Size,             // the number of the line with that version's marker
 }
 
-type Parser { lines: List<Line> = [], open: List<Passage> = [] }
+type Parser { lines: List<Line> = [], versions: List<Version> = [], open: List<Passage> = [] }
 
 type BadPassage { message: Text }
 
@@ -237,10 +250,26 @@ fn Parser.add_marker(edit self, marker: Marker, number: Size, lessons: Set<Text>
     :remove(lesson) => @retire(@take_innermost(), lesson)
     :end => _ = @take_innermost()
   }
+
+  if marker is :add(lesson) | :change(lesson) {
+    passage = @open[@open.size - 1]
+    @versions.push(Version {
+      line: number,
+      lesson,
+      opened_at: passage.opened_at,
+      added_by: passage.added_by,
+    })
+  }
 }
 
 fn Parser.open_passage(edit self, number: Size, take added_by: Text?) {
-  @open.push(Passage { opened_at: number, version_at: number, first_line: @lines.size, added_by })
+  @open.push(Passage {
+    opened_at: number,
+    version_at: number,
+    first_line: @lines.size,
+    first_version: @versions.size,
+    added_by,
+  })
 }
 
 fn Parser.take_innermost(edit self) -> Passage {
@@ -258,4 +287,7 @@ fn Parser.retire(edit self, passage: Passage, lesson: Str) {
   }
 
   for edit line in @lines[passage.first_line..] { line.leaves_with.push(lesson) }
+  for edit version in @versions[passage.first_version..] {
+    if version.opened_at == passage.opened_at { version.leaves_with.add(lesson) }
+  }
 }

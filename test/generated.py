@@ -94,6 +94,32 @@ def shown(items, taught):
             yield from shown(versions[latest], taught)
 
 
+def markers_of(items):
+    """Each line as `annotated` gives them: for an add or a change, its lesson, the lesson that adds
+    its passage, and the lessons lower down in that passage. For any other line, None."""
+    for item in items:
+        if not isinstance(item, str):
+            first, changes, versions, last = item
+            lessons = [first, *changes, last]
+            for at, version in enumerate(versions):
+                yield lessons[at] and (lessons[at], first, lessons[at + 1:])
+                yield from markers_of(version)
+        yield None
+
+
+def expected_warnings(files, course):
+    for name, file in sorted(files.items()):
+        for at, marker in enumerate(markers_of(file.items)):
+            if marker and marker[0] in course:
+                lesson, first, lower = marker
+                earlier = [other for other in course[:course.index(lesson)] if other in lower]
+                start = f"  warning: {name}:{at + 1}: the version for `{lesson}` is never shown, as"
+                if first and first not in course:
+                    yield f"{start} the course skips `{first}`"
+                elif earlier:
+                    yield f"{start} `{earlier[0]}` is taught first"
+
+
 def expected_files(files, taught):
     found = {name: file.expected(taught) for name, file in files.items()}
     return {name: data for name, data in found.items() if data is not None}
@@ -149,6 +175,11 @@ for seed in range(400):
     for folder, name in zip(folders, course):
         assert f"<h1>Les {name}</h1>".encode() in (out / folder / "handout.html").read_bytes(), seed
 
+    warnings = list(expected_warnings(files, course))
+    assert run.stdout.decode().splitlines()[1 + len(course):] == warnings, (seed, run)
+    for cause in ["skips", "taught first"]:
+        seen[cause] += any(cause in warning for warning in warnings)
+
     name, file = rng.choice(list(files.items()))
     if not file.markers:
         seen["no markers"] += 1
@@ -165,4 +196,4 @@ for seed in range(400):
     assert run.stderr.decode().startswith(f"unfold: {name}{complaint}"), (seed, data, run)
     seen["slip"] += 1
 
-assert len(seen) == 6 and min(seen.values()) > 20 and seen["slip"] > 100, seen
+assert len(seen) == 8 and min(seen.values()) > 20 and seen["slip"] > 100, seen
