@@ -68,6 +68,9 @@ had. Passages can be inside each other. Put a whole file in a passage to have it
 disappear. Files without markers, such as pictures, are copied into every folder. Processing wants a
 sketch's folder named after it, so keep that folder inside SKETCH, beside `lessons.txt`.
 
+Some files and folders are always left out: Thumbs.db, desktop.ini, and any name that begins with a
+dot, ends in `~` or `.bak`, or begins and ends with `#`.
+
 If a course teaches a version's lesson and still never shows it, you get a warning under the
 course's lessons, and the course is built all the same. That happens if it skips the lesson that
 adds the passage, or teaches a lower `change` or `remove` of the passage earlier:

@@ -396,3 +396,34 @@ test "warnings go by the whole of a file's name" with scenarios {
     })
   })
 }
+
+const held_back = "k\n// @@ add b\nsecret\n// @@ end\n"
+const one_edit = "all: 3 lessons\n  01-a  0 edits  A\n  02-b  1 edit   B\n  03-c  0 edits  C\n"
+
+// The files in the last solution.
+fn handed_out() -> List<Text> {
+  paths = scenarios.main_host().edit_disk(disk => disk.files.keys())
+  paths.filter_map(path => path.strip_prefix("o/03-c/solution/").map(name => "{name}")).sorted()
+}
+
+test "backups and litter are left out, as files and as folders" with scenarios {
+  with_files([("lessons.txt", whole_course), ("x.js", held_back)], () => {
+    name = each("x.js~", "x.js.bak", "#x.js#", "Thumbs.db", "desktop.ini")
+    write_file("s/{name}", held_back)
+    write_file("s/lib/{name}", "// @@ ad b\n")
+    for inside in [".unfold", "y.js", "a\tb"] { write_file("s/old/{name}/{inside}", held_back) }
+    expect run_command("build s all o") == CommandResult { stdout: one_edit }
+    expect handed_out() == ["x.js"]
+  })
+}
+
+test "a name that's only like a backup's is handed out" with scenarios {
+  names: List<Text> = [
+    "#a/b#", "#x", "Thumbs.db.txt", "bak", "my desktop.ini", "x#", "x.bak.js", "x.baker", "~x",
+  ]
+  with_files([("lessons.txt", whole_course)], () => {
+    for name in names { write_file("s/{name}", "x") }
+    expect run_command("build s all o").exit_code == 0
+    expect handed_out() == names
+  })
+}

@@ -11,7 +11,7 @@ import ./names
 pub const record_name = ".unfold"
 
 // File managers leave these in any folder that they show.
-const litter: List<Text> = [".DS_Store", "Thumbs.db", "desktop.ini"]
+pub const litter: List<Text> = [".DS_Store", "Thumbs.db", "desktop.ini"]
 
 pub type Refusal = no_name | inside_sketch | would_lose(Text)
 

@@ -17,7 +17,7 @@ pub fn load(folder: Path) -> Workshop {
   longest_folder = folders.max_by(name => name.size) else panic("a plan has a course with a lesson")
 
   var files = Sketch {}
-  for entry in io.walk(folder, name => not is_hidden(name)) {
+  for entry in io.walk(folder, name => not is_always_left_out(name)) {
     // A build's files have no markers, so they'd be copied into every starter.
     if entry.name.split('/').last() == output.record_name {
       message = "this folder holds a built course, and pupils would get its solutions. "
@@ -25,7 +25,9 @@ pub fn load(folder: Path) -> Workshop {
       fail Mistake { file: entry.name, line: none, message }
     }
 
-    if is_hidden(entry.name) or entry.name == plan.file_name or entry.stat.kind is :folder {
+    if is_always_left_out(entry.name)
+        or entry.name == plan.file_name
+        or entry.stat.kind is :folder {
       continue
     }
 
@@ -44,7 +46,16 @@ pub fn load(folder: Path) -> Workshop {
   Workshop { plan: parsed, sketch: files }
 }
 
-fn is_hidden(name: Str) -> Bool { name.starts_with(".") or name.contains("/.") }
+// Hidden names, file managers' litter and editors' backups, and all that's in such a folder.
+fn is_always_left_out(path: Str) -> Bool {
+  path.split('/').any(name => {
+    name.starts_with(".")
+      or output.litter.has(name)
+      or name.ends_with("~")
+      or name.ends_with(".bak")
+      or (name.starts_with("#") and name.ends_with("#"))
+  })
+}
 
 pub fn Workshop.course_named(self, name: Str) -> Course {
   // It's the course that was asked for, and no other course's needs can get it refused.
