@@ -68,6 +68,16 @@ had. Passages can be inside each other. Put a whole file in a passage to have it
 disappear. Files without markers, such as pictures, are copied into every folder. Processing wants a
 sketch's folder named after it, so keep that folder inside SKETCH, beside `lessons.txt`.
 
+## Files to leave out
+
+Anywhere in `lessons.txt`, and as often as you like, you can name a file or a folder by its path
+inside SKETCH. Put `/` between the parts. There are no wildcards, and a path that names nothing is a
+mistake.
+
+    ignore: notes
+
+`ignore:` leaves it out unexamined, with all that's in it.
+
 Some files and folders are always left out: Thumbs.db, desktop.ini, and any name that begins with a
 dot, ends in `~` or `.bak`, or begins and ends with `#`.
 

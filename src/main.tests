@@ -427,3 +427,75 @@ test "a name that's only like a backup's is handed out" with scenarios {
     expect handed_out() == names
   })
 }
+
+test "what's ignored is left out unexamined" with scenarios {
+  plan = "ignore: {each("my notes", "my notes/")}\n{whole_course}ignore: lib/y.js\n"
+  with_files([("lessons.txt", plan), ("x.js", held_back), ("lib/z.js", "z")], () => {
+    write_file("s/lib/y.js", each(held_back, "// @@ ad b\n", "// @@ add b\n// @@ remove a\n"))
+    for name in ["y.js", ".unfold", "old/.unfold", "a\nb"] {
+      write_file("s/my notes/{name}", held_back)
+    }
+
+    expect run_command("check s") == CommandResult { stdout: one_edit }
+    expect run_command("build s all o") == CommandResult { stdout: one_edit }
+    expect handed_out() == ["lib/z.js", "x.js"]
+  })
+}
+
+test "a file that's ignored later is gone from the next build" with scenarios {
+  with_files(
+    [("lessons.txt", whole_course), ("x.js", held_back), ("answers.js", held_back)],
+    () => {
+      expect run_command("build s all o").exit_code == 0
+      expect scenarios.holds(read_file("o/02-b/handout.html"), "answers.js")
+      write_file("s/lessons.txt", "{whole_course}ignore: answers.js\n")
+      expect run_command("build s all o") == CommandResult { stdout: one_edit }
+      expect handed_out() == ["x.js"]
+      expect not scenarios.holds(read_file("o/02-b/handout.html"), "answers.js")
+    },
+  )
+}
+
+test "a path that names nothing in the sketch is a mistake at its line" with scenarios {
+  path = each(
+    "answer.txt",
+    "Answers.txt",
+    "answers.*",
+    "./answers.txt",
+    "/answers.txt",
+    "../s/answers.txt",
+    "answers.txt/x",
+    "notes//1",
+    "notes/2",
+    ".git/x",
+    ".",
+    "..",
+    "",
+  )
+  plan = "ignore: notes\nignore: {path}\n{whole_course}"
+  with_files([("lessons.txt", plan), ("answers.txt", "// @@ 42\n"), ("notes/1", "")], () => {
+    stderr = "unfold: lessons.txt:2: there's no file or folder `{path}` in the sketch\n"
+    expect run_command(each("check s", "build s all o")) == CommandResult { exit_code: 1, stderr }
+  })
+}
+
+test "a path may name something that's left out anyway" with scenarios {
+  path = each("notes/old/1", "notes/old", ".old/1", "x.js~", "lessons.txt")
+  with_files([("lessons.txt", "ignore: notes\nignore: {path}\n{whole_course}")], () => {
+    for name in ["x.js", "x.js~", "notes/old/1", "notes/old/.unfold", ".old/1", ".old/.unfold"] {
+      write_file("s/{name}", held_back)
+    }
+
+    expect run_command("build s all o") == CommandResult { stdout: one_edit }
+    expect handed_out() == ["x.js"]
+  })
+}
+
+test "a built course isn't handed out if only its record is ignored" with scenarios {
+  record = each(".unfold", "old/.unfold")
+  with_files([("lessons.txt", "ignore: {record}\n{whole_course}"), (record, "")], () => {
+    result = run_command("build s all o")
+    expect result.exit_code == 1
+    expect result.stderr.starts_with("unfold: {record}: this folder holds a built course")
+  })
+}

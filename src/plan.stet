@@ -1,4 +1,5 @@
-// Reads lessons.txt, which lists the lessons, what each one needs, and the courses.
+// Reads lessons.txt, which lists the lessons, what each one needs, the courses, and the files to
+// leave out.
 import unicode
 import ./encodings
 import ./mistake { Mistake }
@@ -23,9 +24,13 @@ pub fn Outline.folders(self) -> List<Text> {
   List.filled_by(@lessons.size, at => names.lesson_folder(@lessons[at].name, at, @lessons.size))
 }
 
+// A line that names a file or a folder, by its path in the sketch with no slash at the end.
+pub data Listing { path: Text, line: Size }
+
 pub type Plan {
   pub readonly title: Text? = none,
   pub readonly language: Language? = none,
+  pub readonly listings: List<Listing> = [],
   pub readonly lessons: Map<Text, Lesson> = Map(),
   pub readonly courses: Map<Text, Outline> = Map(),
 }
@@ -34,6 +39,13 @@ pub type Plan {
   claim every _, outline in @courses {
     every lesson in outline.lessons { @lessons.get(lesson.name) == lesson }
   }
+
+// Whether the plan lists this file or folder, or a folder that it's in.
+pub fn Plan.ignores(self, name: Str) -> Bool {
+  @listings.any(listing => {
+    name.strip_prefix(listing.path) is some(rest) and (rest.is_empty() or rest.starts_with("/"))
+  })
+}
 
 type BadLine { message: Text }
 
@@ -66,6 +78,7 @@ fn Plan.add_line(edit self, line: Str, number: Size) {
   match head.words().list() {
     ["title"] => @set_title(value)
     ["language"] => @set_language(value)
+    ["ignore"] => @listings.push(Listing { path: value.trim_suffix("/"), line: number })
     ["lesson", name] => @add_lesson(name, value)
     ["needs"] => @add_needs(value)
     ["course", name] => @add_course(name, value, number)
@@ -75,7 +88,8 @@ fn Plan.add_line(edit self, line: Str, number: Size) {
 
 fn unknown_line() -> BadLine {
   BadLine {
-    message: "expected `title:`, `language:`, `lesson NAME:`, `needs:`, `>` or `course NAME:`",
+    message: "expected `title:`, `language:`, `ignore:`, `lesson NAME:`, `needs:`, `>` or "
+      + "`course NAME:`",
   }
 }
 

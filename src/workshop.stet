@@ -17,15 +17,15 @@ pub fn load(folder: Path) -> Workshop {
   longest_folder = folders.max_by(name => name.size) else panic("a plan has a course with a lesson")
 
   var files = Sketch {}
-  for entry in io.walk(folder, name => not is_always_left_out(name)) {
+  for entry in list_entries(folder, parsed) {
     // A build's files have no markers, so they'd be copied into every starter.
-    if entry.name.split('/').last() == output.record_name {
+    if built_course(entry.name) is some(built) and not is_left_out(built, parsed) {
       message = "this folder holds a built course, and pupils would get its solutions. "
         + "Move it out of the sketch"
       fail Mistake { file: entry.name, line: none, message }
     }
 
-    if is_always_left_out(entry.name)
+    if is_left_out(entry.name, parsed)
         or entry.name == plan.file_name
         or entry.stat.kind is :folder {
       continue
@@ -45,6 +45,30 @@ pub fn load(folder: Path) -> Workshop {
 
   Workshop { plan: parsed, sketch: files }
 }
+
+// Goes into a folder that's left out only to look for a path that the plan lists there. Paths are
+// matched with these entries, since a disk may also find `notes` as `Notes` or `./notes`.
+fn list_entries(folder: Path, parsed: Plan) -> List<io.WalkEntry> {
+  entries = io.walk(folder, name => {
+    not is_left_out(name, parsed)
+      or parsed.listings.any(listing => listing.path.starts_with("{name}/"))
+  })
+
+  found = Set.of(entries.map(entry => entry.name))
+  if parsed.listings.first_where(listing => not found.has(listing.path)) is some(listing) {
+    message = "there's no file or folder `{listing.path}` in the sketch"
+    fail Mistake { file: plan.file_name, line: listing.line, message }
+  }
+
+  entries
+}
+
+// If this is a build's record, the folder that it's in, which is "" for the sketch's own.
+fn built_course(path: Str) -> Str? {
+  if path == output.record_name { "" } else { path.strip_suffix("/{output.record_name}") }
+}
+
+fn is_left_out(path: Str, parsed: Plan) -> Bool { is_always_left_out(path) or parsed.ignores(path) }
 
 // Hidden names, file managers' litter and editors' backups, and all that's in such a folder.
 fn is_always_left_out(path: Str) -> Bool {

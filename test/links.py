@@ -35,3 +35,15 @@ for target in ["s.js", "../out", "missing"]:
     assert code == 1 and message.startswith("unfold: link: this is a link"), message
     assert not Path("other").exists()
     os.unlink("sketch/link")
+
+# An ignored link isn't followed, and no path leads through one.
+os.symlink("../out", "sketch/link")
+Path("sketch/notes").mkdir()
+os.symlink("missing", "sketch/notes/link")
+os.mkfifo("sketch/notes/pipe")
+plan = "ignore: link\nignore: notes\nlesson a: A\ncourse x: a\n"
+Path("sketch/lessons.txt").write_text(plan)
+assert build("other") == (0, "") and os.listdir("other/01-a/solution") == ["s.js"]
+Path("sketch/lessons.txt").write_text(f"{plan}ignore: link/01-a\n")
+code, message = build("other")
+assert code == 1 and message.startswith("unfold: lessons.txt:5: there's no file"), message
