@@ -68,17 +68,20 @@ had. Passages can be inside each other. Put a whole file in a passage to have it
 disappear. Files without markers, such as pictures, are copied into every folder. Processing wants a
 sketch's folder named after it, so keep that folder inside SKETCH, beside `lessons.txt`.
 
-## Files to leave out
+## Files to copy or leave out
 
 Anywhere in `lessons.txt`, and as often as you like, you can name a file or a folder by its path
 inside SKETCH. Put `/` between the parts. There are no wildcards, and a path that names nothing is a
 mistake.
 
+    copy: maps/level 1.txt
     ignore: notes
 
-`ignore:` leaves it out unexamined, with all that's in it.
+A folder stands for all that's in it. `ignore:` leaves it out unexamined, and wins where both apply.
+`copy:` hands it out byte for byte whatever @s it has, as text art or a map may. But a flawless
+`add`, `change` or `remove` for one of your lessons is refused there, as are links and built courses.
 
-Some files and folders are always left out: Thumbs.db, desktop.ini, and any name that begins with a
+These files and folders are always left out: Thumbs.db, desktop.ini, and any name that begins with a
 dot, ends in `~` or `.bak`, or begins and ends with `#`.
 
 If a course teaches a version's lesson and still never shows it, you get a warning under the

@@ -472,16 +472,17 @@ test "a path that names nothing in the sketch is a mistake at its line" with sce
     "..",
     "",
   )
-  plan = "ignore: notes\nignore: {path}\n{whole_course}"
+  plan = "ignore: notes\n{each("ignore", "copy")}: {path}\n{whole_course}"
   with_files([("lessons.txt", plan), ("answers.txt", "// @@ 42\n"), ("notes/1", "")], () => {
     stderr = "unfold: lessons.txt:2: there's no file or folder `{path}` in the sketch\n"
     expect run_command(each("check s", "build s all o")) == CommandResult { exit_code: 1, stderr }
   })
 }
 
-test "a path may name something that's left out anyway" with scenarios {
+test "a path may name something that's left out anyway, and it stays out" with scenarios {
   path = each("notes/old/1", "notes/old", ".old/1", "x.js~", "lessons.txt")
-  with_files([("lessons.txt", "ignore: notes\nignore: {path}\n{whole_course}")], () => {
+  plan = "ignore: notes\n{each("ignore", "copy")}: {path}\n{whole_course}"
+  with_files([("lessons.txt", plan)], () => {
     for name in ["x.js", "x.js~", "notes/old/1", "notes/old/.unfold", ".old/1", ".old/.unfold"] {
       write_file("s/{name}", held_back)
     }
@@ -497,5 +498,58 @@ test "a built course isn't handed out if only its record is ignored" with scenar
     result = run_command("build s all o")
     expect result.exit_code == 1
     expect result.stderr.starts_with("unfold: {record}: this folder holds a built course")
+  })
+}
+
+test "what's copied is handed out byte for byte" with scenarios {
+  plan = "copy: maps/\ncopy: text art.js\n{whole_course}"
+  map = "#@@|x#\n#....#\n"
+  art = "const art = [\n  \"| @@ |\",\n];\n// @add b\n"
+  files = [
+    ("lessons.txt", plan[..]),
+    ("x.js", held_back),
+    ("maps/1.txt", map),
+    ("text art.js", art),
+  ]
+  with_files(files, () => {
+    expect run_command("build s all o") == CommandResult { stdout: one_edit }
+    for folder in ["01-a/starter", "02-b/starter", "02-b/solution", "03-c/solution"] {
+      expect read_file("o/{folder}/maps/1.txt") == map
+      expect read_file("o/{folder}/text art.js") == art
+    }
+
+    expect read_file("o/01-a/starter/x.js") == "k\n"
+  })
+}
+
+test "a marker for a lesson, a built course or a bad name is refused under copy:" with scenarios {
+  (name, start) = each(
+    ("lib/y.js", "lib/y.js:2: this is a marker for a lesson"),
+    ("lib/old/.unfold", "lib/old/.unfold: this folder holds a built course"),
+    ("lib/a\tb", "lib/a\u{fffd}b: this name has a tab"),
+  )
+  plan = "copy: lib\n{whole_course}"
+  with_files([("lessons.txt", plan), ("x.js", held_back), (name, held_back)], () => {
+    result = run_command(each("build s all o", "check s"))
+    expect result.exit_code == 1 and result.stdout == ""
+    expect result.stderr.starts_with("unfold: {start}")
+  })
+}
+
+test "ignore: wins over copy:, and backups stay out of a copied folder" with scenarios {
+  lines = each(
+    "copy: notes/y.js\nignore: notes",
+    "ignore: notes\ncopy: notes",
+    "copy: notes\nignore: notes/y.js\nignore: notes/old",
+  )
+  with_files([("lessons.txt", "{lines}\n{whole_course}"), ("x.js.bak", "// @@ ad b\n")], () => {
+    for name in ["x.js", "x.js~", "#x.js#", "notes/y.js", "notes/y.js~", "notes2/z.js"] {
+      write_file("s/{name}", held_back)
+    }
+
+    write_file("s/notes/old/.unfold", "")
+    stdout = "all: 3 lessons\n  01-a  0 edits  A\n  02-b  2 edits  B\n  03-c  0 edits  C\n"
+    expect run_command("build s all o") == CommandResult { stdout }
+    expect handed_out() == ["notes2/z.js", "x.js"]
   })
 }

@@ -49,6 +49,12 @@ pub fn read_line(line: Str) -> Reading {
   }
 }
 
+// The lesson that the line names, if it's a flawless `add`, `change` or `remove`.
+pub fn lesson_in(line: Str) -> Text? {
+  reading = read_line(line) catch _ { return none }
+  if reading is :marker(:add(lesson) | :change(lesson) | :remove(lesson)) { lesson } else { none }
+}
+
 // Whether the line shows that its file has markers, even if this one is faulty. A comment can
 // begin with @@ and not show that, as `// @@match logic` does in a library.
 pub fn has_marker(line: Str, lessons: Set<Text>) -> Bool {

@@ -1,5 +1,5 @@
 // Reads lessons.txt, which lists the lessons, what each one needs, the courses, and the files to
-// leave out.
+// copy or leave out.
 import unicode
 import ./encodings
 import ./mistake { Mistake }
@@ -24,8 +24,10 @@ pub fn Outline.folders(self) -> List<Text> {
   List.filled_by(@lessons.size, at => names.lesson_folder(@lessons[at].name, at, @lessons.size))
 }
 
+pub type Treatment = copied | ignored
+
 // A line that names a file or a folder, by its path in the sketch with no slash at the end.
-pub data Listing { path: Text, line: Size }
+pub data Listing { treatment: Treatment, path: Text, line: Size }
 
 pub type Plan {
   pub readonly title: Text? = none,
@@ -40,10 +42,12 @@ pub type Plan {
     every lesson in outline.lessons { @lessons.get(lesson.name) == lesson }
   }
 
-// Whether the plan lists this file or folder, or a folder that it's in.
-pub fn Plan.ignores(self, name: Str) -> Bool {
+// Whether the plan asks for this of the file or folder, or of a folder that it's in.
+pub fn Plan.lists(self, name: Str, treatment: Treatment) -> Bool {
   @listings.any(listing => {
-    name.strip_prefix(listing.path) is some(rest) and (rest.is_empty() or rest.starts_with("/"))
+    listing.treatment == treatment
+      and name.strip_prefix(listing.path) is some(rest)
+      and (rest.is_empty() or rest.starts_with("/"))
   })
 }
 
@@ -78,7 +82,8 @@ fn Plan.add_line(edit self, line: Str, number: Size) {
   match head.words().list() {
     ["title"] => @set_title(value)
     ["language"] => @set_language(value)
-    ["ignore"] => @listings.push(Listing { path: value.trim_suffix("/"), line: number })
+    ["copy"] => @add_listing(:copied, value, number)
+    ["ignore"] => @add_listing(:ignored, value, number)
     ["lesson", name] => @add_lesson(name, value)
     ["needs"] => @add_needs(value)
     ["course", name] => @add_course(name, value, number)
@@ -88,8 +93,8 @@ fn Plan.add_line(edit self, line: Str, number: Size) {
 
 fn unknown_line() -> BadLine {
   BadLine {
-    message: "expected `title:`, `language:`, `ignore:`, `lesson NAME:`, `needs:`, `>` or "
-      + "`course NAME:`",
+    message: "expected `title:`, `language:`, `copy:`, `ignore:`, `lesson NAME:`, `needs:`, `>` "
+      + "or `course NAME:`",
   }
 }
 
@@ -101,6 +106,10 @@ fn Plan.set_title(edit self, title: Str) {
 fn Plan.set_language(edit self, code: Str) {
   if @language is not none { fail BadLine { message: "there's a language already" } }
   @language = Language.from_name(code) else fail BadLine { message: "the language is `en` or `nl`" }
+}
+
+fn Plan.add_listing(edit self, treatment: Treatment, path: Str, line: Size) {
+  @listings.push(Listing { treatment, path: path.trim_suffix("/"), line })
 }
 
 fn Plan.add_lesson(edit self, name: Str, title: Str) {

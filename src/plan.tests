@@ -67,15 +67,16 @@ test "each mistake is reported with its line" {
 }
 
 test "a path may be listed anywhere, and as often as you like" {
-  plan = parse("ignore: a b/\nlesson a: A\n ignore : c: d \n> Hi\ncourse x: a\nignore: a b")
-  expect plan.listings.map(x => (x.path, x.line)) == [("a b", 1), ("c: d", 3), ("a b", 6)]
+  plan = parse("ignore: a b/\nlesson a: A\n copy : c: d \n> Hi\ncourse x: a\nignore: a b")
+  expect plan.listings.map(x => (x.treatment.name, x.path, x.line))
+    == [("ignored", "a b", 1), ("copied", "c: d", 3), ("ignored", "a b", 6)]
   expect plan.lessons["a"].introduction == ["Hi"]
 }
 
 test "a path stands for itself and what's in it, and has no wildcards" {
   plan = parse("ignore: a/notes\nignore: *.js\nlesson a: A\ncourse x: a")
-  expect plan.ignores(each("a/notes", "a/notes/x", "a/notes/x/y", "*.js"))
-  expect not plan.ignores(
-    each("a", "a/note", "a/notes2", "a/notes.txt", "notes", "b/a/notes", "x.js")
-  )
+  inside = each("a/notes", "a/notes/x", "a/notes/x/y", "*.js")
+  expect plan.lists(inside, :ignored) and not plan.lists(inside, :copied)
+  outside = each("a", "a/note", "a/notes2", "a/notes.txt", "notes", "b/a/notes", "x.js")
+  expect not plan.lists(outside, :ignored)
 }

@@ -6,7 +6,8 @@ import ./markers { Marker, Reading }
 import ./mistake { Mistake }
 import ./passages
 
-// A file with no markers, such as a picture or a library. Every folder gets it as it is.
+// A file with no markers, such as a picture or a library, or one that the plan says to copy. Every
+// folder gets it as it is.
 pub data Asset { name: Text, bytes: List<u8> }
 
 // A file with markers.
@@ -67,6 +68,17 @@ pub fn Sketch.add_file(edit self, name: Str, take bytes: List<u8>, lessons: Set<
   } else {
     @assets.push(Asset { name, bytes })
   }
+}
+
+// Adds the file as an asset whatever @s it has, unless it's plainly meant to follow the lessons.
+pub fn Sketch.add_copy(edit self, name: Str, take bytes: List<u8>, lessons: Set<Text>) {
+  if encodings.find_lesson_marker(bytes, lessons) is some(at) {
+    message =
+      "this is a marker for a lesson, but `copy:` would hand out the whole file from the start"
+    fail Mistake { file: name, line: at + 1, message }
+  }
+
+  @assets.push(Asset { name, bytes })
 }
 
 // The file's lines once these lessons have been taught, in whatever order. With no lines, the file

@@ -244,3 +244,55 @@ test "in a file with markers, any other comment that begins with @@ is refused" 
   line = each("// @@match logic", "//@@circle();", "// @@ / old", "// @@")
   expect complaint(with_change_marker(line)).starts_with("s.js:3: expected `start`")
 }
+
+// The line at which `copy:` refuses the file, or none if it's kept byte for byte.
+fn refused_copy_at(bytes: [u8]) -> Size? {
+  var sketch = Sketch {}
+  sketch.add_copy("s.js", bytes, names("a b café ë")) catch e {
+    return e.line else panic("no line")
+  }
+
+  expect sketch.sources.is_empty() and sketch.assets == [Asset { name: "s.js", bytes }]
+  none
+}
+
+fn in_any_encoding(text: Str) -> List<u8> {
+  if each(true, false) { concat([each("", byte_order_mark), text]) } else { in_each_encoding(text) }
+}
+
+test "a copy may have any @s but a flawless marker for a lesson" {
+  line = each(
+    "\"| @@ |\",",
+    "#@@|x#",
+    "// @add b",
+    "// @@ ad b",
+    "x; // @@ add b",
+    "// @@ add b c",
+    "// @@ add z",
+    "// @@ add B",
+    "// @@ start",
+    "// @@ end",
+    "// @@ | // @@ add b",
+  )
+  expect refused_copy_at(in_any_encoding("één\r\n{line}\rlast")) is none
+}
+
+test "a copy with a flawless marker for a lesson is refused at its line, in any encoding" {
+  line = each("// @@ add b", "\t#@@change café", "<!-- @@ remove ë -->")
+  above = each("", "‘上’\n\n", "// @@ add z\r\n", "#@@|x#\r")
+  bytes = in_any_encoding("{above}{line}\n// @@ add a\n")
+  added = if bytes[0] == 0xe9 { 1 } else { 0 }  // The line that makes it Latin-1.
+  expect refused_copy_at(bytes) == encodings.unify_line_endings(above).count("\n") + added + 1
+}
+
+test "a copy's marker is found in a damaged file, or a mix of encodings" {
+  marker = "// @@ add café\n"
+  wide = "// @@ add b\n".bytes.flat_map(byte => [byte, 0])
+  bytes =
+    each(concat(["\u{0}\n", marker]), concat([[0xff, 1, '\n'], marker]), concat(["x;\n", wide]))
+  expect refused_copy_at(bytes) == 2
+}
+
+test "in UTF-8, a copy's marker has to name a lesson exactly" {
+  expect refused_copy_at("// @@ add {each("cafè", "é", "bé")}\n") is none
+}

@@ -40,7 +40,12 @@ pub fn load(folder: Path) -> Workshop {
       fail Mistake { file: entry.name, line: none, message }
     }
 
-    files.add_file(entry.name, io.read(entry.path), lessons)
+    bytes = io.read(entry.path)
+    if parsed.lists(entry.name, :copied) {
+      files.add_copy(entry.name, bytes, lessons)
+    } else {
+      files.add_file(entry.name, bytes, lessons)
+    }
   }
 
   Workshop { plan: parsed, sketch: files }
@@ -68,7 +73,9 @@ fn built_course(path: Str) -> Str? {
   if path == output.record_name { "" } else { path.strip_suffix("/{output.record_name}") }
 }
 
-fn is_left_out(path: Str, parsed: Plan) -> Bool { is_always_left_out(path) or parsed.ignores(path) }
+fn is_left_out(path: Str, parsed: Plan) -> Bool {
+  is_always_left_out(path) or parsed.lists(path, :ignored)
+}
 
 // Hidden names, file managers' litter and editors' backups, and all that's in such a folder.
 fn is_always_left_out(path: Str) -> Bool {

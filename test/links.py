@@ -47,3 +47,9 @@ assert build("other") == (0, "") and os.listdir("other/01-a/solution") == ["s.js
 Path("sketch/lessons.txt").write_text(f"{plan}ignore: link/01-a\n")
 code, message = build("other")
 assert code == 1 and message.startswith("unfold: lessons.txt:5: there's no file"), message
+
+# `copy:` doesn't let a link through.
+for path, link in [("link", "link"), ("notes", "notes/link")]:
+    Path("sketch/lessons.txt").write_text(plan.replace(f"ignore: {path}", f"copy: {path}"))
+    code, message = build("other")
+    assert code == 1 and message.startswith(f"unfold: {link}: this is a link"), message
