@@ -55,7 +55,7 @@ pub fn find_lesson_marker(bytes: [u8], lessons: Set<Text>) -> Size? {
 fn is_plain_utf8(bytes: [u8]) -> Bool { bytes.utf8() is not none and not bytes.has(0) }
 
 // What the file may say, if it isn't plain UTF-8. Only the ASCII in these texts can be trusted.
-fn guesses(bytes: [u8]) -> List<Text> {
+pub fn guesses(bytes: [u8]) -> List<Text> {
   if is_plain_utf8(bytes) { return [] }
 
   var texts = List<Text>()

@@ -55,6 +55,16 @@ pub fn lesson_in(line: Str) -> Text? {
   if reading is :marker(:add(lesson) | :change(lesson) | :remove(lesson)) { lesson } else { none }
 }
 
+// Whether the line is a marker with no slip in it. `@@ |` is one too.
+pub fn is_sound(line: Str, lessons: Set<Text>) -> Bool {
+  reading = read_line(line) catch _ { return false }
+  if reading is :code(code) {
+    check_code(code, lessons) catch _ { return false }
+  }
+
+  reading != :code(line)
+}
+
 // Whether the line shows that its file has markers, even if this one is faulty. A comment can
 // begin with @@ and not show that, as `// @@match logic` does in a library.
 pub fn has_marker(line: Str, lessons: Set<Text>) -> Bool {

@@ -5,6 +5,7 @@ import ./encodings
 import ./markers { Marker, Reading }
 import ./mistake { Mistake }
 import ./passages
+import ./plan
 
 // A file with no markers, such as a picture or a library, or one that the plan says to copy. Every
 // folder gets it as it is.
@@ -60,7 +61,9 @@ pub fn Sketch.add_file(edit self, name: Str, take bytes: List<u8>, lessons: Set<
   }
 
   if encodings.hides_markers(bytes, lessons) {
-    fail Mistake { file: name, line: none, message: "a file with markers has to be saved as UTF-8" }
+    text = encodings.unify_line_endings(encodings.guesses(bytes).join("\n"))
+    message = "a file with markers has to be saved as UTF-8{advice(name, text.lines(), lessons)}"
+    fail Mistake { file: name, line: none, message }
   }
 
   if bytes.utf8() is some(text) and parse(name, text, lessons) is some(source) {
@@ -174,11 +177,21 @@ fn read_lines(name: Str, lines: [Str], lessons: Set<Text>) -> List<Reading> {
       if reading is :code(code) { markers.check_code(code, lessons) }
       readings.push(reading)
     } catch e {
-      fail Mistake { file: name, line: at + 1, message: e.message }
+      fail Mistake {
+        file: name,
+        line: at + 1,
+        message: "{e.message}{advice(name, lines, lessons)}",
+      }
     }
   }
 
   readings
+}
+
+// What to add to the refusal of a faulty marker. With no sound one, the @s may be the file's own.
+fn advice(name: Str, lines: [Str], lessons: Set<Text>) -> Text {
+  if lines.any(line => markers.is_sound(line, lessons)) { return "" }
+  ". If it's meant to have no markers, add `copy: {name}` to {plan.file_name}"
 }
 
 // Works out which lessons bring each line of code and each version, and which take it away.

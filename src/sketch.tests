@@ -64,6 +64,8 @@ fn complaint(bytes: [u8]) -> Text {
   "accepted"
 }
 
+const copy_advice = ". If it's meant to have no markers, add `copy: s.js` to lessons.txt"
+
 test "a file with markers in another encoding is refused, and not handed out" {
   text = annotated("@add a,x,@end")
   latin = text.bytes + [0xeb]
@@ -84,9 +86,15 @@ fn in_each_encoding(text: Str) -> List<u8> {
 }
 
 test "any sign of a marker is enough to refuse a file in another encoding" {
-  short = each("@add a,x,@end", "@add ë,x,@remove é", "‘x’,@| y", "x; @add a,y; @remove b", "@ad a")
+  (short, ending) = each(
+    ("@add a,x,@end", ""),
+    ("@add ë,x,@remove é", ""),
+    ("‘x’,@| y", ""),
+    ("x; @add a,y; @remove b", copy_advice),
+    ("@ad a", copy_advice),
+  )
   bytes = in_each_encoding(annotated(short).replace("\n", each("\n", "\r\n", "\r")))
-  expect complaint(bytes) == "s.js: a file with markers has to be saved as UTF-8"
+  expect complaint(bytes) == "s.js: a file with markers has to be saved as UTF-8{ending}"
 }
 
 test "a file in another encoding with no markers is an asset" {
@@ -145,7 +153,7 @@ test "a file in which every marker has one @ isn't handed out whole" {
   expect complaint("x\n// @add b\nanswer\n// @end\n")
     .starts_with("s.js:2: this looks like a marker")
   expect complaint(in_each_encoding("// @add b\nanswer\n// @end\n"))
-    == "s.js: a file with markers has to be saved as UTF-8"
+    == "s.js: a file with markers has to be saved as UTF-8{copy_advice}"
 }
 
 // What pupils get after each lesson, apart from indentation, or none if the file is refused.
@@ -295,4 +303,16 @@ test "a copy's marker is found in a damaged file, or a mix of encodings" {
 
 test "in UTF-8, a copy's marker has to name a lesson exactly" {
   expect refused_copy_at("// @@ add {each("cafè", "é", "bé")}\n") is none
+}
+
+test "the refusal of a file with no sound marker mentions copy:" {
+  line = each("\"| @@ |\",", "// @@ ad b", "// @add b", "x; // @@ add b", "// @@ | // @add b")
+  expect complaint(in_any_encoding("x\n{line}\n")).ends_with(copy_advice)
+}
+
+test "the refusal of a file with a sound marker doesn't mention copy:" {
+  sound = each("// @@ add a", "// @@ add z", "// @@ start", "// @@ end", "// @@ | x")
+  faulty = each("\"| @@ |\",", "// @add b")
+  said = complaint(in_any_encoding(each("{sound}\n{faulty}\n", "{faulty}\r{sound}")))
+  expect said.starts_with("s.js:") and not said.contains("copy:")
 }
