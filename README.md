@@ -112,6 +112,7 @@ saved. Between those, for all inputs that are accepted:
   marker.
 - A course is approved if, and only if, every lesson comes after all that it needs. Then no longer
   chain of needs is broken either.
+- No line of a version that gets a warning is shown in any starter or solution of that course.
 - Nothing is written except by saving OUT as a whole. Before that begins, each file that's found
   there is matched with the last build's record, apart from the record and file managers' litter.
 
@@ -125,6 +126,7 @@ Only tested:
   and follows them as a pupil would, on the example and on random workshops. It also compares those
   with a plain model, and gives each a slip that has to be refused.
 - That the commands hand these parts the sketch and the course that you named, and their exit codes.
+- That every version that should get a warning does, with the right reason and in the right order.
 - That edits are small, keep to your passages and go from the top down.
 - That the record's fingerprints tell your work from a build's, what counts as litter, and that OUT
   is looked at again once the course is written. That a crash, a full disk or a second build at the

@@ -44,6 +44,13 @@ pub spec fn takes_away(file: [Reading], marker: Int, line: Int) -> Bool {
     and stays_open(file, depth(file, marker), line, marker)
 }
 
+// The line is code in the one version that this marker begins.
+pub spec fn is_in_version(file: [Reading], marker: Int, line: Int) -> Bool {
+  file.get(line) is some(:code(_))
+    and brings(file, marker, line)
+    and stays_unchanged(file, depth(file, marker + 1), marker + 1, line)
+}
+
 pub spec fn lesson_of(file: [Reading], marker: Int) -> Text {
   match file.get(marker) {
     some(:marker(:add(lesson) | :change(lesson) | :remove(lesson))) => lesson
@@ -56,6 +63,15 @@ pub spec fn is_shown(file: [Reading], line: Int, taught: [Text]) -> Bool {
   every marker in 0..file.size {
     (if brings(file, marker, line) { taught.has(lesson_of(file, marker)) })
       and if takes_away(file, marker, line) { not taught.has(lesson_of(file, marker)) }
+  }
+}
+
+// No line of this marker's version is shown, before the first of these lessons or after any.
+pub spec fn is_never_shown(file: [Reading], marker: Int, lessons: [Text]) -> Bool {
+  every count in 0..lessons.size + 1 {
+    every line in 0..file.size {
+      if is_in_version(file, marker, line) { not is_shown(file, line, lessons[..count]) }
+    }
   }
 }
 

@@ -21,6 +21,7 @@ pub type Source {
   has_byte_order_mark: Bool,
 }
   claim follow_markers(@lines, @readings, @readings.size)
+  claim every version in @versions { version.is_marked(@readings) }
 
 pub data Line {
   number: Size,  // in the annotated file
@@ -197,6 +198,9 @@ fn advice(name: Str, lines: [Str], lessons: Set<Text>) -> Text {
 // Works out which lessons bring each line of code and each version, and which take it away.
 fn read_passages(name: Str, file: [Reading], lessons: Set<Text>) -> Parser {
   claim if succeeds { follow_markers(result.lines, file, file.size) }
+  claim if succeeds {
+    every version in result.versions { version.is_marked(file) }
+  }
 
   var parser = Parser {}
   for at, reading in file {
@@ -204,6 +208,7 @@ fn read_passages(name: Str, file: [Reading], lessons: Set<Text>) -> Parser {
     invariant follow_markers(parser.lines, file, at)
     invariant are_open(parser.open, file, at)
     invariant hold_their_lines(parser.open, parser.lines)
+    invariant every version in parser.versions { version.line <= at and version.is_marked(file) }
 
     match reading {
       :code(code) => {
@@ -305,6 +310,10 @@ fn Parser.take_innermost(edit self) -> Passage {
 
 // Makes all that the passage has held so far leave with this lesson.
 fn Parser.retire(edit self, passage: Passage, lesson: Str) {
+  claim @versions.size == (old @versions).size and every at, version in @versions {
+    version.is_retired_from((old @versions)[at], passage, lesson)
+  }
+
   if passage.added_by == lesson or passage.changed_by.has(lesson) {
     fail BadPassage {
       message: "`{lesson}` already has a version of the passage from line {passage.opened_at}",

@@ -1,5 +1,8 @@
 // Finds the versions of a passage that pupils never get, though the course teaches their lessons.
+part proofs/warnings
+
 import ./course { Course }
+import ./passages
 import ./sketch { Source, Version }
 
 pub data Warning { file: Text, line: Size, lesson: Text, cause: Cause }
@@ -21,10 +24,22 @@ pub Warning is Shown {
 
 // They're in the order of the file's lines.
 pub fn lost_versions(source: Source, course: Course) -> List<Warning> {
+  // No starter and no solution has a line of a version that's named here.
+  claim every warning in result {
+    warning.file == source.name
+      and warning.lesson == passages.lesson_of(source.readings, warning.line - 1)
+      and passages.is_never_shown(
+        source.readings,
+        warning.line - 1,
+        course.lessons.map(lesson => lesson.name),
+      )
+  }
+
   taught = course.lessons.map(lesson => lesson.name)
   var found = List<Warning>()
   for version in source.versions {
     cause = why_lost(version, taught) else continue
+    proof is_lost(version, source.readings, taught)
     found.push(Warning { file: source.name, line: version.line, lesson: version.lesson, cause })
   }
 
@@ -32,6 +47,8 @@ pub fn lost_versions(source: Source, course: Course) -> List<Warning> {
 }
 
 fn why_lost(version: Version, taught: [Text]) -> Cause? {
+  claim if result is not none { is_never_due(version, taught) }
+
   at = try taught.find(version.lesson)
   if version.added_by is some(lesson) and not taught.has(lesson) { return :skipped(lesson) }
   :taught_first(try taught[..at].first_where(lesson => version.leaves_with.has(lesson)))

@@ -45,6 +45,41 @@ spec fn leaves_as_marked(lessons: [Text], file: [Reading], line: Int, end: Int) 
     }
 }
 
+// The version has its marker's lesson, and any other lesson that it names is its own passage's.
+pub spec fn Version.is_marked(self, file: [Reading]) -> Bool {
+  level = depth(file, @line)
+  0 < @opened_at <= @line <= file.size
+    and file[@line - 1] is :marker(:add(named) | :change(named))
+    and named == @lesson
+    and depth(file, @opened_at - 1) == level - 1
+    and depth(file, @opened_at) == level
+    and stays_open(file, level, @opened_at, @line)
+    and (if @added_by is some(lesson) {
+      file[@opened_at - 1] is :marker(:add(first)) and first == lesson
+    })
+    and every lesson in @leaves_with {
+      any lower in @line..file.size {
+        ends_version(file, @line, lower) and lesson_of(file, lower) == lesson
+      }
+    }
+}
+
+// The lower marker changes or removes the innermost passage that's open just above this line.
+spec fn ends_version(file: [Reading], line: Int, lower: Int) -> Bool {
+  file.get(lower) is some(:marker(:change(_) | :remove(_)))
+    and depth(file, lower) == depth(file, line)
+    and stays_open(file, depth(file, line), line, lower)
+}
+
+// It's as it was, except that it may leave with this lesson if it's in this passage.
+spec fn Version.is_retired_from(self, before: Version, passage: Passage, lesson: Str) -> Bool {
+  (@line, @lesson, @opened_at, @added_by)
+      == (before.line, before.lesson, before.opened_at, before.added_by)
+    and every name in @leaves_with {
+      before.leaves_with.has(name) or (name == lesson and @opened_at == passage.opened_at)
+    }
+}
+
 // These are the passages that are open above this line, from the outermost in.
 spec fn are_open(open: [Passage], file: [Reading], line: Int) -> Bool {
   open.size == depth(file, line)
@@ -93,6 +128,27 @@ proof fn open_passages_bring(open: [Passage], file: [Reading], line: Int, lesson
   require 0 <= line <= file.size and are_open(open, file, line) and are_lessons_of(lessons, open)
 
   claim arrives_as_marked(lessons, file, line)
+}
+
+// Pupils have had its own lesson and its passage's first, and none of the lower ones.
+pub spec fn Version.is_due(self, taught: [Text]) -> Bool {
+  taught.has(@lesson)
+    and (if @added_by is some(lesson) { taught.has(lesson) })
+    and every lesson in @leaves_with { not taught.has(lesson) }
+}
+
+pub proof fn shown_version_is_due(version: Version, file: [Reading], line: Int, taught: [Text]) {
+  require version.is_marked(file)
+  require passages.is_in_version(file, version.line - 1, line)
+    and passages.is_shown(file, line, taught)
+
+  claim version.is_due(taught)
+
+  prove brings(file, version.line - 1, line)
+  prove if version.added_by is not none { brings(file, version.opened_at - 1, line) }
+  prove every lower in version.line..file.size {
+    if ends_version(file, version.line, lower) { takes_away(file, lower, line) }
+  }
 }
 
 // The lines that are due are the code that the markers show.
