@@ -12,6 +12,7 @@ language will do. Handouts are in Dutch or English.
 `check SKETCH` looks for mistakes and lists every course. `build SKETCH COURSE OUT` makes the folder
 OUT, with `01-cirkel/starter/`, `01-cirkel/solution/`, `01-cirkel/handout.html` and so on. Build
 again whenever you like: it replaces the earlier build, unless you've changed or added a file there.
+OUT has to end in a folder's name, and not in `.` or `..`.
 
 The exit code is 1 for a mistake in your files or a refused course, and 2 for a wrong command line
 or a file or folder that can't be used.
@@ -108,8 +109,10 @@ saved. Between those, for all inputs that are accepted:
   you ignore indentation. Above and below the change they reach the file's edge, or else are at
   least two, out to one with a letter or a digit.
 - A line with `@@ |`, `@@ add `, `@@ change ` or `@@ remove ` in it is never read as code that still
-  has those. A UTF-8 file is only copied whole if it has no such line, and none that reads as a
-  marker.
+  has those. Without `copy:`, a UTF-8 file is only copied whole if it has no such line, and none
+  that reads as a marker. With it, the file has no line that reads as a marker for one of your
+  lessons.
+- No file whose path an `ignore:` covers is among those that the folders and handouts are made from.
 - A course is approved if, and only if, every lesson comes after all that it needs. Then no longer
   chain of needs is broken either.
 - No line of a version that gets a warning is shown in any starter or solution of that course.
@@ -120,13 +123,17 @@ Only tested:
 - Reading the plan, finding the sketch's files, and telling which marker a line is. That a sound
   sketch is accepted. That other faulty markers, markers in another encoding, and a built course in
   the sketch are refused.
+- That backups and hidden names are left out, and that what's ignored isn't examined. That just the
+  files under `copy:` are treated so, and that a path that names nothing is refused.
+- That `check` and `build` both refuse a name that can't be written.
 - That a lesson's folders get no other files than those above.
 - Turning steps into HTML, with its words and line numbers, naming a lesson's folder, choosing a
   file's line endings and byte order mark, and writing the files. A script reads the built handouts
   and follows them as a pupil would, on the example and on random workshops. It also compares those
   with a plain model, and gives each a slip that has to be refused.
 - That the commands hand these parts the sketch and the course that you named, and their exit codes.
-- That every version that should get a warning does, with the right reason and in the right order.
+- That every version that should get a warning does, with the right reason and in the right order,
+  and printing the warnings.
 - That edits are small, keep to your passages and go from the top down.
 - That the record's fingerprints tell your work from a build's, what counts as litter, and that OUT
   is looked at again once the course is written. That a crash, a full disk or a second build at the

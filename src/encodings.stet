@@ -31,6 +31,8 @@ pub fn hides_markers(bytes: [u8], lessons: Set<Text>) -> Bool {
 
 // The index of a line with a flawless marker for one of these lessons, in whatever encoding.
 pub fn find_lesson_marker(bytes: [u8], lessons: Set<Text>) -> Size? {
+  claim if result is none and bytes.utf8() is some(text) { names_no_lesson(text, lessons) }
+
   if bytes.utf8() is some(text) {
     at = unify_line_endings(text)
       .lines()
@@ -49,6 +51,16 @@ pub fn find_lesson_marker(bytes: [u8], lessons: Set<Text>) -> Size? {
   }
 
   none
+}
+
+// No line reads as an `add`, a `change` or a `remove` for one of these lessons.
+pub spec fn names_no_lesson(text: Str, lessons: Set<Text>) -> Bool {
+  every line in unify_line_endings(text).lines() {
+    if read_line(line) returns reading
+        and reading is :marker(:add(name) | :change(name) | :remove(name)) {
+      not lessons.has(name)
+    }
+  }
 }
 
 // With only ASCII letters and no byte order mark, UTF-16 is valid UTF-8 that's full of zeros.

@@ -44,11 +44,20 @@ pub type Plan {
 
 // Whether the plan asks for this of the file or folder, or of a folder that it's in.
 pub fn Plan.lists(self, name: Str, treatment: Treatment) -> Bool {
+  claim result == @covers(name, treatment)
+
   @listings.any(listing => {
     listing.treatment == treatment
       and name.strip_prefix(listing.path) is some(rest)
       and (rest.is_empty() or rest.starts_with("/"))
   })
+}
+
+pub spec fn Plan.covers(self, name: [u8], treatment: Treatment) -> Bool {
+  any listing in @listings {
+    listing.treatment == treatment
+      and (name == listing.path or name.starts_with(listing.path.bytes + "/"))
+  }
 }
 
 type BadLine { message: Text }

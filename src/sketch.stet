@@ -76,6 +76,12 @@ pub fn Sketch.add_file(edit self, name: Str, take bytes: List<u8>, lessons: Set<
 
 // Adds the file as an asset whatever @s it has, unless it's plainly meant to follow the lessons.
 pub fn Sketch.add_copy(edit self, name: Str, take bytes: List<u8>, lessons: Set<Text>) {
+  claim identical(@sources, old @sources)
+  claim if succeeds { @assets == old @assets + [Asset { name, bytes: old bytes }] }
+  claim if succeeds and (old bytes).utf8() is some(text) {
+    encodings.names_no_lesson(text, lessons)
+  }
+
   if encodings.find_lesson_marker(bytes, lessons) is some(at) {
     message =
       "this is a marker for a lesson, but `copy:` would hand out the whole file from the start"

@@ -8,7 +8,14 @@ import ./output
 import ./plan { Plan }
 import ./sketch { Sketch }
 
-pub data Workshop { plan: Plan, sketch: Sketch }
+// Every folder and handout is made from these files, so what's ignored can't reach one.
+pub type Workshop { pub readonly plan: Plan, pub readonly sketch: Sketch }
+  claim has_nothing_ignored(@sketch, @plan)
+
+spec fn has_nothing_ignored(files: Sketch, parsed: Plan) -> Bool {
+  (every asset in files.assets { not parsed.covers(asset.name, :ignored) })
+    and every source in files.sources { not parsed.covers(source.name, :ignored) }
+}
 
 pub fn load(folder: Path) -> Workshop {
   parsed = plan.parse(io.read_text("{folder}/{plan.file_name}"))
@@ -18,6 +25,8 @@ pub fn load(folder: Path) -> Workshop {
 
   var files = Sketch {}
   for entry in list_entries(folder, parsed) {
+    invariant has_nothing_ignored(files, parsed)
+
     // A build's files have no markers, so they'd be copied into every starter.
     if built_course(entry.name) is some(built) and not is_left_out(built, parsed) {
       message = "this folder holds a built course, and pupils would get its solutions. "
