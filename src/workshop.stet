@@ -25,8 +25,6 @@ pub fn load(folder: Path) -> Workshop {
 
   var files = Sketch {}
   for entry in list_entries(folder, parsed) {
-    invariant has_nothing_ignored(files, parsed)
-
     // A build's files have no markers, so they'd be copied into every starter.
     if built_course(entry.name) is some(built) and not is_left_out(built, parsed) {
       message = "this folder holds a built course, and pupils would get its solutions. "

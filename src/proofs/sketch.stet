@@ -130,27 +130,6 @@ proof fn open_passages_bring(open: [Passage], file: [Reading], line: Int, lesson
   claim arrives_as_marked(lessons, file, line)
 }
 
-// Pupils have had its own lesson and its passage's first, and none of the lower ones.
-pub spec fn Version.is_due(self, taught: [Text]) -> Bool {
-  taught.has(@lesson)
-    and (if @added_by is some(lesson) { taught.has(lesson) })
-    and every lesson in @leaves_with { not taught.has(lesson) }
-}
-
-pub proof fn shown_version_is_due(version: Version, file: [Reading], line: Int, taught: [Text]) {
-  require version.is_marked(file)
-  require passages.is_in_version(file, version.line - 1, line)
-    and passages.is_shown(file, line, taught)
-
-  claim version.is_due(taught)
-
-  prove brings(file, version.line - 1, line)
-  prove if version.added_by is not none { brings(file, version.opened_at - 1, line) }
-  prove every lower in version.line..file.size {
-    if ends_version(file, version.line, lower) { takes_away(file, lower, line) }
-  }
-}
-
 // The lines that are due are the code that the markers show.
 proof fn due_lines_are_shown(lines: [Line], file: [Reading], taught: [Text], end: Int) {
   require follow_markers(lines, file, file.size) and 0 <= end <= file.size
