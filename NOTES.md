@@ -25,7 +25,7 @@
   program depends on which lessons were taught, and not on their order.
 - An `add` or `change` marker whose lesson is taught gets a warning if the course skips the lesson
   that adds its passage, or else teaches a lower `change` or `remove` of that passage earlier. The
-  warning names the first of those to be taught. Markers of passages around or inside it don't count.
+  warning names the first of those to be taught. Only the passage's own markers count.
 - Warnings go to standard output under their course's lessons, by file name and then by line.
 - One lesson can't have two of a passage's markers, and can't be in a course twice.
 - A name has only letters, digits, - and _. Lessons go above the courses in lessons.txt.

@@ -80,14 +80,15 @@ mistake.
 
 A folder stands for all that's in it. `ignore:` leaves it out unexamined, and wins where both apply.
 `copy:` hands it out byte for byte whatever @s it has, as text art or a map may. But a flawless
-`add`, `change` or `remove` for one of your lessons is refused there, as are links and built courses.
+`add`, `change` or `remove` for one of your lessons is refused there, as are links and built
+courses.
 
 These files and folders are always left out: Thumbs.db, desktop.ini, and any name that begins with a
 dot, ends in `~` or `.bak`, or begins and ends with `#`.
 
-If a course teaches a version's lesson and still never shows it, you get a warning under the
-course's lessons, and the course is built all the same. That happens if it skips the lesson that
-adds the passage, or teaches a lower `change` or `remove` of the passage earlier:
+A course may teach a version's lesson and still never show it. You get a warning if it skips the
+lesson that adds the passage, or teaches a lower `change` or `remove` of the passage earlier. Only
+the passage's own markers count, and the course is built all the same:
 
     warning: x.js:4: the version for `c` is never shown, as the course skips `b`
     warning: x.js:9: the version for `c` is never shown, as `b` is taught first
@@ -110,8 +111,8 @@ saved. Between those, for all inputs that are accepted:
   least two, out to one with a letter or a digit.
 - A line with `@@ |`, `@@ add `, `@@ change ` or `@@ remove ` in it is never read as code that still
   has those. Without `copy:`, a UTF-8 file is only copied whole if it has no such line, and none
-  that reads as a marker. With it, the file has no line that reads as a marker for one of your
-  lessons.
+  that reads as a marker. With it, the file has no line that reads as an `add`, `change` or
+  `remove` for one of your lessons.
 - No file whose path an `ignore:` covers is among those that the folders and handouts are made from.
 - A course is approved if, and only if, every lesson comes after all that it needs. Then no longer
   chain of needs is broken either.
