@@ -86,6 +86,8 @@ courses.
 These files and folders are always left out: Thumbs.db, desktop.ini, and any name that begins with a
 dot, ends in `~` or `.bak`, or begins and ends with `#`.
 
+## Versions that pupils never get
+
 A course may teach a version's lesson and still never show it. You get a warning if it skips the
 lesson that adds the passage, or teaches a lower `change` or `remove` of the passage earlier. Only
 the passage's own markers count, and the course is built all the same:
