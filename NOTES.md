@@ -1,41 +1,54 @@
 # Notes
 
 ## Open questions about the spec
-- **Should a version get a warning if it's replaced before its passage arrives?** With `add a`,
-  `change b` and `change c`, a course of b, c and then a never shows b's version. Only a's gets a
-  warning, since the rule asks whether c is taught before b, and it isn't.
+None.
 
 ## Rules that must always hold
 1. If I make a handout's edits in my starter, I have that lesson's solution, exactly.
 2. A lesson's solution is the next lesson's starter.
 3. The lines that an edit tells me to find are in only one place in my file, as I have it at that
    step.
-4. A course that skips a needed lesson, or teaches it too late, is refused. No other is refused for
-   its needs, and only the needs that I write count.
-5. Pupils never see a passage before its lesson, or after the lesson that takes it away.
+4. A course that skips a needed lesson or part, or teaches it too late, is refused. No other is
+   refused for its needs. Only the needs that I write count, and a part's only where it's taught.
+5. Pupils never see a passage before its lesson or part, or after the one that takes it away.
 6. A build never destroys my own work, and never leaves half a course. README.md states the one gap,
    which isn't worth wider file access.
 7. Nothing that I leave out reaches a pupil's folder or a handout.
 8. A warning never changes what's built, and the version that it names is in none of that course's
    folders.
+9. If I do the steps to the end of any part, I have exactly the folder that the handout names there.
+   Starting from that folder, the remaining steps work too.
+10. Nothing of a part that the course leaves off reaches pupils, neither its code nor my words.
 
 ## Other rules
 - Short and long versions are courses. A lesson has one handout in each course.
+- Every rule about markers treats a part as a lesson, and plain `bee` as its last part. So `bee` and
+  `bee.fly` can't both be among one passage's markers, and under `copy:` a marker for an unknown
+  part passes, as one for an unknown lesson does.
+- Indentation means nothing in lessons.txt. A `>`, `needs:` or `see:` line belongs to the nearest
+  part above it in its lesson, so the lesson's own lines go above its first part.
+- A part can't need another part of its own lesson. A refusal names the part whose need it is, or
+  the lesson if the need is written above its parts.
+- A part with no `see:` has no "Run it" line, but still names its folder. A handout doesn't say how
+  many parts there are. It says that the code doesn't change only if no taught part has a step.
 - Of a passage's versions, pupils get the last one in the file whose lesson they've had. So the
   program depends on which lessons were taught, and not on their order.
 - An `add` or `change` marker whose lesson is taught gets a warning if the course skips the lesson
   that adds its passage, or else teaches a lower `change` or `remove` of that passage earlier. The
   warning names the first of those to be taught. Only the passage's own markers count.
+- A version that's replaced before its passage arrives gets no warning: with `add a`, `change b`,
+  `change c` and a course of b, c, a, only a's does.
 - Warnings go to standard output under their course's lessons, by file name and then by line.
-- One lesson can't have two of a passage's markers, and can't be in a course twice.
+- One lesson can't have two of a passage's markers, and can't be in a course twice, even as two
+  different parts.
 - A name has only letters, digits, - and _. Lessons go above the courses in lessons.txt.
 - A file is refused if its path has a control character or over 126 parts, or would be over 4096
   bytes in any course's folder. So is a plan that gives a lesson a folder name of over 255 bytes.
 - Handouts are in English unless the plan says otherwise. The folders' names are always English.
 - An edit shows at least two lines on each side, where the file has them. The context reaches to a
   line with a letter or a digit, and grows until it's unique.
-- A handout's steps go by file name, and from the top of each file down. Its line numbers are those
-  in the pupil's editor at that step.
+- A handout's steps go by part, then by file name, and from the top of each file down. Their numbers
+  run on through the lesson. Its line numbers are those in the pupil's editor at that step.
 - A lesson that changes nothing in a course is still built. Its handout says so, and it's listed
   with 0 edits.
 - A file with markers isn't there while it has only blank lines. It keeps its byte order mark. All
