@@ -1,5 +1,5 @@
-// Reads lessons.txt, which lists the lessons, what each one needs, the courses, and the files to
-// copy or leave out.
+// Reads lessons.txt, which lists the lessons and their parts, what each one needs, the courses, and
+// the files to copy or leave out.
 import unicode
 import ./encodings
 import ./mistake { Mistake }
@@ -14,6 +14,15 @@ pub data Lesson {
   title: Text,
   needs: List<Text> = [],
   introduction: List<Text> = [],  // A blank line separates paragraphs.
+  parts: List<Part> = [],
+}
+
+pub data Part {
+  name: Text,  // in full, as in `bee.draw`
+  title: Text,
+  needs: List<Text> = [],
+  introduction: List<Text> = [],
+  see: Text? = none,  // what pupils should see when they run the program after this part
 }
 
 // A course as the teacher wrote it, which may still skip a needed lesson.
@@ -82,7 +91,7 @@ pub fn parse(text: Str) -> Plan {
 fn Plan.add_line(edit self, line: Str, number: Size) {
   if line.is_empty() or line.starts_with("#") { return }
   if line.strip_prefix(">") is some(words) {
-    @describe_lesson(words.trim())
+    @describe(words.trim())
     return
   }
 
@@ -94,7 +103,9 @@ fn Plan.add_line(edit self, line: Str, number: Size) {
     ["copy"] => @add_listing(:copied, value, number)
     ["ignore"] => @add_listing(:ignored, value, number)
     ["lesson", name] => @add_lesson(name, value)
+    ["part", name] => @add_part(name, value)
     ["needs"] => @add_needs(value)
+    ["see"] => @set_see(value)
     ["course", name] => @add_course(name, value, number)
     else => fail unknown_line()
   }
@@ -102,8 +113,8 @@ fn Plan.add_line(edit self, line: Str, number: Size) {
 
 fn unknown_line() -> BadLine {
   BadLine {
-    message: "expected `title:`, `language:`, `copy:`, `ignore:`, `lesson NAME:`, `needs:`, `>` "
-      + "or `course NAME:`",
+    message: "expected `title:`, `language:`, `copy:`, `ignore:`, `lesson NAME:`, `part NAME:`, "
+      + "`needs:`, `see:`, `>` or `course NAME:`",
   }
 }
 
@@ -135,15 +146,51 @@ fn Plan.add_lesson(edit self, name: Str, title: Str) {
   @lessons[name] = Lesson { name, title }
 }
 
-// The name of the lesson that a `needs:` or `>` line belongs to.
+// The name of the lesson that a line belongs to. If it has parts by now, the line is the last
+// one's.
 fn Plan.open_lesson(self) -> Text {
   if @courses.is_empty() and @lessons.keys().last() is some(name) { return name }
   fail BadLine { message: "this line belongs under a lesson" }
 }
 
-fn Plan.describe_lesson(edit self, words: Str) {
+fn Plan.add_part(edit self, short_name: Str, title: Str) {
+  lesson = @open_lesson()
+  check_name(short_name)
+  name = "{lesson}.{short_name}"
+  if @lessons[lesson].parts.any(part => part.name == name) {
+    fail BadLine { message: "there's a part `{name}` already" }
+  }
+
+  if title.is_empty() {
+    fail BadLine { message: "the part needs a title after the colon" }
+  }
+
+  @lessons[lesson].parts.push(Part { name, title })
+}
+
+fn Plan.describe(edit self, words: Str) {
   name = @open_lesson()
-  @lessons[name].introduction.push(words)
+  edit lesson = @lessons[name]
+  if edit lesson.parts.last() is some(part) {
+    part.introduction.push(words)
+  } else {
+    lesson.introduction.push(words)
+  }
+}
+
+fn Plan.set_see(edit self, words: Str) {
+  misplaced = BadLine { message: "this line belongs under a part" }
+  lesson = @open_lesson() catch _ { fail misplaced }
+  edit part = @lessons[lesson].parts.last() else fail misplaced
+  if part.see is not none {
+    fail BadLine { message: "`{part.name}` has a `see:` already" }
+  }
+
+  if words.is_empty() {
+    fail BadLine { message: "say after the colon what pupils should see" }
+  }
+
+  part.see = words
 }
 
 // A lesson may only need those above it, so that needs can't go round in a circle.
@@ -154,7 +201,12 @@ fn Plan.add_needs(edit self, list: Str) {
       fail BadLine { message: "`{name}` needs `{need}`, which isn't a lesson above it" }
     }
 
-    @lessons[name].needs.push_unique(need)
+    edit lesson = @lessons[name]
+    if edit lesson.parts.last() is some(part) {
+      part.needs.push_unique(need)
+    } else {
+      lesson.needs.push_unique(need)
+    }
   }
 }
 

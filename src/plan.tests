@@ -80,3 +80,60 @@ test "a path stands for itself and what's in it, and has no wildcards" {
   outside = each("a", "a/note", "a/notes2", "a/notes.txt", "notes", "b/a/notes", "x.js")
   expect not plan.lists(outside, :ignored)
 }
+
+test "the lines under a part belong to it" {
+  plan = parse("""
+    lesson mouse: The mouse
+    lesson sky: The sky
+    lesson bee: A bee
+      > Buzz.
+      needs: sky
+      part draw: Draw it: a start
+        see: A bee: yellow.
+        > One.
+        > Two.
+      part fly: Let it fly
+    needs: mouse
+    lesson hive: A hive
+      > Hum.
+      part draw: Draw that too
+    course x: bee
+    """)
+  expect plan.lessons["bee"] == Lesson {
+    name: "bee",
+    title: "A bee",
+    needs: ["sky"],
+    introduction: ["Buzz."],
+    parts: [
+      Part {
+        name: "bee.draw",
+        title: "Draw it: a start",
+        introduction: ["One.", "Two."],
+        see: "A bee: yellow.",
+      },
+      Part { name: "bee.fly", title: "Let it fly", needs: ["mouse"] },
+    ],
+  }
+
+  expect plan.lessons["hive"].introduction == ["Hum."]
+  expect plan.lessons["hive"].parts == [Part { name: "hive.draw", title: "Draw that too" }]
+}
+
+test "each mistake in a part is reported with its line" {
+  expect complaint("part p: P") == "lessons.txt:1: this line belongs under a lesson"
+  expect complaint("see: x") == "lessons.txt:1: this line belongs under a part"
+
+  cases = [
+    ("part q:", "3: the part needs a title after the colon"),
+    ("part q.r: Q", "3: `q.r` can't be a name: use letters, digits, - and _"),
+    ("part p: Again", "3: there's a part `a.p` already"),
+    ("see: ", "3: say after the colon what pupils should see"),
+    ("see: x\n> Hi\nsee: y", "5: `a.p` has a `see:` already"),
+    ("lesson b: B\nsee: x", "4: this line belongs under a part"),
+    ("course c: a\nsee: x", "4: this line belongs under a part"),
+    ("course c: a\npart q: Q", "4: this line belongs under a lesson"),
+  ]
+  for (text, said) in cases {
+    expect complaint("lesson a: A\npart p: P\n{text}") == "lessons.txt:{said}"
+  }
+}
