@@ -8,10 +8,20 @@ pub type Course { pub readonly name: Text, pub readonly lessons: List<Lesson> }
 
 pub spec fn needs_come_first(lessons: [Lesson]) -> Bool {
   every at, lesson in lessons {
-    every need in lesson.needs {
-      any earlier in 0..at { lessons[earlier].name == need }
-    }
+    are_met(lesson.needs, lessons[..at])
+      and every part in lesson.parts { are_met(part.needs, lessons[..at]) }
   }
+}
+
+spec fn are_met(needs: [Text], earlier: [Lesson]) -> Bool {
+  every need in needs {
+    any lesson in earlier { teaches(lesson, need) }
+  }
+}
+
+spec fn teaches(lesson: Lesson, unit: Text) -> Bool {
+  (lesson.parts.is_empty() and lesson.name == unit)
+    or any part in lesson.parts { part.name == unit }
 }
 
 pub fn approve(outline: Outline) -> Course {
@@ -19,42 +29,63 @@ pub fn approve(outline: Outline) -> Course {
   claim if succeeds { result.lessons == outline.lessons }
 
   for at, lesson in outline.lessons {
-    for need in lesson.needs {
-      if not outline.lessons[..at].any(earlier => earlier.name == need) {
-        fail refusal(outline, lesson, need)
-      }
-    }
+    check_needs(outline, at, lesson.name, lesson.needs)
+    for part in lesson.parts { check_needs(outline, at, part.name, part.needs) }
   }
 
   Course { name: outline.name, lessons: outline.lessons }
 }
 
-fn refusal(outline: Outline, lesson: Lesson, need: Str) -> Mistake {
-  message = if outline.lessons.any(other => other.name == need) {
-    "course `{outline.name}` has `{need}` too late: `{lesson.name}` needs it first"
+// The needs are those of `owner`, which is the lesson at this index or one of its parts.
+fn check_needs(outline: Outline, at: Size, owner: Str, needs: [Text]) {
+  require at < outline.lessons.size
+
+  claim succeeds == are_met(needs, outline.lessons[..at])
+
+  for need in needs {
+    if not outline.lessons[..at].any(earlier => earlier.units().has(need)) {
+      fail refusal(outline, owner, need)
+    }
+  }
+}
+
+fn refusal(outline: Outline, owner: Str, need: Text) -> Mistake {
+  message = if outline.lessons.any(other => other.units().has(need)) {
+    "course `{outline.name}` has `{need}` too late: `{owner}` needs it first"
   } else {
-    "course `{outline.name}` skips `{need}`, which `{lesson.name}` needs"
+    "course `{outline.name}` skips `{need}`, which `{owner}` needs"
   }
 
   Mistake { file: plan.file_name, line: outline.line, message }
 }
 
 // However long the chain of "needs" that leads from a lesson to another, pupils have had that one.
-// In `chain`, each lesson needs the next.
+// In `chain`, each lesson needs the next, which is cut off after the part that's needed.
 pub proof fn no_chain_of_needs_is_broken(course: Course, at: Size, chain: [Lesson]) {
-  require at < course.lessons.size and chain.size > 0 and chain[0] == course.lessons[at]
-  require every i in 1..chain.size { chain[i - 1].needs.has(chain[i].name) }
+  require at < course.lessons.size and chain.size > 0 and chain[0].is_start_of(course.lessons[at])
+  require every i in 1..chain.size { has_need(chain[i - 1], ends_with(chain[i])) }
   require every link in chain {
     every lesson in course.lessons {
-      if lesson.name == link.name { lesson == link }
+      if teaches(lesson, ends_with(link)) { link.is_start_of(lesson) }
     }
   }
 
-  claim every i in 1..chain.size { course.lessons[..at].has(chain[i]) }
+  claim every i in 1..chain.size {
+    any lesson in course.lessons[..at] { chain[i].is_start_of(lesson) }
+  }
+
   decreases chain.size
 
   if chain.size > 1
-      and course.lessons[..at].find_where(x => x.name == chain[1].name) is some(next) {
+      and course.lessons[..at].find_where(x => teaches(x, ends_with(chain[1]))) is some(next) {
     no_chain_of_needs_is_broken(course, next, chain[1..])
   }
+}
+
+spec fn has_need(lesson: Lesson, unit: Text) -> Bool {
+  lesson.needs.has(unit) or any part in lesson.parts { part.needs.has(unit) }
+}
+
+spec fn ends_with(lesson: Lesson) -> Text {
+  if lesson.parts.last() is some(part) { part.name } else { lesson.name }
 }

@@ -25,7 +25,27 @@ pub data Part {
   see: Text? = none,  // what pupils should see when they run the program after this part
 }
 
-// A course as the teacher wrote it, which may still skip a needed lesson.
+// A unit is a part, or a lesson that has none. Markers and needs are about units.
+pub fn Lesson.units(self) -> List<Text> {
+  claim result.size > 0
+  claim if @parts.is_empty() { result == [@name] } else { result == @parts.map(part => part.name) }
+
+  if @parts.is_empty() { [@name] } else { @parts.map(part => part.name) }
+}
+
+fn Lesson.last_unit(self) -> Text { @parts.last()?.name else @name }
+
+// It's that lesson, except that some of the parts after the first may be left off the end.
+pub spec fn Lesson.is_start_of(self, whole: Lesson) -> Bool {
+  (@name, @title, @needs, @introduction)
+      == (whole.name, whole.title, whole.needs, whole.introduction)
+    and @parts.size <= whole.parts.size
+    and @parts == whole.parts[..@parts.size]
+    and @parts.is_empty() == whole.parts.is_empty()
+}
+
+// A course as the teacher wrote it, which may still skip a needed lesson. Its lessons have only the
+// parts that it teaches.
 pub data Outline { name: Text, line: Size, lessons: List<Lesson> }
 
 // The name of each lesson's folder.
@@ -48,7 +68,9 @@ pub type Plan {
   claim every name, lesson in @lessons { lesson.name == name }
   // A course has copies of its lessons. None is out of date, which could hide one of its needs.
   claim every _, outline in @courses {
-    every lesson in outline.lessons { @lessons.get(lesson.name) == lesson }
+    every lesson in outline.lessons {
+      @lessons.get(lesson.name) is some(whole) and lesson.is_start_of(whole)
+    }
   }
 
 // Whether the plan asks for this of the file or folder, or of a folder that it's in.
@@ -193,21 +215,42 @@ fn Plan.set_see(edit self, words: Str) {
   part.see = words
 }
 
-// A lesson may only need those above it, so that needs can't go round in a circle.
+// A lesson and its parts may only need lessons above it, so that needs can't go round in a circle.
 fn Plan.add_needs(edit self, list: Str) {
   name = @open_lesson()
   for need in names_in(list) {
-    if need == name or not @lessons.has(need) {
-      fail BadLine { message: "`{name}` needs `{need}`, which isn't a lesson above it" }
-    }
+    needed = @lesson_up_to(need) else fail not_above(@lessons[name], need)
+    if needed.name == name { fail not_above(@lessons[name], need) }
 
     edit lesson = @lessons[name]
     if edit lesson.parts.last() is some(part) {
-      part.needs.push_unique(need)
+      part.needs.push_unique(needed.last_unit())
     } else {
-      lesson.needs.push_unique(need)
+      lesson.needs.push_unique(needed.last_unit())
     }
   }
+}
+
+fn not_above(lesson: Lesson, need: Str) -> BadLine {
+  wanted = if need.has('.') { "a part of a lesson" } else { "a lesson" }
+  BadLine { message: "`{lesson.last_unit()}` needs `{need}`, which isn't {wanted} above it" }
+}
+
+// All of the lesson for `bee`, and for `bee.draw` the lesson without the parts after that one.
+fn Plan.lesson_up_to(self, name: Str) -> Lesson? {
+  (lesson_name, part_name) = name.cut('.')
+  var lesson = copy try @lessons.get(lesson_name)
+  if part_name is not none {
+    at = try lesson.parts.find_where(part => part.name == name)
+    lesson.parts.truncate(at + 1)
+  }
+
+  lesson
+}
+
+// What to say of a name that's neither a lesson's nor a part's.
+pub fn unknown_name(name: Str) -> Text {
+  if name.has('.') { "there's no part `{name}`" } else { "there's no lesson `{name}`" }
 }
 
 fn Plan.add_course(edit self, name: Str, list: Str, line: Size) {
@@ -218,13 +261,12 @@ fn Plan.add_course(edit self, name: Str, list: Str, line: Size) {
 
   var lessons = List<Lesson>(), seen = Set<Text>()
   for each_name in names_in(list) {
-    lesson = @lessons.get(each_name)
-      else fail BadLine { message: "there's no lesson `{each_name}`" }
-    if seen.has(each_name) {
-      fail BadLine { message: "`{each_name}` is in this course twice" }
+    lesson = @lesson_up_to(each_name) else fail BadLine { message: unknown_name(each_name) }
+    if seen.has(lesson.name) {
+      fail BadLine { message: "`{lesson.name}` is in this course twice" }
     }
 
-    seen.add(each_name)
+    seen.add(lesson.name)
     lessons.push(lesson)
   }
 

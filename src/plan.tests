@@ -132,8 +132,31 @@ test "each mistake in a part is reported with its line" {
     ("lesson b: B\nsee: x", "4: this line belongs under a part"),
     ("course c: a\nsee: x", "4: this line belongs under a part"),
     ("course c: a\npart q: Q", "4: this line belongs under a lesson"),
+    ("needs: a", "3: `a.p` needs `a`, which isn't a lesson above it"),
+    ("part q: Q\nneeds: a.p", "4: `a.q` needs `a.p`, which isn't a part of a lesson above it"),
+    ("lesson b: B\nneeds: a.q", "4: `b` needs `a.q`, which isn't a part of a lesson above it"),
+    ("course c: a.q", "3: there's no part `a.q`"),
+    ("course c: a.", "3: there's no part `a.`"),
+    ("course c: a.p.p", "3: there's no part `a.p.p`"),
+    ("course c: p", "3: there's no lesson `p`"),
+    ("lesson b: B\ncourse c: b.p", "4: there's no part `b.p`"),
+    ("course c: a.p a", "3: `a` is in this course twice"),
+    ("part q: Q\ncourse c: a.p a.q", "4: `a` is in this course twice"),
   ]
   for (text, said) in cases {
     expect complaint("lesson a: A\npart p: P\n{text}") == "lessons.txt:{said}"
   }
+}
+
+const three_parts = "lesson a: A\npart p: P\npart q: Q\npart r: R\n"
+
+test "a course teaches a lesson up to and including the part that it names" {
+  (name, units) = each(("a.p", "a.p"), ("a.q", "a.p a.q"), (each("a.r", "a"), "a.p a.q a.r"))
+  outline = parse("{three_parts}course x: {name}").courses["x"]
+  expect outline.lessons[0].units().join(" ") == units and outline.folders() == ["01-a"]
+}
+
+test "a plain name in a need stands for the last part" {
+  plan = parse("{three_parts}lesson b: B\nneeds: a, a.q, a.r\ncourse x: a")
+  expect plan.lessons["b"].needs == ["a.r", "a.q"]
 }
