@@ -3,8 +3,26 @@ import ./mistake { Mistake }
 import ./plan { Lesson, Outline }
 
 // Only `approve` makes one, so everything that's built comes from a course that it passed.
-pub type Course { pub readonly name: Text, pub readonly lessons: List<Lesson> }
+pub type Course {
+  pub readonly name: Text,
+  pub readonly lessons: List<Lesson>,
+  pub readonly units: List<Text>,   // those of each lesson in turn
+  pub readonly starts: List<Size>,  // how many come before each lesson, and then how many there are
+}
   claim needs_come_first(@lessons)
+  claim are_units_of(@units, @starts, @lessons)
+
+spec fn are_units_of(units: [Text], starts: [Size], lessons: [Lesson]) -> Bool {
+  starts.size == lessons.size + 1
+    and starts[0] == 0
+    and starts[lessons.size] == units.size
+    and every at, lesson in lessons {
+      starts[at] < starts[at + 1] <= units.size
+        and starts[at + 1] == starts[at] + max(lesson.parts.size, 1)
+        and (if lesson.parts.is_empty() { units[starts[at]] == lesson.name })
+        and every i, part in lesson.parts { units[starts[at] + i] == part.name }
+    }
+}
 
 pub spec fn needs_come_first(lessons: [Lesson]) -> Bool {
   every at, lesson in lessons {
@@ -33,7 +51,22 @@ pub fn approve(outline: Outline) -> Course {
     for part in lesson.parts { check_needs(outline, at, part.name, part.needs) }
   }
 
-  Course { name: outline.name, lessons: outline.lessons }
+  (units, starts) = list_units(outline.lessons)
+  Course { name: outline.name, lessons: outline.lessons, units, starts }
+}
+
+fn list_units(lessons: [Lesson]) -> (List<Text>, List<Size>) {
+  claim are_units_of(result.0, result.1, lessons)
+
+  var units = List<Text>(), starts: List<Size> = [0]
+  for at, lesson in lessons {
+    invariant are_units_of(units, starts, lessons[..at])
+
+    units.append(lesson.units())
+    starts.push(units.size)
+  }
+
+  (units, starts)
 }
 
 // The needs are those of `owner`, which is the lesson at this index or one of its parts.

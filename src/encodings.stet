@@ -1,5 +1,5 @@
 // Copes with the ways in which an editor may have saved a file.
-import ./markers { has_marker, lesson_in, read_line }
+import ./markers { Names, has_marker, lesson_in, read_line }
 
 // Where an ASCII character's byte is in its unit. The unit's other bytes are zeros.
 table Encoding | unit_size: Size | ascii_at: Size {
@@ -14,7 +14,7 @@ table Encoding | unit_size: Size | ascii_at: Size {
 pub fn unify_line_endings(text: Str) -> Text { text.replace("\r\n", "\n").replace("\r", "\n") }
 
 // Whether the file has markers but isn't plain UTF-8. Copying it would give its lessons away.
-pub fn hides_markers(bytes: [u8], lessons: Set<Text>) -> Bool {
+pub fn hides_markers(bytes: [u8], lessons: Names) -> Bool {
   if is_plain_utf8(bytes) { return false }
 
   for encoding in Encoding.all {
@@ -30,7 +30,7 @@ pub fn hides_markers(bytes: [u8], lessons: Set<Text>) -> Bool {
 }
 
 // The index of a line with a flawless marker for one of these lessons, in whatever encoding.
-pub fn find_lesson_marker(bytes: [u8], lessons: Set<Text>) -> Size? {
+pub fn find_lesson_marker(bytes: [u8], lessons: Names) -> Size? {
   claim if result is none and bytes.utf8() is some(text) { names_no_lesson(text, lessons) }
 
   if bytes.utf8() is some(text) {
@@ -41,7 +41,7 @@ pub fn find_lesson_marker(bytes: [u8], lessons: Set<Text>) -> Size? {
     if at is not none { return at }
   }
 
-  known = Set.of(lessons.map(name => ascii_in(name)))
+  known = Set.of(lessons.map((name, _) => ascii_in(name)))
   for text in guesses(bytes) {
     at = unify_line_endings(text)
       .lines()
@@ -54,7 +54,7 @@ pub fn find_lesson_marker(bytes: [u8], lessons: Set<Text>) -> Size? {
 }
 
 // No line reads as an `add`, a `change` or a `remove` for one of these lessons.
-pub spec fn names_no_lesson(text: Str, lessons: Set<Text>) -> Bool {
+pub spec fn names_no_lesson(text: Str, lessons: Names) -> Bool {
   every line in unify_line_endings(text).lines() {
     if read_line(line) returns reading
         and reading is :marker(:add(name) | :change(name) | :remove(name)) {

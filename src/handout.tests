@@ -9,7 +9,7 @@ fn handout_for(short: Str, settings: Str = "") -> Text {
   chosen = course.approve(parsed.courses["x"])
   var sketch = Sketch {}
   text = short.replace("@", "// @@ ").replace(",", "\n")
-  sketch.add_file("s.js", text.bytes, Set.of(parsed.lessons.keys()))
+  sketch.add_file("s.js", text.bytes, parsed.unit_names())
   step = history.follow(sketch.sources[0], chosen).steps[1]
   work = FileWork { name: "s.js", instructions: instructions.for_step(step) }
   page(parsed, chosen, 1, [work]).into_text()

@@ -3,7 +3,6 @@ import ./alignment
 import ./course { Course }
 import ./edits { Edit, after_edits, each_has_context, each_has_one_place }
 import ./passages
-import ./plan { Lesson }
 import ./sketch { Line, Source }
 
 // What one lesson does to one file. A version with no lines is a file that isn't there.
@@ -23,13 +22,13 @@ pub type History { pub readonly source: Source, pub readonly steps: List<Step> }
 // Each step goes from the file as the markers show it before that lesson, to the file after it.
 pub spec fn History.follows(self, source: Source, course: Course) -> Bool {
   identical(@source, source) and @steps.size == course.lessons.size and every at, step in @steps {
-    step.starter == shown_after(source, course.lessons[..at])
-      and step.solution == shown_after(source, course.lessons[..at + 1])
+    step.starter == shown_after(source, course.units[..course.starts[at]])
+      and step.solution == shown_after(source, course.units[..course.starts[at + 1]])
   }
 }
 
-pub spec fn shown_after(source: Source, taught: [Lesson]) -> [Text] {
-  passages.shown(source.readings, taught.map(lesson => lesson.name))
+pub spec fn shown_after(source: Source, taught: [Text]) -> [Text] {
+  passages.shown(source.readings, taught)
 }
 
 pub fn follow(source: Source, course: Course) -> History {
@@ -37,8 +36,8 @@ pub fn follow(source: Source, course: Course) -> History {
 
   var steps = List<Step>()
   for at in 0..course.lessons.size {
-    before = version(source, course.lessons[..at])
-    after = version(source, course.lessons[..at + 1])
+    before = version(source, course.units[..course.starts[at]])
+    after = version(source, course.units[..course.starts[at + 1]])
     starter = texts(before)
     solution = texts(after)
     changes = edits.edits_between(starter, solution, alignment.anchors(before, after))
@@ -48,17 +47,16 @@ pub fn follow(source: Source, course: Course) -> History {
   History { source, steps }
 }
 
-fn version(source: Source, taught: [Lesson]) -> List<Line> {
+fn version(source: Source, taught: [Text]) -> List<Line> {
   // Nothing is given away early, and nothing outstays the lesson that takes it away.
   claim every line in result {
-    (every name in line.arrives_with {
-      any lesson in taught { lesson.name == name }
-    }) and every lesson in taught { not line.leaves_with.has(lesson.name) }
+    (every name in line.arrives_with { taught.has(name) })
+      and every name in taught { not line.leaves_with.has(name) }
   }
 
   claim result.map(line => line.text) == shown_after(source, taught)
 
-  source.lines_after(taught.map(lesson => lesson.name))
+  source.lines_after(taught)
 }
 
 fn texts(lines: [Line]) -> List<Text> { lines.map(line => line.text) }

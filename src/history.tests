@@ -7,7 +7,7 @@ fn steps_of(short: Str, lessons: Str) -> List<Step> {
   parsed = plan.parse("lesson a: A\nlesson b: B\ncourse x: {lessons}")
   var sketch = Sketch {}
   text = short.replace("@", "// @@ ").replace(",", "\n")
-  sketch.add_file("s.js", text.bytes, Set.of(parsed.lessons.keys()))
+  sketch.add_file("s.js", text.bytes, parsed.unit_names())
   follow(sketch.sources[0], course.approve(parsed.courses["x"])).steps
 }
 

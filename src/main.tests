@@ -553,3 +553,57 @@ test "ignore: wins over copy:, and backups stay out of a copied folder" with sce
     expect handed_out() == ["notes2/z.js", "x.js"]
   })
 }
+
+const in_parts = """
+  lesson a: A
+  lesson b: B
+    > Introduction.
+    part one: First
+      > Words.
+      see: A dot.
+    part two: Second
+  lesson c: C
+
+  """
+
+const all_parts = "{in_parts}course all: a, b, c\n"
+
+const two_dots = "k\n// @@ add b.two\nuse();\n// @@ end\nm\n// @@ add b.one\n// @@ | dot(1);\n// @@ change b\ndot(2);\n"
+  + "// @@ end\n"
+
+test "a course that leaves off a needed part is refused" with scenarios {
+  plan = "{in_parts}  needs: b\ncourse short: a, b.one, c\n"
+  with_files([("lessons.txt", plan), ("x.js", two_dots)], () => {
+    stderr = "unfold: lessons.txt:10: course `short` skips `b.two`, which `c` needs\n"
+    expect run_command("build s short o") == CommandResult { exit_code: 1, stderr }
+  })
+}
+
+test "a course that stops at a part has the program as it is there" with scenarios {
+  with_files([("lessons.txt", "{in_parts}course short: a, b.one, c\n"), ("x.js", two_dots)], () => {
+    expect run_command("build s short o").exit_code == 0
+    for folder in ["02-b/solution", "03-c/starter", "03-c/solution"] {
+      expect read_file("o/{folder}/x.js") == "k\nm\ndot(1);\n"
+    }
+  })
+}
+
+test "a lesson's name and its last part's can't both be in one passage" with scenarios {
+  x = "// @@ add b\n// @@ | one\n// @@ change b.two\ntwo\n// @@ end\n"
+  with_files([("lessons.txt", all_parts), ("x.js", "k\n{x}")], () => {
+    stderr = "unfold: x.js:4: `b.two` already has a version of the passage from line 2\n"
+    expect run_command("build s all o") == CommandResult { exit_code: 1, stderr }
+  })
+}
+
+test "a marker for a part is refused under copy:" with scenarios {
+  y = "k\n// @@ add {each("b.one", "b.two", "b")}\nsecret\n// @@ end\n"
+  with_files(
+    [("lessons.txt", "copy: lib\n{all_parts}"), ("x.js", two_dots), ("lib/y.js", y)],
+    () => {
+      result = run_command("build s all o")
+      expect result.exit_code == 1 and result.stdout == ""
+      expect result.stderr.starts_with("unfold: lib/y.js:2: this is a marker for a lesson")
+    },
+  )
+}

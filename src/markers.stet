@@ -1,4 +1,5 @@
 // Recognizes the teacher's comments, such as `// @@ add colour`, in any language's text.
+// A marker treats a part as a lesson, so wherever markers are read, "lesson" covers parts too.
 import unicode
 
 pub type Marker =
@@ -9,6 +10,9 @@ pub type Marker =
   | end           // closes a passage that stays
 
 pub type Reading = code(Text) | marker(Marker)
+
+// Each name that a marker may use, and what it stands for, as `bee` does for `bee.fly`.
+pub type Names = Map<Text, Text>
 
 pub table BadMarker | message: Str {
   unknown           | "expected `start`, `add LESSON`, `change LESSON`, `remove LESSON`, `end` or `|` after @@"
@@ -49,6 +53,27 @@ pub fn read_line(line: Str) -> Reading {
   }
 }
 
+// Gives a marker's lesson its full name. An unknown one is left for the parser to refuse.
+pub fn in_full(reading: Reading, lessons: Names) -> Reading {
+  claim is_in_full(result, reading, lessons)
+
+  match reading {
+    :marker(:add(name)) if lessons.get(name) is some(full) => :marker(:add(full))
+    :marker(:change(name)) if lessons.get(name) is some(full) => :marker(:change(full))
+    :marker(:remove(name)) if lessons.get(name) is some(full) => :marker(:remove(full))
+    else => reading
+  }
+}
+
+pub spec fn is_in_full(full: Reading, written: Reading, lessons: Names) -> Bool {
+  match (full, written) {
+    (:marker(:add(meant)), :marker(:add(name)))
+      | (:marker(:change(meant)), :marker(:change(name)))
+      | (:marker(:remove(meant)), :marker(:remove(name))) => meant == (lessons.get(name) else name)
+    else => full == written
+  }
+}
+
 // The lesson that the line names, if it's a flawless `add`, `change` or `remove`.
 pub fn lesson_in(line: Str) -> Text? {
   reading = read_line(line) catch _ { return none }
@@ -56,7 +81,7 @@ pub fn lesson_in(line: Str) -> Text? {
 }
 
 // Whether the line is a marker with no slip in it. `@@ |` is one too.
-pub fn is_sound(line: Str, lessons: Set<Text>) -> Bool {
+pub fn is_sound(line: Str, lessons: Names) -> Bool {
   reading = read_line(line) catch _ { return false }
   if reading is :code(code) {
     check_code(code, lessons) catch _ { return false }
@@ -67,7 +92,7 @@ pub fn is_sound(line: Str, lessons: Set<Text>) -> Bool {
 
 // Whether the line shows that its file has markers, even if this one is faulty. A comment can
 // begin with @@ and not show that, as `// @@match logic` does in a library.
-pub fn has_marker(line: Str, lessons: Set<Text>) -> Bool {
+pub fn has_marker(line: Str, lessons: Names) -> Bool {
   claim if not result { is_unmarked(line) }
 
   _ = as_code(line) catch _ { return true }
@@ -88,13 +113,13 @@ fn has_keyword(line: Str) -> Bool {
 }
 
 // Fails if what was read as code is a marker that's too badly typed for `read_line` to know.
-pub fn check_code(code: Str, lessons: Set<Text>) {
+pub fn check_code(code: Str, lessons: Names) {
   if names_a_lesson(code, lessons) or is_mistyped_bar(code) { fail BadMarker.mistyped }
 }
 
 // A lesson's name gives away `// @ change mouse` and `' @@ chnage mouse`. With one @ the word has
 // to be a marker's, since `// @param mouse` is common.
-fn names_a_lesson(line: Str, lessons: Set<Text>) -> Bool {
+fn names_a_lesson(line: Str, lessons: Names) -> Bool {
   (before, some(after)) = line.cut('@') else return false
   text = without_closer(after).replace("@", "")
   [word, name] = text.words().list() else return false

@@ -5,7 +5,6 @@ import ./handout { FileWork }
 import ./history { History, shown_after }
 import ./instructions
 import ./names
-import ./plan { Lesson }
 import ./warnings
 import ./workshop { Workshop }
 
@@ -85,7 +84,7 @@ fn Materials.pass_on_program<E>(
 ) {
   require at < @course.lessons.size
 
-  spec taught = @course.lessons[..if stage is :starter { at } else { at + 1 }]
+  spec taught = @course.units[..@course.starts[if stage is :starter { at } else { at + 1 }]]
   claim if succeeds { @has_program(folder, taught) } except [add]
 
   for asset in @workshop.sketch.assets { pass_on("{folder}/{asset.name}", asset.bytes, add) }
@@ -113,8 +112,8 @@ spec fn Materials.belongs_to(self, at: Size, name: [u8], bytes: [u8]) -> Bool {
   lesson = @lesson_folder(at)
   (name == "{lesson}/handout.html"
       and bytes == handout.page(@workshop.plan, @course, at, @work(at)).text())
-    or @is_in_program(name, bytes, "{lesson}/starter", @course.lessons[..at])
-    or @is_in_program(name, bytes, "{lesson}/solution", @course.lessons[..at + 1])
+    or @is_in_program(name, bytes, "{lesson}/starter", @course.units[..@course.starts[at]])
+    or @is_in_program(name, bytes, "{lesson}/solution", @course.units[..@course.starts[at + 1]])
 }
 
 // It's an asset, or a file as the markers show it after these lessons.
@@ -123,7 +122,7 @@ spec fn Materials.is_in_program(
   name: [u8],
   bytes: [u8],
   folder: [u8],
-  taught: [Lesson],
+  taught: [Text],
 ) -> Bool {
   (any asset in @workshop.sketch.assets {
     name == folder + "/" + asset.name and bytes == asset.bytes
@@ -137,11 +136,11 @@ spec fn Materials.is_in_program(
 spec fn Materials.is_complete(self, at: Size) -> Bool {
   lesson = @lesson_folder(at)
   was_passed_on("{lesson}/handout.html")
-    and @has_program("{lesson}/starter", @course.lessons[..at])
-    and @has_program("{lesson}/solution", @course.lessons[..at + 1])
+    and @has_program("{lesson}/starter", @course.units[..@course.starts[at]])
+    and @has_program("{lesson}/solution", @course.units[..@course.starts[at + 1]])
 }
 
-spec fn Materials.has_program(self, folder: [u8], taught: [Lesson]) -> Bool {
+spec fn Materials.has_program(self, folder: [u8], taught: [Text]) -> Bool {
   (every asset in @workshop.sketch.assets { was_passed_on(folder + "/" + asset.name) })
     and every source in @workshop.sketch.sources {
       shown_after(source, taught).is_empty() or was_passed_on(folder + "/" + source.name)
@@ -161,8 +160,8 @@ fn Materials.work(self, at: Size) -> List<FileWork> {
     result[i].name == source.name
       and instructions.lead_to(
         result[i].instructions,
-        shown_after(source, @course.lessons[..at]),
-        shown_after(source, @course.lessons[..at + 1]),
+        shown_after(source, @course.units[..@course.starts[at]]),
+        shown_after(source, @course.units[..@course.starts[at + 1]]),
       )
   }
 

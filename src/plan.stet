@@ -73,6 +73,17 @@ pub type Plan {
     }
   }
 
+// Each name that a marker may use, and the unit that it stands for.
+pub fn Plan.unit_names(self) -> Map<Text, Text> {
+  var found = Map<Text, Text>()
+  for name, lesson in @lessons {
+    found[name] = lesson.last_unit()
+    for part in lesson.parts { found[part.name] = part.name }
+  }
+
+  found
+}
+
 // Whether the plan asks for this of the file or folder, or of a folder that it's in.
 pub fn Plan.lists(self, name: Str, treatment: Treatment) -> Bool {
   claim result == @covers(name, treatment)

@@ -2,7 +2,7 @@
 part proofs/sketch
 
 import ./encodings
-import ./markers { Marker, Reading }
+import ./markers { Marker, Names, Reading }
 import ./mistake { Mistake }
 import ./passages
 import ./plan
@@ -44,7 +44,7 @@ pub data Sketch { sources: List<Source> = [], assets: List<Asset> = [] }
 const byte_order_mark = "\u{feff}"
 
 // `lessons` are the names that its markers may use.
-pub fn Sketch.add_file(edit self, name: Str, take bytes: List<u8>, lessons: Set<Text>) {
+pub fn Sketch.add_file(edit self, name: Str, take bytes: List<u8>, lessons: Names) {
   spec contents = old bytes
 
   // The file is added in one way or the other. If it's UTF-8, it's only an asset if it's unmarked.
@@ -52,7 +52,7 @@ pub fn Sketch.add_file(edit self, name: Str, take bytes: List<u8>, lessons: Set<
     @sources.last() is some(source)
       and identical(@sources, old @sources + [source])
       and contents.utf8() is some(text)
-      and source.is_read_from(name, text)
+      and source.is_read_from(name, text, lessons)
   }
 
   claim if succeeds and @assets != old @assets {
@@ -75,7 +75,7 @@ pub fn Sketch.add_file(edit self, name: Str, take bytes: List<u8>, lessons: Set<
 }
 
 // Adds the file as an asset whatever @s it has, unless it's plainly meant to follow the lessons.
-pub fn Sketch.add_copy(edit self, name: Str, take bytes: List<u8>, lessons: Set<Text>) {
+pub fn Sketch.add_copy(edit self, name: Str, take bytes: List<u8>, lessons: Names) {
   claim identical(@sources, old @sources)
   claim if succeeds { @assets == old @assets + [Asset { name, bytes: old bytes }] }
   claim if succeeds and (old bytes).utf8() is some(text) {
@@ -133,10 +133,10 @@ pub spec fn Source.saved_as(self, lines: [Text]) -> [u8] {
 }
 
 // Returns none if the text has no markers.
-fn parse(name: Str, text: Str, lessons: Set<Text>) -> Source? {
+fn parse(name: Str, text: Str, lessons: Names) -> Source? {
   claim if succeeds {
     match result {
-      some(source) => source.is_read_from(name, text)
+      some(source) => source.is_read_from(name, text, lessons)
       none => has_no_markers(text)
     }
   }
@@ -159,8 +159,8 @@ fn parse(name: Str, text: Str, lessons: Set<Text>) -> Source? {
   }
 }
 
-spec fn Source.is_read_from(self, name: Str, text: Str) -> Bool {
-  @name == name and are_readings_of(@readings, encodings.unify_line_endings(text).lines())
+spec fn Source.is_read_from(self, name: Str, text: Str, lessons: Names) -> Bool {
+  @name == name and are_readings_of(@readings, encodings.unify_line_endings(text).lines(), lessons)
 }
 
 spec fn has_no_markers(text: Str) -> Bool {
@@ -168,21 +168,21 @@ spec fn has_no_markers(text: Str) -> Bool {
     or every line in encodings.unify_line_endings(text).lines() { markers.is_unmarked(line) }
 }
 
-spec fn are_readings_of(readings: [Reading], lines: [Str]) -> Bool {
+spec fn are_readings_of(readings: [Reading], lines: [Str], lessons: Names) -> Bool {
   readings.size == lines.size and every at, line in lines {
-    markers.read_line(line) returns reading and readings[at] == reading
+    markers.read_line(line) returns reading and markers.is_in_full(readings[at], reading, lessons)
   }
 }
 
-fn read_lines(name: Str, lines: [Str], lessons: Set<Text>) -> List<Reading> {
-  claim if succeeds { are_readings_of(result, lines) }
+fn read_lines(name: Str, lines: [Str], lessons: Names) -> List<Reading> {
+  claim if succeeds { are_readings_of(result, lines, lessons) }
 
   var readings = List<Reading>()
   for at, line in lines {
     {
       reading = markers.read_line(line)
       if reading is :code(code) { markers.check_code(code, lessons) }
-      readings.push(reading)
+      readings.push(markers.in_full(reading, lessons))
     } catch e {
       fail Mistake {
         file: name,
@@ -196,13 +196,13 @@ fn read_lines(name: Str, lines: [Str], lessons: Set<Text>) -> List<Reading> {
 }
 
 // What to add to the refusal of a faulty marker. With no sound one, the @s may be the file's own.
-fn advice(name: Str, lines: [Str], lessons: Set<Text>) -> Text {
+fn advice(name: Str, lines: [Str], lessons: Names) -> Text {
   if lines.any(line => markers.is_sound(line, lessons)) { return "" }
   ". If it's meant to have no markers, add `copy: {name}` to {plan.file_name}"
 }
 
 // Works out which lessons bring each line of code and each version, and which take it away.
-fn read_passages(name: Str, file: [Reading], lessons: Set<Text>) -> Parser {
+fn read_passages(name: Str, file: [Reading], lessons: Names) -> Parser {
   claim if succeeds { follow_markers(result.lines, file, file.size) }
   claim if succeeds {
     every version in result.versions { version.is_marked(file) }
@@ -268,9 +268,9 @@ fn lessons_that_bring(open: [Passage]) -> List<Text> {
   lessons
 }
 
-fn Parser.add_marker(edit self, marker: Marker, number: Size, lessons: Set<Text>) {
+fn Parser.add_marker(edit self, marker: Marker, number: Size, lessons: Names) {
   if marker is :add(lesson) | :change(lesson) | :remove(lesson) and not lessons.has(lesson) {
-    fail BadPassage { message: "there's no lesson `{lesson}`" }
+    fail BadPassage { message: plan.unknown_name(lesson) }
   }
 
   match marker {

@@ -1,6 +1,13 @@
 import random
 
-fn names(list: Str) -> Set<Text> { Set.of(list.words().map(word => "{word}")) }
+// These lessons, and a lesson p with the parts p.q and p.r.
+fn names(list: Str) -> Names {
+  var found = Map.of("{list} p.q p.r".words().list(), word => ("{word}", "{word}"))
+  found["p"] = "p.r"
+  found
+}
+
+fn units(list: Str) -> List<Text> { list.words().map(word => "{word}") }
 
 fn sketch_of(bytes: [u8]) -> Sketch {
   var sketch = Sketch {}
@@ -13,7 +20,7 @@ fn annotated(short: Str) -> Text { short.replace("@", "// @@ ").replace(",", "\n
 
 fn shown(short: Str, taught: Str) -> Text {
   source = sketch_of(annotated(short)).sources[0]
-  source.lines_after(names(taught).keys()).map(line => line.text[..]).join(",")
+  source.lines_after(units(taught)).map(line => line.text[..]).join(",")
 }
 
 test "a passage arrives, changes and disappears" {
@@ -127,6 +134,10 @@ test "each mistake is reported with its line" {
     ("@start,@remove a,@end", "s.js:3: no passage is open here"),
     ("@add a,@remove a", "s.js:2: `a` already has a version of the passage from line 1"),
     ("@start,@change a,@change a,@end", "s.js:3: `a` already has a version"),
+    ("x,@add p.z,@end", "s.js:2: there's no part `p.z`"),
+    ("x,@add a.q,@end", "s.js:2: there's no part `a.q`"),
+    ("@add p,@change p.r,@end", "s.js:2: `p.r` already has a version"),
+    ("@start,@change p.r,@remove p", "s.js:3: `p.r` already has a version"),
     ("@ad a", "s.js:1: expected `start`"),
     ("x; @add a", "s.js:1: a marker needs a line of its own"),
   ]
@@ -160,7 +171,7 @@ test "a file in which every marker has one @ isn't handed out whole" {
 fn stages_of(text: Str) -> List<List<Text>>? {
   sketch = sketch_of(text) catch _ { return none }
   ["", "a", "a b", "a b c"].map(taught => {
-    sketch.sources[0].lines_after(names(taught).keys()).map(line => "{line.text.trim()}")
+    sketch.sources[0].lines_after(units(taught)).map(line => "{line.text.trim()}")
   })
 }
 
@@ -278,6 +289,7 @@ test "a copy may have any @s but a flawless marker for a lesson" {
     "// @@ add b c",
     "// @@ add z",
     "// @@ add B",
+    "// @@ add p.z",
     "// @@ start",
     "// @@ end",
     "// @@ | // @@ add b",
@@ -286,7 +298,8 @@ test "a copy may have any @s but a flawless marker for a lesson" {
 }
 
 test "a copy with a flawless marker for a lesson is refused at its line, in any encoding" {
-  line = each("// @@ add b", "\t#@@change café", "<!-- @@ remove ë -->")
+  line =
+    each("// @@ add b", "\t#@@change café", "<!-- @@ remove ë -->", "# @@ add p", "; @@ add p.q")
   above = each("", "‘上’\n\n", "// @@ add z\r\n", "#@@|x#\r")
   bytes = in_any_encoding("{above}{line}\n// @@ add a\n")
   added = if bytes[0] == 0xe9 { 1 } else { 0 }  // The line that makes it Latin-1.
@@ -315,4 +328,17 @@ test "the refusal of a file with a sound marker doesn't mention copy:" {
   faulty = each("\"| @@ |\",", "// @add b")
   said = complaint(in_any_encoding(each("{sound}\n{faulty}\n", "{faulty}\r{sound}")))
   expect said.starts_with("s.js:") and not said.contains("copy:")
+}
+
+test "a passage can arrive and change within a lesson, whose plain name is its last part's" {
+  text = "top,@add p.q,one,@change {each("p", "p.r")},two,@end,@start,old,@remove p,@add p,new,@end"
+  expect shown(text, "") == "top,old" and shown(text, "p.q") == "top,one,old"
+  expect shown(text, "p.q p.r") == "top,two,new"
+}
+
+test "a part's name gives a slip away, as a lesson's does" {
+  line = "{each("// @ change", "' @@ chnage")} {each("p", "p.q", "p.r")}"
+  expect complaint(with_change_marker(line)).starts_with("s.js:3: this looks like a marker")
+  expect complaint("{line}\nanswer\n").starts_with("s.js:1: this looks like a marker")
+  expect complaint(in_each_encoding(line)).starts_with("s.js: a file with markers has to be saved")
 }

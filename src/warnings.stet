@@ -28,18 +28,13 @@ pub fn lost_versions(source: Source, course: Course) -> List<Warning> {
   claim every warning in result {
     warning.file == source.name
       and warning.lesson == passages.lesson_of(source.readings, warning.line - 1)
-      and passages.is_never_shown(
-        source.readings,
-        warning.line - 1,
-        course.lessons.map(lesson => lesson.name),
-      )
+      and passages.is_never_shown(source.readings, warning.line - 1, course.units)
   }
 
-  taught = course.lessons.map(lesson => lesson.name)
   var found = List<Warning>()
   for version in source.versions {
-    cause = why_lost(version, taught) else continue
-    proof is_lost(version, source.readings, taught)
+    cause = why_lost(version, course.units) else continue
+    proof is_lost(version, source.readings, course.units)
     found.push(Warning { file: source.name, line: version.line, lesson: version.lesson, cause })
   }
 

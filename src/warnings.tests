@@ -7,7 +7,7 @@ fn warnings_for(short: Str, lessons: Str) -> List<(Size, Cause)> {
   parsed = plan.parse("lesson a: A\nlesson b: B\nlesson c: C\nlesson d: D\ncourse x: {lessons}")
   var sketch = Sketch {}
   text = short.replace("@", "// @@ ").replace(",", "\n")
-  sketch.add_file("s.js", text.bytes, Set.of(parsed.lessons.keys()))
+  sketch.add_file("s.js", text.bytes, parsed.unit_names())
   found = lost_versions(sketch.sources[0], course.approve(parsed.courses["x"]))
   found.map(warning => (warning.line, warning.cause))
 }
