@@ -42,6 +42,15 @@ spec fn teaches(lesson: Lesson, unit: Text) -> Bool {
     or any part in lesson.parts { part.name == unit }
 }
 
+// How many parts of the lesson at this index are taught, or 1 if it has none.
+pub fn Course.unit_count(self, at: Size) -> Size {
+  require at < @lessons.size
+
+  claim result == max(@lessons[at].parts.size, 1) and @starts[at] + result == @starts[at + 1]
+
+  @starts[at + 1] - @starts[at]
+}
+
 pub fn approve(outline: Outline) -> Course {
   claim succeeds == needs_come_first(outline.lessons)
   claim if succeeds { result.lessons == outline.lessons }

@@ -7,11 +7,13 @@ import ./plan { Plan }
 
 const style: Html = embed "style.html"
 
-// What a lesson has a pupil do to one file.
+// What a unit has a pupil do to one file.
 pub data FileWork { name: Text, instructions: List<Instruction> }
 
+pub data UnitWork { files: List<FileWork> }
+
 // The handout for the course's lesson at this index.
-pub fn page(plan: Plan, course: Course, at: Size, files: [FileWork]) -> Html {
+pub fn page(plan: Plan, course: Course, at: Size, units: [UnitWork]) -> Html {
   require at < course.lessons.size
 
   lesson = course.lessons[at]
@@ -20,7 +22,7 @@ pub fn page(plan: Plan, course: Course, at: Size, files: [FileWork]) -> Html {
   workshop = if plan.title is some(title) { "{title} · " } else { "" }
 
   var sections = List<Html>()
-  for file in files {
+  for file in units.flat_map(unit => unit.files) {
     for instruction in file.instructions {
       heading: Html = "<h2>{words.step} {sections.size + 1} <code>{file.name}</code></h2>"
       sections.push("<section>\n{heading}\n{explanation(instruction, words)}\n</section>\n")

@@ -10,9 +10,11 @@ fn handout_for(short: Str, settings: Str = "") -> Text {
   var sketch = Sketch {}
   text = short.replace("@", "// @@ ").replace(",", "\n")
   sketch.add_file("s.js", text.bytes, parsed.unit_names())
-  step = history.follow(sketch.sources[0], chosen).steps[1]
-  work = FileWork { name: "s.js", instructions: instructions.for_step(step) }
-  page(parsed, chosen, 1, [work]).into_text()
+  units = history.follow(sketch.sources[0], chosen).steps[1..].map(step => {
+    UnitWork { files: [FileWork { name: "s.js", instructions: instructions.for_step(step) }] }
+  })
+
+  page(parsed, chosen, 1, units).into_text()
 }
 
 test "a step shows the lines to find and what they become, numbered and escaped" {
@@ -51,5 +53,16 @@ test "a handout can be in Dutch, and has the teacher's introduction" {
     </header>
     <p>Eén zin.</p>
     <p>Twee.</p>
+    """)
+}
+
+test "steps go by part, with numbers that run on and the lines as they are by then" {
+  text = handout_for("top,@add b.q,use,@end,mid,@add b.p,make,@end", "part p: P\npart q: Q")
+  (first, some(second)) = text.cut_text("<h2>Step 2 ") else panic("there are two steps")
+  expect first.contains("<ins data-line=\"3\">make</ins>") and not first.contains(">use<")
+  expect second.contains("""
+    <ins data-line="2">use</ins>
+    <span data-line="3">mid</span>
+    <span data-line="4">make</span>
     """)
 }

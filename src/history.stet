@@ -5,7 +5,7 @@ import ./edits { Edit, after_edits, each_has_context, each_has_one_place }
 import ./passages
 import ./sketch { Line, Source }
 
-// What one lesson does to one file. A version with no lines is a file that isn't there.
+// What one unit does to one file. A version with no lines is a file that isn't there.
 pub type Step {
   pub readonly starter: List<Text>,
   pub readonly solution: List<Text>,
@@ -15,15 +15,15 @@ pub type Step {
   claim each_has_one_place(@starter, @edits)
   claim each_has_context(@starter, @edits)
 
-// A file's steps, one for each lesson of a course.
+// A file's steps, one for each unit of a course.
 pub type History { pub readonly source: Source, pub readonly steps: List<Step> }
   claim every at in 1..@steps.size { @steps[at].starter == @steps[at - 1].solution }
 
-// Each step goes from the file as the markers show it before that lesson, to the file after it.
+// Each step goes from the file as the markers show it before that unit, to the file after it.
 pub spec fn History.follows(self, source: Source, course: Course) -> Bool {
-  identical(@source, source) and @steps.size == course.lessons.size and every at, step in @steps {
-    step.starter == shown_after(source, course.units[..course.starts[at]])
-      and step.solution == shown_after(source, course.units[..course.starts[at + 1]])
+  identical(@source, source) and @steps.size == course.units.size and every at, step in @steps {
+    step.starter == shown_after(source, course.units[..at])
+      and step.solution == shown_after(source, course.units[..at + 1])
   }
 }
 
@@ -35,9 +35,9 @@ pub fn follow(source: Source, course: Course) -> History {
   claim result.follows(source, course)
 
   var steps = List<Step>()
-  for at in 0..course.lessons.size {
-    before = version(source, course.units[..course.starts[at]])
-    after = version(source, course.units[..course.starts[at + 1]])
+  for at in 0..course.units.size {
+    before = version(source, course.units[..at])
+    after = version(source, course.units[..at + 1])
     starter = texts(before)
     solution = texts(after)
     changes = edits.edits_between(starter, solution, alignment.anchors(before, after))
@@ -48,7 +48,7 @@ pub fn follow(source: Source, course: Course) -> History {
 }
 
 fn version(source: Source, taught: [Text]) -> List<Line> {
-  // Nothing is given away early, and nothing outstays the lesson that takes it away.
+  // Nothing is given away early, and nothing outstays the unit that takes it away.
   claim every line in result {
     (every name in line.arrives_with { taught.has(name) })
       and every name in taught { not line.leaves_with.has(name) }

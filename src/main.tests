@@ -607,3 +607,70 @@ test "a marker for a part is refused under copy:" with scenarios {
     },
   )
 }
+
+const parts_summary = """
+  all: 3 lessons
+    01-a  0 edits  A
+    02-b  3 edits  B
+      part 1: 1 edit, First
+      part 2: 2 edits, Second
+    03-c  0 edits  C
+
+  """
+
+test "each part is listed under its lesson" with scenarios {
+  with_files([("lessons.txt", all_parts), ("x.js", two_dots)], () => {
+    expect run_command(each("build s all o", "check s")) == CommandResult { stdout: parts_summary }
+  })
+}
+
+test "only taught parts are listed, and warnings give their full names" with scenarios {
+  plan = in_parts.replace("Second\n", "Second\n    needs: a\n")
+    + "  needs: b.one\ncourse short: b.one, c\ncourse all: a, b, c\n"
+  files = [
+    ("lessons.txt", plan[..]),
+    ("x.js", "k\n// @@ add b.one\n// @@ | try();\n// @@ remove b.two\n"),
+    ("y.js", "k\n// @@ add b\n// @@ | one\n// @@ change c\ntwo\n// @@ end\n"),
+    ("z.js", "k\n// @@ add b\nlate\n// @@ change b.one\n// @@ | early\n// @@ end\n"),
+  ]
+  with_files(files, () => {
+    stdout = """
+      short: 2 lessons
+        01-b  1 edit   B
+          part 1: 1 edit, First
+        02-c  0 edits  C
+        warning: y.js:4: the version for `c` is never shown, as the course skips `b.two`
+        warning: z.js:4: the version for `b.one` is never shown, as the course skips `b.two`
+      all: 3 lessons
+        01-a  0 edits  A
+        02-b  4 edits  B
+          part 1: 1 edit, First
+          part 2: 3 edits, Second
+        03-c  1 edit   C
+        warning: z.js:2: the version for `b.two` is never shown, as `b.one` is taught first
+
+      """
+    expect run_command("check s") == CommandResult { stdout }
+  })
+}
+
+test "parts that undo each other keep their steps" with scenarios {
+  plan = all_parts.replace("Second\n", "Second\n  part three: Third\n")
+  x = "k\n// @@ add b.one\n// @@ | try();\n// @@ remove b\n"
+  with_files([("lessons.txt", plan), ("x.js", x)], () => {
+    stdout = """
+      all: 3 lessons
+        01-a  0 edits  A
+        02-b  2 edits  B
+          part 1: 1 edit, First
+          part 2: 0 edits, Second
+          part 3: 1 edit, Third
+        03-c  0 edits  C
+
+      """
+    expect run_command("build s all o") == CommandResult { stdout }
+    for row in ["try();</ins>", "try();</del>"] {
+      expect scenarios.holds(read_file("o/02-b/handout.html"), row)
+    }
+  })
+}

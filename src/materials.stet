@@ -1,7 +1,7 @@
 // Decides what's in a course's folder, and what it's all called.
 import unicode
 import ./course { Course }
-import ./handout { FileWork }
+import ./handout { FileWork, UnitWork }
 import ./history { History, shown_after }
 import ./instructions
 import ./names
@@ -21,21 +21,34 @@ pub fn Materials.new(workshop: Workshop, take course: Course) -> Materials {
   Materials { workshop, course, histories }
 }
 
-// The course's name, a line for each lesson with how much work it is, and any warnings.
+// The course's name, a line for each lesson and part with how much work it is, and any warnings.
 pub fn Materials.summary(self) -> Text {
   var rows = List<List<Text>>()
   for at, lesson in @course.lessons {
-    edit_count = @histories.sum(file => file.steps[at].edits.size)
-    rows.push(["  {@lesson_folder(at)}", edit_count.with_noun("edit", "edits"), lesson.title])
+    edit_count = @edit_count(@course.starts[at], @course.starts[at + 1])
+    rows.push(["  {@lesson_folder(at)}", edit_count, lesson.title])
   }
 
-  heading = "{@course.name}: {@course.lessons.size.with_noun("lesson", "lessons")}"
-  var summary = "{heading}\n{unicode.format_table(rows, [:left, :left, :left])}"
+  var summary = "{@course.name}: {@course.lessons.size.with_noun("lesson", "lessons")}\n"
+  for at, row in unicode.format_table(rows, [:left, :left, :left]).lines() {
+    summary.add("{row}\n")
+    for i, part in @course.lessons[at].parts {
+      unit = @course.starts[at] + i
+      summary.add("    part {i + 1}: {@edit_count(unit, unit + 1)}, {part.title}\n")
+    }
+  }
+
   for source in @workshop.sketch.sources {
     for warning in warnings.lost_versions(source, @course) { summary.add("  {warning}\n") }
   }
 
   summary
+}
+
+// How many edits the units in first..end take together, in words.
+fn Materials.edit_count(self, first: Size, end: Size) -> Text {
+  count = @histories.sum(file => file.steps[first..end].sum(step => step.edits.size))
+  count.with_noun("edit", "edits")
 }
 
 fn Materials.lesson_folder(self, at: Size) -> Text {
@@ -95,8 +108,8 @@ fn Materials.pass_on_program<E>(
     }
 
     lines = match stage {
-      :starter => file.steps[at].starter
-      :solution => file.steps[at].solution
+      :starter => file.steps[@course.starts[at]].starter
+      :solution => file.steps[@course.starts[at + 1] - 1].solution
     }
 
     if not lines.is_empty() {
@@ -151,21 +164,38 @@ spec fn was_passed_on(path: [u8]) -> Bool {
   any pass_on(name, _, _) returned _ { name == path }
 }
 
-// What this lesson's handout has a pupil do.
-fn Materials.work(self, at: Size) -> List<FileWork> {
+// What this lesson's handout has a pupil do, a unit at a time.
+fn Materials.work(self, at: Size) -> List<UnitWork> {
   require at < @course.lessons.size
 
-  claim result.size == @workshop.sketch.sources.size
-  claim every i, source in @workshop.sketch.sources {
-    result[i].name == source.name
-      and instructions.lead_to(
-        result[i].instructions,
-        shown_after(source, @course.units[..@course.starts[at]]),
-        shown_after(source, @course.units[..@course.starts[at + 1]]),
-      )
-  }
+  claim result.size == @course.unit_count(at)
+  claim every i, unit in result { @leads_through(unit.files, @course.starts[at] + i) }
+
+  List.filled_by(@course.unit_count(at), i => {
+    UnitWork { files: @file_work(@course.starts[at] + i) }
+  })
+}
+
+fn Materials.file_work(self, unit: Size) -> List<FileWork> {
+  require unit < @course.units.size
+
+  claim @leads_through(result, unit)
 
   @histories.map(file => {
-    FileWork { name: file.source.name, instructions: instructions.for_step(file.steps[at]) }
+    FileWork { name: file.source.name, instructions: instructions.for_step(file.steps[unit]) }
   })
+}
+
+// The instructions turn each file as it is before this unit into the file as it is after it.
+spec fn Materials.leads_through(self, files: [FileWork], unit: Int) -> Bool {
+  0 <= unit < @course.units.size
+    and files.size == @workshop.sketch.sources.size
+    and every i, source in @workshop.sketch.sources {
+      files[i].name == source.name
+        and instructions.lead_to(
+          files[i].instructions,
+          shown_after(source, @course.units[..unit]),
+          shown_after(source, @course.units[..unit + 1]),
+        )
+    }
 }
