@@ -674,3 +674,39 @@ test "parts that undo each other keep their steps" with scenarios {
     }
   })
 }
+
+// The files that were built for lesson b.
+fn files_of_b() -> List<Text> {
+  paths = scenarios.main_host().edit_disk(disk => disk.files.keys())
+  paths.filter_map(path => path.strip_prefix("o/02-b/").map(name => "{name}")).sorted()
+}
+
+test "each taught part but the last has a folder with the whole program" with scenarios {
+  plan = "{all_parts}course short: a, b.one\n"
+  with_files([("lessons.txt", plan), ("x.js", two_dots), ("y.png", "dot")], () => {
+    expect run_command("build s all o") == CommandResult { stdout: parts_summary }
+    expect read_file("o/02-b/starter/x.js") == "k\nm\n"
+    expect read_file("o/02-b/part-1/x.js") == "k\nm\ndot(1);\n"
+    expect read_file("o/02-b/solution/x.js") == "k\nuse();\nm\ndot(2);\n"
+
+    ends: List<Text> = ["solution/x.js", "solution/y.png", "starter/x.js", "starter/y.png"]
+    expect files_of_b().join(" ") == "handout.html part-1/x.js part-1/y.png {ends.join(" ")}"
+    expect run_command("build s short o").exit_code == 0
+    expect files_of_b().join(" ") == "handout.html {ends.join(" ")}"
+  })
+}
+
+test "a rebuild replaces a part's folder, unless there's work in it" with scenarios {
+  with_files([("lessons.txt", all_parts), ("x.js", two_dots)], () => {
+    for _ in 0..2 {
+      expect run_command("build s all o") == CommandResult { stdout: parts_summary }
+    }
+
+    name = "o/02-b/part-1/{each("x.js", "mine.js")}"
+    write_file(name, "my own work\n")
+    stderr =
+      "unfold: {name} isn't as a build left it, and would be lost. Move it, or choose another OUT\n"
+    expect run_command("build s all o") == CommandResult { exit_code: 2, stderr }
+    expect read_file(name) == "my own work\n"
+  })
+}

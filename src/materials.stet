@@ -12,8 +12,6 @@ pub type Materials { workshop: read Workshop, course: Course, histories: List<Hi
   claim @histories.size == @workshop.sketch.sources.size
   claim every i, source in @workshop.sketch.sources { @histories[i].follows(source, @course) }
 
-type Stage = starter | solution
-
 pub fn Materials.new(workshop: Workshop, take course: Course) -> Materials {
   claim identical(result.workshop, workshop) and result.course == old course
 
@@ -59,7 +57,10 @@ fn Materials.lesson_folder(self, at: Size) -> Text {
 pub fn Materials.folders(self) -> List<Text> {
   var folders = List<Text>()
   for at in 0..@course.lessons.size {
-    for stage in Stage.all { folders.push("{@lesson_folder(at)}/{stage.name}") }
+    count = @course.unit_count(at)
+    for done in 0..=count {
+      folders.push("{@lesson_folder(at)}/{names.stage_folder(done, count)}")
+    }
   }
 
   folders
@@ -72,7 +73,7 @@ pub fn Materials.each_file<E>(self, add: fn(Str, [u8]) fails E) {
     any at in 0..@course.lessons.size { @belongs_to(at, name, bytes) }
   } except [add]
 
-  // No lesson goes without its handout, or a file of its starter or its solution.
+  // No lesson goes without its handout, or a file of its starter, its parts or its solution.
   claim if succeeds {
     every at in 0..@course.lessons.size { @is_complete(at) }
   } except [add]
@@ -83,21 +84,22 @@ pub fn Materials.each_file<E>(self, add: fn(Str, [u8]) fails E) {
     lesson = @lesson_folder(at)
     page = handout.page(@workshop.plan, @course, at, @work(at))
     pass_on("{lesson}/handout.html", page.text(), add)
-    @pass_on_program("{lesson}/starter", at, :starter, add)
-    @pass_on_program("{lesson}/solution", at, :solution, add)
+
+    count = @course.unit_count(at)
+    for done in 0..count + 1 {
+      invariant every earlier in 0..done { @has_stage(at, earlier) }
+
+      folder = "{lesson}/{names.stage_folder(done, count)}"
+      @pass_on_program(folder, @course.starts[at] + done, add)
+    }
   }
 }
 
-fn Materials.pass_on_program<E>(
-  self,
-  folder: Str,
-  at: Size,
-  stage: Stage,
-  add: fn(Str, [u8]) fails E,
-) {
-  require at < @course.lessons.size
+// The program as it is after this many of the course's units.
+fn Materials.pass_on_program<E>(self, folder: Str, unit_count: Size, add: fn(Str, [u8]) fails E) {
+  require unit_count <= @course.units.size and @course.units.size > 0
 
-  spec taught = @course.units[..@course.starts[if stage is :starter { at } else { at + 1 }]]
+  spec taught = @course.units[..unit_count]
   claim if succeeds { @has_program(folder, taught) } except [add]
 
   for asset in @workshop.sketch.assets { pass_on("{folder}/{asset.name}", asset.bytes, add) }
@@ -107,9 +109,10 @@ fn Materials.pass_on_program<E>(
       shown_after(source, taught).is_empty() or was_passed_on(folder + "/" + source.name)
     }
 
-    lines = match stage {
-      :starter => file.steps[@course.starts[at]].starter
-      :solution => file.steps[@course.starts[at + 1] - 1].solution
+    lines = if unit_count == 0 {
+      file.steps[0].starter
+    } else {
+      file.steps[unit_count - 1].solution
     }
 
     if not lines.is_empty() {
@@ -125,11 +128,23 @@ spec fn Materials.belongs_to(self, at: Size, name: [u8], bytes: [u8]) -> Bool {
   lesson = @lesson_folder(at)
   (name == "{lesson}/handout.html"
       and bytes == handout.page(@workshop.plan, @course, at, @work(at)).text())
-    or @is_in_program(name, bytes, "{lesson}/starter", @course.units[..@course.starts[at]])
-    or @is_in_program(name, bytes, "{lesson}/solution", @course.units[..@course.starts[at + 1]])
+    or any done in 0..@course.unit_count(at) + 1 {
+      @is_in_program(name, bytes, lesson.bytes + "/" + @stage_name(at, done), @taught_by(at, done))
+    }
 }
 
-// It's an asset, or a file as the markers show it after these lessons.
+// What the folder is called that has the program after this many of a lesson's units.
+spec fn Materials.stage_name(self, at: Size, done: Size) -> Text {
+  if done == 0 { return "starter" }
+  if done < @course.lessons[at].parts.size { "part-{done}" } else { "solution" }
+}
+
+// The units of the earlier lessons, and this many of this one's.
+spec fn Materials.taught_by(self, at: Size, done: Size) -> [Text] {
+  @course.units[..@course.starts[at] + done]
+}
+
+// It's an asset, or a file as the markers show it after these units.
 spec fn Materials.is_in_program(
   self,
   name: [u8],
@@ -149,8 +164,11 @@ spec fn Materials.is_in_program(
 spec fn Materials.is_complete(self, at: Size) -> Bool {
   lesson = @lesson_folder(at)
   was_passed_on("{lesson}/handout.html")
-    and @has_program("{lesson}/starter", @course.units[..@course.starts[at]])
-    and @has_program("{lesson}/solution", @course.units[..@course.starts[at + 1]])
+    and every done in 0..@course.unit_count(at) + 1 { @has_stage(at, done) }
+}
+
+spec fn Materials.has_stage(self, at: Size, done: Size) -> Bool {
+  @has_program(@lesson_folder(at).bytes + "/" + @stage_name(at, done), @taught_by(at, done))
 }
 
 spec fn Materials.has_program(self, folder: [u8], taught: [Text]) -> Bool {

@@ -13,9 +13,14 @@ pub fn lesson_folder(lesson: Str, at: Size, lesson_count: Size) -> Text {
   "{(at + 1).zero_pad(width)}-{lesson}"
 }
 
-// Why one of the sketch's files can't be written in this lesson's folder, or none if it can.
+// The folder, inside a lesson's, with the program after this many of its units.
+pub fn stage_folder(done: Size, unit_count: Size) -> Text {
+  if done == 0 { "starter" } else if done == unit_count { "solution" } else { "part-{done}" }
+}
+
+// Why one of the sketch's files can't be written in this folder of OUT, or none if it can.
 pub fn problem(name: Str, folder: Str) -> Text? {
-  path = "{folder}/solution/{name}"
+  path = "{folder}/{name}"
   if name.char_list().any(c => c < ' ' or '\u{7f}' <= c <= '\u{9f}') {
     "this name has a tab, a line break or another control character in it. Rename it"
   } else if path.split('/').count() > max_depth {

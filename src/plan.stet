@@ -53,6 +53,17 @@ pub fn Outline.folders(self) -> List<Text> {
   List.filled_by(@lessons.size, at => names.lesson_folder(@lessons[at].name, at, @lessons.size))
 }
 
+// The path of each folder that has the whole program: the starters, the parts and the solutions.
+pub fn Outline.program_folders(self) -> List<Text> {
+  var found = List<Text>()
+  for at, folder in @folders() {
+    count = @lessons[at].units().size
+    for done in 0..=count { found.push("{folder}/{names.stage_folder(done, count)}") }
+  }
+
+  found
+}
+
 pub type Treatment = copied | ignored
 
 // A line that names a file or a folder, by its path in the sketch with no slash at the end.

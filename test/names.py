@@ -21,12 +21,13 @@ def open_below(top, name, flags):
     os.close(at)
 
 
-def is_written(name, lesson="a", culprit="petal"):
+def is_written(name, lesson="a", culprit="petal", part_count=0):
     sketch = f"s{next(cases)}"
     out = f"{sketch}-out"
     open_below(sketch, name, os.O_CREAT)
     with open(f"{sketch}/lessons.txt", "w", encoding="utf-8") as plan:
-        plan.write(f"lesson z: Z\nlesson {lesson}: A\ncourse x: z {lesson}\n")
+        parts = "".join(f"part p{n}: P\n" for n in range(part_count))
+        plan.write(f"lesson z: Z\nlesson {lesson}: A\n{parts}course x: z {lesson}\n")
 
     check, build = [subprocess.run([os.environ["PROGRAM"], *words], capture_output=True)
                     for words in (["check", sketch], ["build", sketch, "x", out])]
@@ -67,6 +68,11 @@ for lesson in ["a", "a" * 40]:
     room = 4096 - len(f"02-{lesson}/solution/")
     for size in [room - 1, room, room + 1, 4100]:
         expect(size <= room, path_of_size(size), lesson)
+
+# The name part-1000 is the first that's longer than solution.
+room = 4096 - len("02-a/part-1000/")
+for size in [room, room + 1]:
+    expect(size <= room, path_of_size(size), part_count=1001)
 
 for lesson in ["a" * 252, "a" * 253, "ë" * 126, "ë" * 127]:
     expect(len(lesson.encode()) <= 252, "petal", lesson, culprit="lessons.txt:3: ")
