@@ -3,52 +3,76 @@ import markup
 import ./course { Course }
 import ./instructions { Change, Instruction }
 import ./phrases { Phrases, phrases_in }
-import ./plan { Plan }
+import ./plan { Part, Plan }
 
 const style: Html = embed "style.html"
+const parts_style: Html = embed "parts_style.html"
 
 // What a unit has a pupil do to one file.
 pub data FileWork { name: Text, instructions: List<Instruction> }
 
-pub data UnitWork { files: List<FileWork> }
+// A pupil who has done a unit's work has what's in `folder`.
+pub data UnitWork { files: List<FileWork>, folder: Text }
 
 // The handout for the course's lesson at this index.
 pub fn page(plan: Plan, course: Course, at: Size, units: [UnitWork]) -> Html {
-  require at < course.lessons.size
+  require at < course.lessons.size and units.size == course.unit_count(at)
 
   lesson = course.lessons[at]
   language = plan.language else :en
   words = phrases_in(language)
   workshop = if plan.title is some(title) { "{title} · " } else { "" }
 
-  var sections = List<Html>()
-  for file in units.flat_map(unit => unit.files) {
-    for instruction in file.instructions {
-      heading: Html = "<h2>{words.step} {sections.size + 1} <code>{file.name}</code></h2>"
-      sections.push("<section>\n{heading}\n{explanation(instruction, words)}\n</section>\n")
+  var steps = List<Html>(), step_count: Size = 0
+  for i, unit in units {
+    numbered = sections(unit.files, step_count, words)
+    step_count += numbered.size
+    check: Html = "<p>{words.how_to_check.replace("FOLDER", unit.folder)}</p>"
+    if lesson.parts.get(i) is some(part) {
+      steps.push("\n{opening(part, i + 1, words)}{numbered}{what_to_see(part, words)}{check}")
+    } else if not numbered.is_empty() {
+      steps.push("\n{numbered}{check}")
     }
   }
 
-  work: Html = if sections.is_empty() {
-    "<aside>{words.no_edits}</aside>"
-  } else {
-    "<aside>{words.how_to_start}</aside>\n{sections}<p>{words.how_to_check}</p>"
-  }
-
+  start = if step_count == 0 { words.no_edits } else { words.how_to_start }
+  styles: Html = if lesson.parts.is_empty() { style } else { "{style}{parts_style}" }
   """
     <!doctype html>
     <html lang="{language.name}">
     <meta charset="utf-8">
     <meta name="viewport" content="width=device-width, initial-scale=1">
     <title>{words.lesson} {at + 1}: {lesson.title}</title>
-    {style}<header>
+    {styles}<header>
     <p>{workshop}{words.lesson} {at + 1} {words.out_of} {course.lessons.size}</p>
     <h1>{lesson.title}</h1>
     </header>
-    {paragraphs(lesson.introduction)}{work}
+    {paragraphs(lesson.introduction)}<aside>{start}</aside>{steps}
     </html>
 
     """
+}
+
+fn opening(part: Part, number: Int, words: Phrases) -> Html {
+  "<h2 class=\"part\">{words.part} {number}: {part.title}</h2>\n{paragraphs(part.introduction)}"
+}
+
+fn what_to_see(part: Part, words: Phrases) -> Html {
+  if part.see is some(see) { "<p class=\"see\">{words.run_it} {see}</p>\n" } else { "" }
+}
+
+// One for each step, numbered on from the lesson's earlier steps.
+fn sections(files: [FileWork], earlier_steps: Size, words: Phrases) -> List<Html> {
+  var found = List<Html>()
+  for file in files {
+    for instruction in file.instructions {
+      number = earlier_steps + found.size + 1
+      heading: Html = "<h2>{words.step} {number} <code>{file.name}</code></h2>"
+      found.push("<section>\n{heading}\n{explanation(instruction, words)}\n</section>\n")
+    }
+  }
+
+  found
 }
 
 fn paragraphs(lines: [Text]) -> List<Html> {

@@ -1,5 +1,6 @@
 import ./course
 import ./history
+import ./names
 import ./plan
 import ./sketch { Sketch }
 
@@ -10,8 +11,10 @@ fn handout_for(short: Str, settings: Str = "") -> Text {
   var sketch = Sketch {}
   text = short.replace("@", "// @@ ").replace(",", "\n")
   sketch.add_file("s.js", text.bytes, parsed.unit_names())
-  units = history.follow(sketch.sources[0], chosen).steps[1..].map(step => {
-    UnitWork { files: [FileWork { name: "s.js", instructions: instructions.for_step(step) }] }
+  steps = history.follow(sketch.sources[0], chosen).steps
+  units = List.filled_by(steps.size - 1, i => {
+    work = FileWork { name: "s.js", instructions: instructions.for_step(steps[i + 1]) }
+    UnitWork { files: [work], folder: names.stage_folder(i + 1, steps.size - 1) }
   })
 
   page(parsed, chosen, 1, units).into_text()
@@ -65,4 +68,66 @@ test "steps go by part, with numbers that run on and the lines as they are by th
     <span data-line="3">mid</span>
     <span data-line="4">make</span>
     """)
+}
+
+const three_parts = """
+  > Hello.
+  part p: <P>
+    > One
+    > <b>line</b>.
+    >
+    > Two.
+    see: A & B.
+  part q: Q
+    > Only think.
+  part r: R
+    see: FOLDER
+  """
+
+// The lines below the header, without the steps' listings and orders.
+fn outline_of(page: Str) -> Text {
+  (_, some(body)) = page.cut_text("</header>\n") else panic("a handout has a header")
+  var kept = List<Str>(), is_in_step = false
+  for line in body.lines() {
+    if line == "<section>" { is_in_step = true }
+    if not is_in_step or line.starts_with("<h2") { kept.push(line) }
+    if line == "</section>" { is_in_step = false }
+  }
+
+  kept.join("\n")
+}
+
+test "each part has its heading, words, steps, what to see and the folder to compare with" {
+  expect outline_of(handout_for("top,@add b.p,x,@remove b", three_parts)) == """
+    <p>Hello.</p>
+    <aside>Open the folder “starter”, and do the steps in order.</aside>
+    <h2 class="part">Part 1: &lt;P&gt;</h2>
+    <p>One &lt;b&gt;line&lt;/b&gt;.</p>
+    <p>Two.</p>
+    <h2>Step 1 <code>s.js</code></h2>
+    <p class="see">Run it. You should see: A &amp; B.</p>
+    <p>Finished, or stuck? Compare your work with the folder “part-1”.</p>
+    <h2 class="part">Part 2: Q</h2>
+    <p>Only think.</p>
+    <p>Finished, or stuck? Compare your work with the folder “part-2”.</p>
+    <h2 class="part">Part 3: R</h2>
+    <h2>Step 2 <code>s.js</code></h2>
+    <p class="see">Run it. You should see: FOLDER</p>
+    <p>Finished, or stuck? Compare your work with the folder “solution”.</p>
+    </html>
+    """
+}
+
+test "parts are in Dutch too, and keep their words in a lesson with no edits" {
+  settings = "part p: P\n> Kijk.\nsee: Een bij.\npart q: Q\nlanguage: nl"
+  expect outline_of(handout_for("top,@add a,x,@end", settings)) == """
+    <aside>In deze les verandert de code niet. Je vindt hem in de map ‘starter’.</aside>
+    <h2 class="part">Deel 1: P</h2>
+    <p>Kijk.</p>
+    <p class="see">Voer het uit. Dit moet je zien: Een bij.</p>
+    <p>Klaar, of loop je vast? Vergelijk je werk met de map ‘part-1’.</p>
+    <h2 class="part">Deel 2: Q</h2>
+    <p>Klaar, of loop je vast? Vergelijk je werk met de map ‘solution’.</p>
+    </html>
+    """
 }

@@ -710,3 +710,25 @@ test "a rebuild replaces a part's folder, unless there's work in it" with scenar
     expect read_file(name) == "my own work\n"
   })
 }
+
+test "nothing of a part that's left off is in any file that's built" with scenarios {
+  plan = in_parts.replace("two: Second\n", "secret: secret\n> secret\nsee: secret\n")
+  files = [
+    ("lessons.txt", "{plan}course short: a, b.one, c\n"),
+    (
+      "x.js",
+      "// @@ add b.one\ndot\n// @@ change b\nsecret\n// @@ end\n// @@ add c\nz\n// @@ end\n",
+    ),
+    ("secret.js", "// @@ add b.secret\nsecret\n// @@ change c\nsecret too\n// @@ end\n"),
+  ]
+  with_files(files.map(file => (file.0[..], file.1[..])), () => {
+    expect run_command("build s short o").exit_code == 0
+    expect scenarios.holds(read_file("o/02-b/handout.html"), "Run it. You should see: A dot.")
+    expect scenarios.holds(read_file("o/02-b/handout.html"), "with the folder “solution”")
+    for path in scenarios.main_host().edit_disk(disk => disk.files.keys()) {
+      if not path.starts_with("o/") { continue }
+
+      expect not path.contains("secret") and not scenarios.holds(read_file(path), "secret")
+    }
+  })
+}

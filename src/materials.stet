@@ -187,10 +187,13 @@ fn Materials.work(self, at: Size) -> List<UnitWork> {
   require at < @course.lessons.size
 
   claim result.size == @course.unit_count(at)
-  claim every i, unit in result { @leads_through(unit.files, @course.starts[at] + i) }
+  claim every i, unit in result {
+    @leads_through(unit.files, @course.starts[at] + i) and unit.folder == @stage_name(at, i + 1)
+  }
 
-  List.filled_by(@course.unit_count(at), i => {
-    UnitWork { files: @file_work(@course.starts[at] + i) }
+  count = @course.unit_count(at)
+  List.filled_by(count, i => {
+    UnitWork { files: @file_work(@course.starts[at] + i), folder: names.stage_folder(i + 1, count) }
   })
 }
 

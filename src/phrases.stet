@@ -4,9 +4,11 @@ import ./plan { Language }
 pub data Phrases {
   lesson: Text,
   out_of: Text,
+  part: Text,
   step: Text,
   how_to_start: Text,
-  how_to_check: Text,
+  run_it: Text,
+  how_to_check: Text,  // A folder's name takes the place of FOLDER.
   no_edits: Text,
   find: Text,
   add: Text,
@@ -21,9 +23,11 @@ pub fn phrases_in(language: Language) -> Phrases {
     :en => Phrases {
       lesson: "Lesson",
       out_of: "of",
+      part: "Part",
       step: "Step",
       how_to_start: "Open the folder “starter”, and do the steps in order.",
-      how_to_check: "Finished, or stuck? Compare your work with the folder “solution”.",
+      run_it: "Run it. You should see:",
+      how_to_check: "Finished, or stuck? Compare your work with the folder “FOLDER”.",
       no_edits: "The code doesn’t change in this lesson. You’ll find it in the folder “starter”.",
       find: "Find this:",
       add: "Type in what’s marked +, so that it reads:",
@@ -35,9 +39,11 @@ pub fn phrases_in(language: Language) -> Phrases {
     :nl => Phrases {
       lesson: "Les",
       out_of: "van",
+      part: "Deel",
       step: "Stap",
       how_to_start: "Open de map ‘starter’ en doe de stappen op volgorde.",
-      how_to_check: "Klaar, of loop je vast? Vergelijk je werk met de map ‘solution’.",
+      run_it: "Voer het uit. Dit moet je zien:",
+      how_to_check: "Klaar, of loop je vast? Vergelijk je werk met de map ‘FOLDER’.",
       no_edits: "In deze les verandert de code niet. Je vindt hem in de map ‘starter’.",
       find: "Zoek dit op:",
       add: "Typ de code met + erbij, zodat je dit krijgt:",
