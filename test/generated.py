@@ -9,7 +9,7 @@ from collections import Counter
 from pathlib import Path
 
 sys.dont_write_bytecode = True
-from pupil import take_course
+from pupil import Handout, take_course
 
 LESSONS = ["a", "b", "c", "d", "ë"]
 LINES = ["x();", "  x();", "\tx(); ", "y();", "}", "}", "", " ", "<b>&amp;'\"</pre>", "één 🌷",
@@ -19,13 +19,69 @@ ENCODINGS = ["utf-16-le", "utf-16-be", "utf-32-le", "utf-32-be"]
 BOM = "\ufeff"
 
 
-def random_items(rng, depth):
+class Plan:
+    """Random lessons, needs and a course. A unit is a part, or a lesson that has none."""
+
+    def __init__(self, rng, has_parts):
+        self.rng = rng
+        self.parts = {name: [f"{name}.{part}" for part in rng.sample(LESSONS, rng.randint(0, 3))]
+                      if has_parts else [] for name in LESSONS}
+        self.units = [unit for name in LESSONS for unit in self.units_of(name)]
+        self.needs = {}
+        for i, name in enumerate(LESSONS):
+            for owner in [name, *self.parts[name]]:
+                self.needs[owner] = [self.any_unit(above) for above in LESSONS[:i]
+                                     if rng.random() < (0.05 if has_parts else 0.1)]
+        self.course = rng.sample(LESSONS, rng.randint(1, len(LESSONS)))
+        self.last = {name: self.any_unit(name) for name in self.course}
+        self.taught = [unit for name in self.course for unit in self.taught_of(name)]
+
+    def units_of(self, lesson):
+        return self.parts[lesson] or [lesson]
+
+    def any_unit(self, lesson):
+        return self.rng.choice(self.parts[lesson]) if self.parts[lesson] else lesson
+
+    def taught_of(self, lesson):
+        units = self.units_of(lesson)
+        return units[:units.index(self.last[lesson]) + 1]
+
+    def spelled(self, unit):
+        lesson = unit.split(".")[0]
+        return self.rng.choice([unit, lesson]) if [unit] == self.parts[lesson][-1:] else unit
+
+    def saved(self):
+        lines = [f"language: {self.rng.choice(['en', 'nl'])}"]
+        for name in LESSONS:
+            lines += [f"lesson {name}: Les {name}", self.needs_line(name)]
+            for part in self.parts[name]:
+                lines += [f"part {part.split('.')[1]}: Title({part})", f"> Words({part})",
+                          self.needs_line(part), f"see: Sight({part})"]
+        lines.append(f"course x: {' '.join(self.spelled(self.last[x]) for x in self.course)}")
+        return "".join(f"{line}\n" for line in lines).encode()
+
+    def needs_line(self, owner):
+        return f"needs: {', '.join(map(self.spelled, self.needs[owner]))}"
+
+    def refusal(self):
+        """What's said of the first need that isn't met, or None."""
+        for i, name in enumerate(self.course):
+            earlier = [unit for other in self.course[:i] for unit in self.taught_of(other)]
+            for owner in [name, *self.taught_of(name)]:
+                for need in self.needs[owner]:
+                    if need not in self.taught:
+                        return f"skips `{need}`, which `{owner}` needs"
+                    if need not in earlier:
+                        return f"has `{need}` too late: `{owner}` needs it first"
+
+
+def random_items(rng, units, depth):
     """Lines and passages. A passage is (first lesson or None, changes, versions, last or None)."""
     items = []
     for _ in range(rng.randrange(5 if depth else 14)):
         if depth < 3 and rng.random() < 0.3:
-            first, last, *changes = rng.sample(LESSONS, rng.randint(2, 4))
-            versions = [random_items(rng, depth + 1) for _ in range(len(changes) + 1)]
+            first, last, *changes = rng.sample(units, rng.randint(2, 4))
+            versions = [random_items(rng, units, depth + 1) for _ in range(len(changes) + 1)]
             items.append((rng.choice([first, first, None]), changes, versions,
                           rng.choice([last, None, None])))
         else:
@@ -39,16 +95,17 @@ def comment(rng, words):
     return f"{opener}{gaps[0]}@@{gaps[1]}{words}{gaps[2]}{closer}"
 
 
-def annotated(rng, items):
+def annotated(rng, plan, items):
     """Each line as the teacher writes it, and whether it has a marker."""
     for item in items:
         if not isinstance(item, str):
             first, changes, versions, last = item
-            markers = [f"add {first}" if first else "start"] + [f"change {x}" for x in changes]
+            markers = [f"add {plan.spelled(first)}" if first else "start"]
+            markers += [f"change {plan.spelled(x)}" for x in changes]
             for marker, version in zip(markers, versions):
                 yield rng.choice(["", "  ", "\t"]) + comment(rng, marker), True
-                yield from annotated(rng, version)
-            yield comment(rng, f"remove {last}" if last else "end"), True
+                yield from annotated(rng, plan, version)
+            yield comment(rng, f"remove {plan.spelled(last)}" if last else "end"), True
         elif item == item.rstrip() and rng.random() < 0.15:
             indent = rng.randint(0, len(item) - len(item.lstrip()))
             yield item[:indent] + comment(rng, f"| {item[indent:]}"), True
@@ -59,9 +116,9 @@ def annotated(rng, items):
 class File:
     """A random file, as one of many editors might save it."""
 
-    def __init__(self, rng):
-        self.items = random_items(rng, 0)
-        lines = list(annotated(rng, self.items))
+    def __init__(self, rng, plan):
+        self.items = random_items(rng, plan.units, 0)
+        lines = list(annotated(rng, plan, self.items))
         self.lines = [line for line, _ in lines]
         self.markers = [at for at, (_, has_marker) in enumerate(lines) if has_marker]
         self.bom = rng.choice(["", "", BOM])
@@ -125,6 +182,26 @@ def expected_files(files, taught):
     return {name: data for name, data in found.items() if data is not None}
 
 
+def expected_list(plan, out):
+    """The lines for the lessons and their parts. A count is that of the handout's steps."""
+    rows = []
+    for n, name in enumerate(plan.course):
+        folder = f"{n + 1:02}-{name}"
+        handout = Handout(out / folder / "handout.html")
+        ends = [0] + [end for _, end in handout.stops]
+        parts = [f"    part {i + 1}: {edits(ends[i + 1] - ends[i])}, Title({part})"
+                 for i, part in enumerate(plan.taught_of(name)) if plan.parts[name]]
+        rows.append((folder, edits(len(handout.steps)), f"Les {name}", parts))
+    width = max(len(count) for _, count, _, _ in rows)
+    for folder, count, title, parts in rows:
+        yield f"  {folder}  {count:{width}}  {title}"
+        yield from parts
+
+
+def edits(count):
+    return f"{count} edit{'s' * (count != 1)}"
+
+
 def spoiled(rng, file):
     """The file with one slip, and what the refusal has to say after its name."""
     at = rng.choice(file.markers)
@@ -146,37 +223,42 @@ def build(sketch, out):
 
 
 seen = Counter()
-for seed in range(400):
+for seed in range(800):
     rng = random.Random(seed)
-    needs = {name: [need for need in LESSONS[:i] if rng.random() < 0.1]
-             for i, name in enumerate(LESSONS)}
-    course = rng.sample(LESSONS, rng.randint(1, len(LESSONS)))
-    files = {name: File(rng) for name in ["s.js", "lib/t & u.js"]}
+    plan = Plan(rng, has_parts=seed >= 400)
+    course, taught = plan.course, plan.taught
+    files = {name: File(rng, plan) for name in ["s.js", "lib/t & u.js"]}
 
     sketch, out = Path(f"sketch-{seed}"), Path(f"out-{seed}")
     (sketch / "lib").mkdir(parents=True)
-    plan = [f"language: {rng.choice(['en', 'nl'])}\n"]
-    plan += [f"lesson {name}: Les {name}\nneeds: {', '.join(needs[name])}\n" for name in LESSONS]
-    (sketch / "lessons.txt").write_bytes(f"{''.join(plan)}course x: {' '.join(course)}\n".encode())
+    (sketch / "lessons.txt").write_bytes(plan.saved())
     for name, file in files.items():
         (sketch / name).write_bytes(file.saved())
 
     run = build(sketch, out)
-    if any(need not in course[:i] for i, name in enumerate(course) for need in needs[name]):
-        assert run.returncode == 1 and b"needs" in run.stderr and not out.exists(), (seed, run)
+    if refusal := plan.refusal():
+        assert run.returncode == 1 and not out.exists(), (seed, run)
+        assert run.stderr.decode().endswith(f": course `x` {refusal}\n"), (seed, run)
+        seen["refused for a part"] += "." in refusal
         seen["refused course"] += 1
         continue
 
     assert run.returncode == 0, (seed, run)
-    expected = [expected_files(files, course[:n]) for n in range(len(course) + 1)]
+    expected = [expected_files(files, taught[:n]) for n in range(len(taught) + 1)]
     assert take_course(out) == expected, seed
     folders = [f"{n + 1:02}-{name}" for n, name in enumerate(course)]
     assert sorted(os.listdir(out)) == [".unfold"] + folders, seed
     for folder, name in zip(folders, course):
-        assert f"<h1>Les {name}</h1>".encode() in (out / folder / "handout.html").read_bytes(), seed
+        page = (out / folder / "handout.html").read_bytes().decode()
+        assert f"<h1>Les {name}</h1>" in page, seed
+        parts = plan.taught_of(name) if plan.parts[name] else []
+        words = [f"{kind}({part})" for part in parts for kind in ["Title", "Words", "Sight"]]
+        assert re.findall(r"(?:Title|Words|Sight)\(.*?\)", page) == words, seed
+        seen["parts left off"] += parts != plan.parts[name]
 
-    warnings = list(expected_warnings(files, course))
-    assert run.stdout.decode().splitlines()[1 + len(course):] == warnings, (seed, run)
+    warnings = list(expected_warnings(files, taught))
+    listed = run.stdout.decode().splitlines()[1:]
+    assert listed == [*expected_list(plan, out), *warnings], (seed, run)
     for cause in ["skips", "taught first"]:
         seen[cause] += any(cause in warning for warning in warnings)
 
@@ -196,4 +278,4 @@ for seed in range(400):
     assert run.stderr.decode().startswith(f"unfold: {name}{complaint}"), (seed, data, run)
     seen["slip"] += 1
 
-assert len(seen) == 8 and min(seen.values()) > 20 and seen["slip"] > 100, seen
+assert len(seen) == 10 and min(seen.values()) > 20 and seen["slip"] > 100, seen

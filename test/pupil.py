@@ -1,4 +1,5 @@
 """A pupil who knows only the built folders, and follows each handout to the letter."""
+import re
 from html.parser import HTMLParser
 
 BOM = "\ufeff"
@@ -13,14 +14,17 @@ ORDERS = {
     "create": ("Make a new file", "Maak een nieuw bestand"),
     "delete": ("Delete this file", "Verwijder dit bestand"),
 }
+COMPARE = re.compile("Compare your work with the folder “(.*)”|Vergelijk je werk met de map ‘(.*)’")
 
 
 class Handout(HTMLParser):
-    """Each step's file, its orders, and its listings as rows of [tag, line number, text]."""
+    """Each step's file, its orders, and its listings as rows of [tag, line number, text].
+    `stops` has each folder to compare with, and how many steps come before it."""
 
     def __init__(self, path):
         super().__init__()
         self.steps, self.inside, self.is_in_step = [], None, False
+        self.stops = []
         self.feed(path.read_bytes().decode())
 
     def handle_starttag(self, tag, attributes):
@@ -44,6 +48,10 @@ class Handout(HTMLParser):
         elif self.inside == "p" and self.is_in_step:
             [order] = [order for order, words in ORDERS.items() if text.startswith(words)]
             self.steps[-1]["orders"].append(order)
+        elif self.inside == "p" and (found := COMPARE.search(text)):
+            self.stops.append((found[1] or found[2], len(self.steps)))
+        elif self.inside == "h2" and self.is_in_step:
+            assert text.split() in (["Step", str(len(self.steps))], ["Stap", str(len(self.steps))])
         elif self.inside in ("span", "ins", "del"):
             self.steps[-1]["listings"][-1][-1][2] += text
 
@@ -94,10 +102,10 @@ def style_of(data):
     return BOM if data.startswith(BOM.encode()) else "", "\r\n" if b"\r\n" in data else "\n"
 
 
-def follow(handout, files, solution):
+def follow(steps, files, solution):
     """No handout can show a new file's style, so that alone is taken from the solution."""
     places = []
-    for step in Handout(handout).steps:
+    for step in steps:
         name, orders, listings = step["file"], step["orders"], step["listings"]
         if orders == ["delete"]:
             assert not listings
@@ -120,15 +128,23 @@ def follow(handout, files, solution):
 
 
 def take_course(out):
-    """Checks each lesson, and returns the files before the first and after each."""
+    """Checks each lesson, and returns the files before the first and after each part or lesson."""
     stages = []
     for lesson in sorted(p for p in out.iterdir() if p.is_dir()):
         files = read_folder(lesson / "starter")
         if not stages:
             stages.append(dict(files))
         assert files == stages[-1], f"{lesson} doesn't start with the last solution"
-        solution = read_folder(lesson / "solution")
-        follow(lesson / "handout.html", files, solution)
-        assert files == solution, f"{lesson}: the edits give something else"
-        stages.append(files)
+        handout = Handout(lesson / "handout.html")
+        stops = handout.stops or [("solution", 0)]
+        folders = [f"part-{n}" for n in range(1, len(stops))] + ["solution"]
+        assert [folder for folder, _ in stops] == folders and stops[-1][1] == len(handout.steps)
+        assert {p.name for p in lesson.iterdir()} == {"handout.html", "starter", *folders}
+        done = 0
+        for folder, end in stops:
+            goal = read_folder(lesson / folder)
+            follow(handout.steps[done:end], files, goal)
+            assert files == goal, f"{lesson / folder}: the edits give something else"
+            stages.append(files)
+            files, done = goal, end  # She goes on as one who was stuck would.
     return stages
