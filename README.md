@@ -69,6 +69,37 @@ had. Passages can be inside each other. Put a whole file in a passage to have it
 disappear. Files without markers, such as pictures, are copied into every folder. Processing wants a
 sketch's folder named after it, so keep that folder inside SKETCH, beside `lessons.txt`.
 
+## A lesson in parts
+
+Cut a lesson into parts, and pupils type a little, run it, and catch up if they're stuck:
+
+    lesson bee: A bee
+      > The lesson's introduction.
+      part draw: Draw the bee
+        > Your words for this part.
+        see: A bee sits in the corner.
+      part fly: Let it fly
+        needs: mouse
+
+    course short: circle, bee.draw
+
+Parts are taught in the order written. The `>` and `needs:` lines under a part belong to it, and it
+may have one `see:`. `bee.draw` names a part in markers, needs and courses, and plain `bee` stands
+for its last part. Markers treat a part as a lesson, so a passage can arrive in `bee.draw` and
+change in `bee.fly`.
+
+A course with `bee.draw` teaches the lesson up to and including that part, and leaves off the rest.
+A need is met if an earlier lesson of the course teaches that part, and a part's own needs count
+only where it's taught.
+
+The handout has each part's heading, your words, its steps, "Run it. You should see:" with your
+`see:` text, and the folder to compare with. That's `part-1`, `part-2` and so on, beside `starter`,
+and `solution` for the last part that's taught. `check` and `build` list the parts:
+
+      02-bee     3 edits  A bee
+        part 1: 1 edit, Draw the bee
+        part 2: 2 edits, Let it fly
+
 ## Files to copy or leave out
 
 Anywhere in `lessons.txt`, and as often as you like, you can name a file or a folder by its path

@@ -22,9 +22,10 @@ finished = {
     for name, data in read_folder(sketch).items() if name != "lessons.txt"
 }
 long = build("lang")
-assert len(long) == 6 and long[-1] == finished
+assert len(long) == 8 and long[-1] == finished
 
 short = build("kort")
-assert len(short) == 4
-assert ["bloem.js" in files for files in short] == [False, False, True, True]
+assert len(short) == 5
+assert ["bloem.js" in files for files in short] == [False, False, True, True, True]
 assert not any(b"fill" in data for files in short for data in files.values())
+assert not any(b"random" in data or b"toeval" in data for data in read_folder(Path("out")).values())

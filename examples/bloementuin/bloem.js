@@ -1,5 +1,6 @@
-// @@ add bloem
+// @@ add bloem.hart
 function bloem(x, y, maat) {
+  // @@ add bloem.blaadjes
   const blaadjes = 8;
   // @@ add kleur
   pen.fillStyle = "hotpink";
@@ -8,6 +9,7 @@ function bloem(x, y, maat) {
     const hoek = (2 * Math.PI * i) / blaadjes;
     cirkel(x + 1.6 * maat * Math.cos(hoek), y + 1.6 * maat * Math.sin(hoek), 0.6 * maat);
   }
+  // @@ end
   // @@ add kleur
   pen.fillStyle = "gold";
   // @@ end

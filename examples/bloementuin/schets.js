@@ -26,16 +26,20 @@ pen.strokeRect(0, 0, 600, 400);
 // @@ | pen.fillStyle = "gold";
 // @@ end
 // @@ | cirkel(300, 200, 40);
-// @@ change bloem
+// @@ change bloem.hart
 // @@ | bloem(300, 200, 40);
 // @@ change tuin
 for (let x = 60; x < 600; x += 120) {
   bloem(x, 320, 18);
 }
 // @@ end
-// @@ add muis
+// @@ add muis.klik
 
 doek.onclick = (klik) => {
+  // @@ start
+  // @@ | bloem(klik.offsetX, klik.offsetY, 15);
+  // @@ change muis.toeval
   bloem(klik.offsetX, klik.offsetY, 10 + 15 * Math.random());
+  // @@ end
 };
 // @@ end
