@@ -85,36 +85,39 @@ pub fn Materials.each_file<E>(self, add: fn(Str, [u8]) fails E) {
     page = handout.page(@workshop.plan, @course, at, @work(at))
     pass_on("{lesson}/handout.html", page.text(), add)
 
-    count = @course.unit_count(at)
-    for done in 0..count + 1 {
+    for done in 0..@course.unit_count(at) + 1 {
       invariant every earlier in 0..done { @has_stage(at, earlier) }
 
-      folder = "{lesson}/{names.stage_folder(done, count)}"
-      @pass_on_program(folder, @course.starts[at] + done, add)
+      @pass_on_program(at, done, add)
     }
   }
 }
 
-// The program as it is after this many of the course's units.
-fn Materials.pass_on_program<E>(self, folder: Str, unit_count: Size, add: fn(Str, [u8]) fails E) {
-  require unit_count <= @course.units.size and @course.units.size > 0
+// The program as it is after this many of the lesson's units.
+fn Materials.pass_on_program<E>(self, at: Size, done: Size, add: fn(Str, [u8]) fails E) {
+  require at < @course.lessons.size and done <= @course.unit_count(at)
 
-  spec taught = @course.units[..unit_count]
-  claim if succeeds { @has_program(folder, taught) } except [add]
+  claim before pass_on(name, bytes, _) { @is_in_stage(at, done, name, bytes) } except [add]
+  claim if succeeds { @has_stage(at, done) } except [add]
 
+  spec taught = @taught_by(at, done)
+  folder = "{@lesson_folder(at)}/{names.stage_folder(done, @course.unit_count(at))}"
+  prove folder.bytes == @stage_path(at, done)
   for asset in @workshop.sketch.assets { pass_on("{folder}/{asset.name}", asset.bytes, add) }
 
-  for done, file in @histories {
-    invariant every source in @workshop.sketch.sources[..done] {
-      shown_after(source, taught).is_empty() or was_passed_on(folder + "/" + source.name)
+  first = @course.starts[at]
+  for i, file in @histories {
+    invariant every source in @workshop.sketch.sources[..i] {
+      shown_after(source, taught).is_empty() or was_passed_on(folder.bytes + "/" + source.name)
     }
 
-    lines = if unit_count == 0 {
-      file.steps[0].starter
+    lines = if done == 0 {
+      file.steps[first].starter
     } else {
-      file.steps[unit_count - 1].solution
+      file.steps[first + done - 1].solution
     }
 
+    prove lines == shown_after(file.source, taught)
     if not lines.is_empty() {
       pass_on("{folder}/{file.source.name}", file.source.contents(lines), add)
     }
@@ -128,9 +131,15 @@ spec fn Materials.belongs_to(self, at: Size, name: [u8], bytes: [u8]) -> Bool {
   lesson = @lesson_folder(at)
   (name == "{lesson}/handout.html"
       and bytes == handout.page(@workshop.plan, @course, at, @work(at)).text())
-    or any done in 0..@course.unit_count(at) + 1 {
-      @is_in_program(name, bytes, lesson.bytes + "/" + @stage_name(at, done), @taught_by(at, done))
-    }
+    or any done in 0..@course.unit_count(at) + 1 { @is_in_stage(at, done, name, bytes) }
+}
+
+spec fn Materials.is_in_stage(self, at: Size, done: Size, name: [u8], bytes: [u8]) -> Bool {
+  @is_in_program(name, bytes, @stage_path(at, done), @taught_by(at, done))
+}
+
+spec fn Materials.stage_path(self, at: Size, done: Size) -> [u8] {
+  @lesson_folder(at).bytes + "/" + @stage_name(at, done)
 }
 
 // What the folder is called that has the program after this many of a lesson's units.
@@ -168,7 +177,7 @@ spec fn Materials.is_complete(self, at: Size) -> Bool {
 }
 
 spec fn Materials.has_stage(self, at: Size, done: Size) -> Bool {
-  @has_program(@lesson_folder(at).bytes + "/" + @stage_name(at, done), @taught_by(at, done))
+  @has_program(@stage_path(at, done), @taught_by(at, done))
 }
 
 spec fn Materials.has_program(self, folder: [u8], taught: [Text]) -> Bool {
