@@ -260,6 +260,12 @@ fn not_above(lesson: Lesson, need: Str) -> BadLine {
 
 // All of the lesson for `bee`, and for `bee.draw` the lesson without the parts after that one.
 fn Plan.lesson_up_to(self, name: Str) -> Lesson? {
+  claim if result is some(lesson) {
+    @lessons.get(lesson.name) is some(whole)
+      and lesson.is_start_of(whole)
+      and if name == lesson.name { lesson == whole } else { lesson.parts.last()?.name == name }
+  }
+
   (lesson_name, part_name) = name.cut('.')
   var lesson = copy try @lessons.get(lesson_name)
   if part_name is not none {
