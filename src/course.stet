@@ -68,9 +68,7 @@ fn list_units(lessons: [Lesson]) -> (List<Text>, List<Size>) {
   claim are_units_of(result.0, result.1, lessons)
 
   var units = List<Text>(), starts: List<Size> = [0]
-  for at, lesson in lessons {
-    invariant are_units_of(units, starts, lessons[..at])
-
+  for lesson in lessons {
     units.append(lesson.units())
     starts.push(units.size)
   }

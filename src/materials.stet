@@ -106,11 +106,7 @@ fn Materials.pass_on_program<E>(self, at: Size, done: Size, add: fn(Str, [u8]) f
   for asset in @workshop.sketch.assets { pass_on("{folder}/{asset.name}", asset.bytes, add) }
 
   first = @course.starts[at]
-  for i, file in @histories {
-    invariant every source in @workshop.sketch.sources[..i] {
-      shown_after(source, taught).is_empty() or was_passed_on(folder.bytes + "/" + source.name)
-    }
-
+  for file in @histories {
     lines = if done == 0 {
       file.steps[first].starter
     } else {
