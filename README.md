@@ -111,8 +111,8 @@ mistake.
 
 A folder stands for all that's in it. `ignore:` leaves it out unexamined, and wins where both apply.
 `copy:` hands it out byte for byte whatever @s it has, as text art or a map may. But a flawless
-`add`, `change` or `remove` for one of your lessons is refused there, as are links and built
-courses.
+`add`, `change` or `remove` for one of your lessons or parts is refused there, as are links and
+built courses.
 
 These files and folders are always left out: Thumbs.db, desktop.ini, and any name that begins with a
 dot, ends in `~` or `.bak`, or begins and ends with `#`.
@@ -128,16 +128,20 @@ the passage's own markers count, and the course is built all the same:
 
 ## What's proved, and what's only tested
 
-The proofs start once each line has been read as code or as a marker, and the plan as lessons and
-needs. They stop at a handout's list of steps, and at the names and bytes that are handed over to be
-saved. Between those, for all inputs that are accepted:
+The proofs start once each line has been read as code or as a marker, and the plan as lessons, parts
+and needs. They stop at a handout's list of steps, and at the names and bytes that are handed over
+to be saved. Between those, for all inputs that are accepted:
 - A lesson's starter has exactly the lines that the markers show after the earlier lessons, and its
-  solution those that they show after this one, which is the next starter. So a line is never there
-  before the lessons that bring it, or after one that takes it away. src/passages.stet defines that.
-- Every lesson gets a handout, and each file that its starter and its solution should have, with the
-  right lines. The handout is made from that lesson's own steps.
+  solution those that they show after this one, which is the next starter. A part's folder has those
+  that they show after that part. So a line is never there before the lessons and parts that bring
+  it, or after one that takes it away. src/passages.stet defines that.
+- Only the parts that the course teaches count there, so a passage or a version of one that's left
+  off is in no folder and no step.
+- Every lesson gets a handout, and each file that its starter, its parts' folders and its solution
+  should have, with the right lines. The handout is made from that lesson's own steps.
 - A pupil who does those steps in order, typing only what's marked + and deleting only what's
-  marked −, turns the starter's lines into exactly the solution's. A step's unmarked lines are the
+  marked −, turns the starter's lines into exactly the solution's. Each part's steps lead from the
+  folder before it to exactly the folder that's named with them. A step's unmarked lines are the
   same on both sides.
 - The lines that a step says to find are in exactly one place in the file at that point, even if
   you ignore indentation. Above and below the change they reach the file's edge, or else are at
@@ -145,11 +149,11 @@ saved. Between those, for all inputs that are accepted:
 - A line with `@@ |`, `@@ add `, `@@ change ` or `@@ remove ` in it is never read as code that still
   has those. Without `copy:`, a UTF-8 file is only copied whole if it has no such line, and none
   that reads as a marker. With it, the file has no line that reads as an `add`, `change` or
-  `remove` for one of your lessons.
+  `remove` for one of your lessons or parts.
 - No file whose path an `ignore:` covers is among those that the folders and handouts are made from.
-- A course is approved if, and only if, every lesson comes after all that it needs. Then no longer
-  chain of needs is broken either.
-- No line of a version that gets a warning is shown in any starter or solution of that course.
+- A course is approved if, and only if, every lesson comes after all that it and its taught parts
+  need. Then no longer chain of needs is broken either.
+- No line of a version that gets a warning is shown in any starter, part or solution of that course.
 - Nothing is written except by saving OUT as a whole. Before that begins, each file that's found
   there is matched with the last build's record, apart from the record and file managers' litter.
 
@@ -157,6 +161,8 @@ Only tested:
 - Reading the plan, finding the sketch's files, and telling which marker a line is. That a sound
   sketch is accepted. That other faulty markers, markers in another encoding, and a built course in
   the sketch are refused.
+- Which part a name in a marker, a need or a course stands for. That a handout shows each taught
+  part's words and folder beside its steps, and no words of a part that's left off.
 - That backups and hidden names are left out, and that what's ignored isn't examined. That just the
   files under `copy:` are treated so, and that a path that names nothing is refused.
 - That `check` and `build` both refuse a name that can't be written.
@@ -167,7 +173,7 @@ Only tested:
   with a plain model, and gives each a slip that has to be refused.
 - That the commands hand these parts the sketch and the course that you named, and their exit codes.
 - That every version that should get a warning does, with the right reason and in the right order,
-  and printing the warnings.
+  and printing the warnings and the list of lessons and parts.
 - That edits are small, keep to your passages and go from the top down.
 - That the record's fingerprints tell your work from a build's, what counts as litter, and that OUT
   is looked at again once the course is written. That a crash, a full disk or a second build at the
