@@ -135,8 +135,8 @@ to be saved. Between those, for all inputs that are accepted:
   solution those that they show after this one, which is the next starter. A part's folder has those
   that they show after that part. So a line is never there before the lessons and parts that bring
   it, or after one that takes it away. src/passages.stet defines that.
-- Only the parts that the course teaches count there, so a passage or a version of one that's left
-  off is in no folder and no step.
+- Only the parts that the course teaches count there, so what a part that's left off would bring is
+  in no starter, part's folder or solution.
 - Every lesson gets a handout, and each file that its starter, its parts' folders and its solution
   should have, with the right lines. The handout is made from that lesson's own steps.
 - A pupil who does those steps in order, typing only what's marked + and deleting only what's
@@ -162,7 +162,7 @@ Only tested:
   sketch is accepted. That other faulty markers, markers in another encoding, and a built course in
   the sketch are refused.
 - Which part a name in a marker, a need or a course stands for. That a handout shows each taught
-  part's words and folder beside its steps, and no words of a part that's left off.
+  part's words and folder beside its steps, and no words or code of a part that's left off.
 - That backups and hidden names are left out, and that what's ignored isn't examined. That just the
   files under `copy:` are treated so, and that a path that names nothing is refused.
 - That `check` and `build` both refuse a name that can't be written.
