@@ -1,13 +1,16 @@
 # Notes
 
 ## Open questions about the spec
-None.
+- Under `shorten:`, is the number in `… 36 more lines …` enough to tell two places apart? For now it
+  is: a passage with the same printed lines but another length isn't a second place, and adds no
+  context. If pupils go by neither that number nor the line numbers, such steps need more context.
 
 ## Rules that must always hold
 1. If I make a handout's edits in my starter, I have that lesson's solution, exactly.
 2. A lesson's solution is the next lesson's starter.
 3. The lines that an edit tells me to find are in only one place in my file, as I have it at that
-   step.
+   step. In a shortened step only what's printed counts, and the row stands for any lines, as many
+   as it says.
 4. A course that skips a needed lesson or part, or teaches it too late, is refused. No other is
    refused for its needs. Only the needs that I write count, and a part's only where it's taught.
 5. Pupils never see a passage before its lesson or part, or after the one that takes it away.
@@ -19,6 +22,8 @@ None.
 9. If I do the steps to the end of any part, I have exactly the folder that the handout names there.
    Starting from that folder, the remaining steps work too.
 10. Nothing of a part that the course leaves off reaches pupils, neither its code nor my words.
+11. Every line that a pupil has to type is printed.
+12. `shorten:` changes no starter, part's folder or solution.
 
 ## Other rules
 - Short and long versions are courses. A lesson has one handout in each course.
@@ -47,6 +52,9 @@ None.
 - Handouts are in English unless the plan says otherwise. The folders' names are always English.
 - An edit shows at least two lines on each side, where the file has them. The context reaches to a
   line with a letter or a digit, and grows until it's unique.
+- A shortened step has the context that it has without `shorten:`. If what's printed would then fit
+  a second place, the context grows further, even if that takes more paper than the row saves.
+- The number after `shorten:` is written in digits alone, so `06` is 6 and `+6` is a mistake.
 - A handout's steps go by part, then by file name, and from the top of each file down. Their numbers
   run on through the lesson. Its line numbers are those in the pupil's editor at that step.
 - A lesson that changes nothing in a course is still built. Its handout says so, and it's listed
