@@ -9,6 +9,9 @@ pub const file_name = "lessons.txt"
 
 pub type Language = en | nl
 
+// A step with more lines to delete than this is shortened in the handout.
+pub type DeletionLimit = Int where 5 <= it <= 999
+
 pub data Lesson {
   name: Text,
   title: Text,
@@ -72,6 +75,7 @@ pub data Listing { treatment: Treatment, path: Text, line: Size }
 pub type Plan {
   pub readonly title: Text? = none,
   pub readonly language: Language? = none,
+  pub readonly shorten: DeletionLimit? = none,
   pub readonly listings: List<Listing> = [],
   pub readonly lessons: Map<Text, Lesson> = Map(),
   pub readonly courses: Map<Text, Outline> = Map(),
@@ -144,6 +148,7 @@ fn Plan.add_line(edit self, line: Str, number: Size) {
   match head.words().list() {
     ["title"] => @set_title(value)
     ["language"] => @set_language(value)
+    ["shorten"] => @set_shorten(value)
     ["copy"] => @add_listing(:copied, value, number)
     ["ignore"] => @add_listing(:ignored, value, number)
     ["lesson", name] => @add_lesson(name, value)
@@ -157,8 +162,8 @@ fn Plan.add_line(edit self, line: Str, number: Size) {
 
 fn unknown_line() -> BadLine {
   BadLine {
-    message: "expected `title:`, `language:`, `copy:`, `ignore:`, `lesson NAME:`, `part NAME:`, "
-      + "`needs:`, `see:`, `>` or `course NAME:`",
+    message: "expected `title:`, `language:`, `shorten:`, `copy:`, `ignore:`, `lesson NAME:`, "
+      + "`part NAME:`, `needs:`, `see:`, `>` or `course NAME:`",
   }
 }
 
@@ -170,6 +175,14 @@ fn Plan.set_title(edit self, title: Str) {
 fn Plan.set_language(edit self, code: Str) {
   if @language is not none { fail BadLine { message: "there's a language already" } }
   @language = Language.from_name(code) else fail BadLine { message: "the language is `en` or `nl`" }
+}
+
+fn Plan.set_shorten(edit self, digits: Str) {
+  if @shorten is not none { fail BadLine { message: "there's a `shorten:` already" } }
+
+  bad_number = BadLine { message: "`shorten:` takes a whole number from 5 to 999" }
+  number = digits.parse_digits(10) else fail bad_number
+  @shorten = DeletionLimit.of(number) else fail bad_number
 }
 
 fn Plan.add_listing(edit self, treatment: Treatment, path: Str, line: Size) {
