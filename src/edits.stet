@@ -1,41 +1,58 @@
 // Works out the edits that turn one version of a file into the next. A file is a list of lines.
 import unicode
+import ./plan { DeletionLimit }
 
 // One step of a handout: find these lines, and make them read like those.
 pub data Edit {
   at: Size,  // The index of the first line of `find`, once the earlier edits have been made.
   find: List<Text>,
   replacement: List<Text>,
-  above: Size,  // This many lines at the top of both lists are only context.
-  below: Size,  // And so are this many at the bottom.
+  above: Size,         // This many lines at the top of both lists are only context.
+  below: Size,         // And so are this many at the bottom.
+  left_out: Size = 0,  // This many from the middle of the lines to delete aren't printed.
+}
+
+// A shortened edit prints this many of its lines to delete above those left out, and as many below.
+pub const kept_per_side = 2
+
+// The indexes, among the lines to find, of those that aren't printed.
+pub data Gap { start: Size, end: Size }
+
+fn gap_after(above: Size, left_out: Size) -> Gap {
+  if left_out == 0 { return Gap { start: 0, end: 0 } }
+  Gap { start: above + kept_per_side, end: above + kept_per_side + left_out }
 }
 
 // Proposes that a line of the old version lives on as a line of the new one.
 pub data Anchor { before: Size, after: Size }
 
-// A beginner can't be expected to tell two places apart by their indentation.
-pub spec fn looks_like(file: [Text], at: Int, lines: [Text]) -> Bool {
-  0 <= at
-    and at + lines.size <= file.size
-    and every i in 0..lines.size { file[at + i].trim() == lines[i].trim() }
+// A beginner can't be expected to tell two places apart by their indentation, and nobody can by
+// lines that aren't printed.
+pub spec fn looks_like(file: [Text], at: Int, lines: [Text], gap: Gap) -> Bool {
+  0 <= at and at + lines.size <= file.size and every i in 0..lines.size {
+    gap.start <= i < gap.end or file[at + i].trim() == lines[i].trim()
+  }
 }
 
 // The lines to find are in the file where the edit says, and nothing else there looks like them.
 spec fn has_one_place(file: [Text], step: Edit) -> Bool {
+  gap = gap_after(step.above, step.left_out)
   step.at + step.find.size <= file.size
     and file[step.at..step.at + step.find.size] == step.find
     and every other in 0..file.size + 1 {
-      if other != step.at { not looks_like(file, other, step.find) }
+      if other != step.at { not looks_like(file, other, step.find, gap) }
     }
 }
 
 // The lines that are shown as context are the same on both sides, and what's between them isn't.
+// What's left out is nothing, or all but the first two and the last two of the lines to delete.
 spec fn marks_its_change(step: Edit) -> Bool {
   step.above + step.below <= min(step.find.size, step.replacement.size)
     and step.find[..step.above] == step.replacement[..step.above]
     and step.find[step.find.size - step.below..]
       == step.replacement[step.replacement.size - step.below..]
     and step.find != step.replacement
+    and (step.left_out == 0 or step.above + 2 + step.left_out + 2 + step.below == step.find.size)
 }
 
 // On each side, the context either reaches the file's edge, or has two lines or more, of which the
@@ -88,7 +105,12 @@ pub proof fn holds_partway(file: [Text], edits: [Edit], count: Size) {
 
 // Returns an edit for each stretch between anchors that differs, from the top down. The anchors
 // only decide how the work is cut up: poor ones make the edits longer, and never wrong.
-pub fn edits_between(before: [Text], after: [Text], anchors: [Anchor]) -> List<Edit> {
+pub fn edits_between(
+  before: [Text],
+  after: [Text],
+  anchors: [Anchor],
+  limit: DeletionLimit? = none,
+) -> List<Edit> {
   claim after_edits(before, result) == after
   claim each_has_one_place(before, result)
   claim each_has_context(before, result)
@@ -105,7 +127,7 @@ pub fn edits_between(before: [Text], after: [Text], anchors: [Anchor]) -> List<E
     if not is_usable { continue }
 
     end = new_done + anchor.before - old_done
-    if make_edit(edit file, new_done, end, after[new_done..anchor.after]) is some(step) {
+    if make_edit(edit file, new_done, end, after[new_done..anchor.after], limit) is some(step) {
       edits.push(step)
     }
 
@@ -113,13 +135,21 @@ pub fn edits_between(before: [Text], after: [Text], anchors: [Anchor]) -> List<E
     new_done = anchor.after + 1
   }
 
-  if make_edit(edit file, new_done, file.size, after[new_done..]) is some(step) { edits.push(step) }
+  if make_edit(edit file, new_done, file.size, after[new_done..], limit) is some(step) {
+    edits.push(step)
+  }
 
   edits
 }
 
 // Replaces file[start..end], and returns the edit that does so, or none if nothing changes.
-fn make_edit(edit file: List<Text>, start: Size, end: Size, added: [Text]) -> Edit? {
+fn make_edit(
+  edit file: List<Text>,
+  start: Size,
+  end: Size,
+  added: [Text],
+  limit: DeletionLimit? = none,
+) -> Edit? {
   require start <= end <= file.size
 
   claim file == (old file)[..start] + added + (old file)[end..]
@@ -134,13 +164,16 @@ fn make_edit(edit file: List<Text>, start: Size, end: Size, added: [Text]) -> Ed
 
   if file[start..end] == added { return none }
 
-  (top, bottom) = context_around(file, start, end)
+  is_long = limit is some(most) and end - start > most
+  left_out = if is_long { end - start - 2 * kept_per_side } else { 0 }
+  (top, bottom) = context_around(file, start, end, left_out)
   step = Edit {
     at: top,
     find: copy file[top..bottom],
     replacement: file[top..start] + added + file[end..bottom],
     above: start - top,
     below: bottom - end,
+    left_out,
   }
 
   rest = file.split_off(end)
@@ -152,25 +185,48 @@ fn make_edit(edit file: List<Text>, start: Size, end: Size, added: [Text]) -> Ed
 
 const least_context = 2
 
-// Widens start..end until it's found in only one place, as the whole file always is.
-fn context_around(file: [Text], start: Size, end: Size) -> (Size, Size) {
+// Widens start..end until what's printed of it is found in only one place. To leave lines out never
+// takes context away, and only adds some if those lines were what told two places apart.
+fn context_around(file: [Text], start: Size, end: Size, left_out: Size) -> (Size, Size) {
   require start <= end <= file.size
+  require left_out == 0 or start + kept_per_side + left_out <= end
 
   claim terminates
   claim result.0 <= start and end <= result.1 <= file.size
   claim result.0 == 0 or (result.0 + 2 <= start and has_word(file[result.0]))
   claim result.1 == file.size or (result.1 >= end + 2 and has_word(file[result.1 - 1]))
   claim every other in 0..file.size + 1 {
-    if other != result.0 { not looks_like(file, other, file[result.0..result.1]) }
+    gap = gap_after(start - result.0, left_out)
+    if other != result.0 { not looks_like(file, other, file[result.0..result.1], gap) }
   }
 
-  var top = landmark_above(file, max(start - least_context + 1, 0))
-  var bottom = landmark_below(file, min(end + least_context - 1, file.size))
-  while is_repeated(file, top, bottom) {
+  top = landmark_above(file, max(start - least_context + 1, 0))
+  bottom = landmark_below(file, min(end + least_context - 1, file.size))
+  in_full = widened(file, top, bottom, start, 0)
+  if left_out == 0 { in_full } else { widened(file, in_full.0, in_full.1, start, left_out) }
+}
+
+// Takes in landmarks until file[from..to] has only one place, as the whole file always has. The
+// lines to delete begin at `start`.
+fn widened(file: [Text], from: Size, to: Size, start: Size, left_out: Size) -> (Size, Size) {
+  require from <= start <= to <= file.size
+  require left_out == 0 or start + kept_per_side + left_out <= to
+
+  claim terminates
+  claim result.0 <= from and to <= result.1 <= file.size
+  claim result.0 == from or result.0 == 0 or has_word(file[result.0])
+  claim result.1 == to or result.1 == file.size or has_word(file[result.1 - 1])
+  claim every other in 0..file.size + 1 {
+    gap = gap_after(start - result.0, left_out)
+    if other != result.0 { not looks_like(file, other, file[result.0..result.1], gap) }
+  }
+
+  var top = from, bottom = to
+  while is_repeated(file, top, bottom, gap_after(start - top, left_out)) {
     decreases file.size - (bottom - top)
 
     // Long strides keep a file with thousands of equal lines quick.
-    stride = (bottom - top) / 16
+    stride = (bottom - top - left_out) / 16
     top = landmark_above(file, max(top - stride, 0))
     bottom = landmark_below(file, min(bottom + stride, file.size))
   }
@@ -204,31 +260,35 @@ fn landmark_below(file: [Text], bottom: Size) -> Size {
   bottom + distance + 1
 }
 
-fn is_repeated(file: [Text], top: Size, bottom: Size) -> Bool {
-  require top <= bottom <= file.size
+fn is_repeated(file: [Text], top: Size, bottom: Size, gap: Gap) -> Bool {
+  require top <= bottom <= file.size and gap.start <= gap.end <= bottom - top
 
   claim if result { bottom - top < file.size }
   claim if not result {
     every other in 0..file.size + 1 {
-      if other != top { not looks_like(file, other, file[top..bottom]) }
+      if other != top { not looks_like(file, other, file[top..bottom], gap) }
     }
   }
 
   lines = file[top..bottom]
   for other in 0..file.size - lines.size + 1 {
-    if other != top and is_found_at(file, other, lines) { return true }
+    if other != top and is_found_at(file, other, lines, gap) { return true }
   }
 
   false
 }
 
-fn is_found_at(file: [Text], at: Size, lines: [Text]) -> Bool {
-  require at + lines.size <= file.size
+fn is_found_at(file: [Text], at: Size, lines: [Text], gap: Gap) -> Bool {
+  require at + lines.size <= file.size and gap.start <= gap.end <= lines.size
 
-  claim result == looks_like(file, at, lines)
+  claim result == looks_like(file, at, lines, gap)
 
-  for i, line in lines {
-    if file[at + i].trim() != line.trim() { return false }
+  for i in 0..gap.start {
+    if file[at + i].trim() != lines[i].trim() { return false }
+  }
+
+  for i in gap.end..lines.size {
+    if file[at + i].trim() != lines[i].trim() { return false }
   }
 
   true

@@ -68,3 +68,29 @@ test "a pupil who searches for each edit's lines ends with the new version" (
 
   expect file == after
 }
+
+// The edit that deletes these lines under `shorten: 5`.
+fn deletion(text: Str, start: Size, end: Size) -> Edit {
+  var file = lines(text)
+  make_edit(edit file, start, end, [], 5) else panic("a deletion changes the file")
+}
+
+test "only an edit with more lines to delete than the limit leaves any out" {
+  expect deletion("a|b|1|2|3|4|5|6|7|c", 2, 7).left_out == 0
+  expect deletion("a|b|1|2|3|4|5|6|7|c", 2, 8).left_out == 2
+  expect edits_between(["a"], lines("1|2|3|4|5|6|7"), [], 5)[0].left_out == 0
+}
+
+test "context grows, by no more than it must, if only left-out lines tell two places apart" {
+  size = each(2, 400)
+  red = "a|b|1|2|{"red|".repeat(size)}3|4|c|d"
+  blue = "a|b|1|2|{"blue|".repeat(size)}3|4|c|d"
+  step = deletion("top|one|{red}|two|{blue}|end", 4, size + 8)
+  expect step.find == lines("one|{red}|two") and step.left_out == size
+}
+
+test "context stays as it is if any printed line, or the length, tells two places apart" {
+  red = "a|b|1|2|red|red|3|4|c|d"
+  other = each(red.replace(each("a", "2", "3", "c"), "x"), red.replace("3", "red|3"))
+  expect deletion("one|{red}|two|{other}|end", 3, 9).find == lines(red)
+}

@@ -1,5 +1,5 @@
 // Decides what a handout tells a pupil to do to a file, apart from the words and the layout.
-import ./edits { Edit, after_edits, has_word, looks_like }
+import ./edits { Edit, Gap, after_edits, has_word, looks_like }
 import ./history { Step }
 
 pub type Instruction = create_file(List<Text>) | delete_file | change_lines(Change)
@@ -11,6 +11,7 @@ pub data Change {
   removed: List<Text>,  // marked −
   added: List<Text>,    // marked +
   below: List<Text>,
+  left_out: Size,  // This many from the middle of `removed` aren't printed.
 }
 
 // A pupil who starts with `starter` can follow each instruction in turn, and ends with `solution`.
@@ -50,13 +51,16 @@ spec fn can_follow(file: [Text], instruction: Instruction) -> Bool {
   }
 }
 
+// She has only the printed lines to go by, which include the first two and the last two to delete.
 spec fn is_easy_to_find(file: [Text], change: Change) -> Bool {
   find = change.above + change.removed + change.below
   end = change.at + find.size
+  gap = Gap { start: change.above.size + 2, end: change.above.size + 2 + change.left_out }
   end <= file.size
+    and (change.left_out == 0 or change.left_out + 4 == change.removed.size)
     and file[change.at..end] == find
     and (every other in 0..file.size + 1 {
-      other == change.at or not looks_like(file, other, find)
+      other == change.at or not looks_like(file, other, find, gap)
     })
     and (change.at == 0 or (change.above.size >= 2 and has_word(change.above[0])))
     and (end == file.size
@@ -88,5 +92,6 @@ fn split_up(whole: Edit) -> Change {
     removed: whole.find[whole.above..whole.find.size - whole.below],
     added: whole.replacement[whole.above..whole.replacement.size - whole.below],
     below: whole.find[whole.find.size - whole.below..],
+    left_out: whole.left_out,
   }
 }
