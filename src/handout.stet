@@ -1,12 +1,14 @@
 // Lays out a lesson's edits as one web page, to read on a screen or to print.
 import markup
 import ./course { Course }
+import ./edits { kept_per_side }
 import ./instructions { Change, Instruction }
 import ./phrases { Phrases, phrases_in }
 import ./plan { Part, Plan }
 
 const style: Html = embed "style.html"
 const parts_style: Html = embed "parts_style.html"
+const shortened_style: Html = embed "shortened_style.html"
 
 // What a unit has a pupil do to one file.
 pub data FileWork { name: Text, instructions: List<Instruction> }
@@ -36,7 +38,10 @@ pub fn page(plan: Plan, course: Course, at: Size, units: [UnitWork]) -> Html {
   }
 
   start = if step_count == 0 { words.no_edits } else { words.how_to_start }
-  styles: Html = if lesson.parts.is_empty() { style } else { "{style}{parts_style}" }
+  var styles: List<Html> = [style]
+  if not lesson.parts.is_empty() { styles.push(parts_style) }
+  if units.any(unit => unit.files.any(is_shortened)) { styles.push(shortened_style) }
+
   """
     <!doctype html>
     <html lang="{language.name}">
@@ -51,6 +56,10 @@ pub fn page(plan: Plan, course: Course, at: Size, units: [UnitWork]) -> Html {
     </html>
 
     """
+}
+
+fn is_shortened(file: FileWork) -> Bool {
+  file.instructions.any(step => step is :change_lines(change) and change.left_out > 0)
 }
 
 fn opening(part: Part, number: Int, words: Phrases) -> Html {
@@ -97,8 +106,9 @@ fn explanation(instruction: Instruction, words: Phrases) -> Html {
         words.replace
       }
 
-      find = listing(change, change.removed, :removed)
-      outcome = listing(change, change.added, :added)
+      start = change.at + change.above.size
+      find = listing(change, removed_rows(start, change, words), change.removed.size)
+      outcome = listing(change, rows(start, change.added, :added), change.added.size)
       "<p>{words.find}</p>\n{find}\n<p>{action}</p>\n{outcome}"
     }
   }
@@ -106,12 +116,23 @@ fn explanation(instruction: Instruction, words: Phrases) -> Html {
 
 type Mark = context | added | removed
 
-// Shows one side of a change: the marked lines, between the same context as the other side has.
-fn listing(change: Change, marked: [Text], mark: Mark) -> Html {
-  start = change.at + change.above.size
+// Shows one side of a change: the rows for its marked lines, between the same context as the other
+// side has.
+fn listing(change: Change, marked: [Html], line_count: Size) -> Html {
   above = rows(change.at, change.above, :context)
-  below = rows(start + marked.size, change.below, :context)
-  "<pre>\n{above}{rows(start, marked, mark)}{below}</pre>"
+  below = rows(change.at + change.above.size + line_count, change.below, :context)
+  "<pre>\n{above}{marked}{below}</pre>"
+}
+
+// One row with no number stands for the lines that are left out.
+fn removed_rows(at: Int, change: Change, words: Phrases) -> List<Html> {
+  if change.left_out == 0 { return rows(at, change.removed, :removed) }
+
+  how_many = words.more_lines.replace("COUNT", "{change.left_out}")
+  rest = kept_per_side + change.left_out
+  var found = rows(at, change.removed[..kept_per_side], :removed)
+  found.push("<del class=\"left-out\">{how_many}</del>\n")
+  found + rows(at + rest, change.removed[rest..], :removed)
 }
 
 // The first of the lines has this index. They're numbered from 1, as in the pupil's editor.

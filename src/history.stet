@@ -3,6 +3,7 @@ import ./alignment
 import ./course { Course }
 import ./edits { Edit, after_edits, each_has_context, each_has_one_place }
 import ./passages
+import ./plan { DeletionLimit }
 import ./sketch { Line, Source }
 
 // What one unit does to one file. A version with no lines is a file that isn't there.
@@ -31,7 +32,7 @@ pub spec fn shown_after(source: Source, taught: [Text]) -> [Text] {
   passages.shown(source.readings, taught)
 }
 
-pub fn follow(source: Source, course: Course) -> History {
+pub fn follow(source: Source, course: Course, limit: DeletionLimit?) -> History {
   claim result.follows(source, course)
 
   var steps = List<Step>()
@@ -40,7 +41,7 @@ pub fn follow(source: Source, course: Course) -> History {
     after = version(source, course.units[..at + 1])
     starter = texts(before)
     solution = texts(after)
-    changes = edits.edits_between(starter, solution, alignment.anchors(before, after))
+    changes = edits.edits_between(starter, solution, alignment.anchors(before, after), limit)
     steps.push(Step { starter, solution, edits: changes })
   }
 

@@ -8,7 +8,7 @@ fn steps_of(short: Str, lessons: Str) -> List<Step> {
   var sketch = Sketch {}
   text = short.replace("@", "// @@ ").replace(",", "\n")
   sketch.add_file("s.js", text.bytes, parsed.unit_names())
-  follow(sketch.sources[0], course.approve(parsed.courses["x"])).steps
+  follow(sketch.sources[0], course.approve(parsed.courses["x"]), none).steps
 }
 
 // Each edit of lesson a, without its context, as "removed>added".

@@ -732,3 +732,85 @@ test "nothing of a part that's left off is in any file that's built" with scenar
     }
   })
 }
+
+const dots_plan = "lesson a: Dots\nlesson b: No dots\ncourse all: a, b\n"
+const dots_summary = "all: 2 lessons\n  01-a  1 edit  Dots\n  02-b  1 edit  No dots\n"
+
+fn dots(count: Size) -> Text { List.filled_by(count, i => "dot({i + 1});\n").join("") }
+
+const eight_dots = "size(400);\nclear();\n// @@ add a\n{dots(8)}// @@ remove b\nshow();\nwait();\n"
+
+test "shorten: puts one row in place of the middle of a long deletion" with scenarios {
+  with_files([("lessons.txt", "shorten: 6\n{dots_plan}"), ("x.js", eight_dots)], () => {
+    expect run_command("build s all o") == CommandResult { stdout: dots_summary }
+    expect scenarios.holds(read_file("o/02-b/handout.html"), """
+      <span data-line="2">clear();</span>
+      <del data-line="3">dot(1);</del>
+      <del data-line="4">dot(2);</del>
+      <del class="left-out">… 4 more lines …</del>
+      <del data-line="9">dot(7);</del>
+      <del data-line="10">dot(8);</del>
+      <span data-line="11">show();</span>
+      """)
+  })
+}
+
+test "shorten: changes no folder, and nothing that's printed" with scenarios {
+  with_files(
+    [("lessons.txt", "{dots_plan}shorten: {each(5, 999)}\n"), ("x.js", eight_dots)],
+    () => {
+      expect run_command("build s all o") == CommandResult { stdout: dots_summary }
+      expect run_command("check s") == CommandResult { stdout: dots_summary }
+      expect read_file("o/02-b/starter/x.js") == "size(400);\nclear();\n{dots(8)}show();\nwait();\n"
+      expect read_file("o/02-b/solution/x.js") == "size(400);\nclear();\nshow();\nwait();\n"
+    },
+  )
+}
+
+test "a part's step is shortened too, and in Dutch" with scenarios {
+  plan = """
+    language: nl
+    lesson stip: Stippen
+      part hand: Met de hand
+      shorten: 5
+        see: Zes stippen.
+      part lus: Met een lus
+    course lang: stip
+    """
+  sketch = """
+    size(400);
+    clear();
+    // @@ add stip.hand
+    {dots(6)}// @@ change stip.lus
+    for (let i = 1; i <= 6; i++) dot(i);
+    // @@ end
+    show();
+    """
+  with_files([("lessons.txt", plan), ("x.js", sketch)], () => {
+    stdout = """
+      lang: 1 lesson
+        01-stip  2 edits  Stippen
+          part 1: 1 edit, Met de hand
+          part 2: 1 edit, Met een lus
+
+      """
+    expect run_command("build s lang o") == CommandResult { stdout }
+    for words in [">… nog 2 regels …</del>", ">dot(3);</ins>", "zien: Zes stippen."] {
+      expect scenarios.holds(read_file("o/01-stip/handout.html"), words)
+    }
+  })
+}
+
+test "a bad or second shorten: is a mistake at its line" with scenarios {
+  bad_number = "`shorten:` takes a whole number from 5 to 999"
+  (plan, said) = each(
+    ("title: Dots\nshorten: 4\n{dots_plan}", "2: {bad_number}"),
+    ("{dots_plan}shorten: 1000\n", "4: {bad_number}"),
+    ("shorten: 6 lines\n{dots_plan}", "1: {bad_number}"),
+    ("shorten: 6\n{dots_plan}shorten: 6\n", "5: there's a `shorten:` already"),
+  )
+  with_files([("lessons.txt", plan), ("x.js", eight_dots)], () => {
+    expect run_command(each("check s", "build s all o"))
+      == CommandResult { exit_code: 1, stderr: "unfold: lessons.txt:{said}\n" }
+  })
+}

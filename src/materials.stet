@@ -15,7 +15,8 @@ pub type Materials { workshop: read Workshop, course: Course, histories: List<Hi
 pub fn Materials.new(workshop: Workshop, take course: Course) -> Materials {
   claim identical(result.workshop, workshop) and result.course == old course
 
-  histories = workshop.sketch.sources.map(source => history.follow(source, course))
+  limit = workshop.plan.shorten
+  histories = workshop.sketch.sources.map(source => history.follow(source, course, limit))
   Materials { workshop, course, histories }
 }
 

@@ -14,6 +14,7 @@ pub data Phrases {
   add: Text,
   remove: Text,
   replace: Text,
+  more_lines: Text,  // A number above 1 takes the place of COUNT.
   create_file: Text,
   delete_file: Text,
 }
@@ -33,6 +34,7 @@ pub fn phrases_in(language: Language) -> Phrases {
       add: "Type in what’s marked +, so that it reads:",
       remove: "Delete what’s marked −, so that it reads:",
       replace: "Replace what’s marked − with what’s marked +, so that it reads:",
+      more_lines: "… COUNT more lines …",
       create_file: "Make a new file with this name, and type in:",
       delete_file: "Delete this file.",
     }
@@ -49,6 +51,7 @@ pub fn phrases_in(language: Language) -> Phrases {
       add: "Typ de code met + erbij, zodat je dit krijgt:",
       remove: "Haal de code met − weg, zodat je dit krijgt:",
       replace: "Vervang de code met − door de code met +, zodat je dit krijgt:",
+      more_lines: "… nog COUNT regels …",
       create_file: "Maak een nieuw bestand met deze naam en typ daarin:",
       delete_file: "Verwijder dit bestand.",
     }
