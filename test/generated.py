@@ -75,13 +75,14 @@ class Plan:
                         return f"has `{need}` too late: `{owner}` needs it first"
 
 
-def random_items(rng, units, depth):
+def random_items(rng, units, depth, size):
     """Lines and passages. A passage is (first lesson or None, changes, versions, last or None)."""
     items = []
-    for _ in range(rng.randrange(5 if depth else 14)):
+    for _ in range(rng.randrange(size if depth else 14)):
         if depth < 3 and rng.random() < 0.3:
             first, last, *changes = rng.sample(units, rng.randint(2, 4))
-            versions = [random_items(rng, units, depth + 1) for _ in range(len(changes) + 1)]
+            versions = [random_items(rng, units, depth + 1, size)
+                        for _ in range(len(changes) + 1)]
             items.append((rng.choice([first, first, None]), changes, versions,
                           rng.choice([last, None, None])))
         else:
@@ -116,8 +117,8 @@ def annotated(rng, plan, items):
 class File:
     """A random file, as one of many editors might save it."""
 
-    def __init__(self, rng, plan):
-        self.items = random_items(rng, plan.units, 0)
+    def __init__(self, rng, plan, passage_size):
+        self.items = random_items(rng, plan.units, 0, passage_size)
         lines = list(annotated(rng, plan, self.items))
         self.lines = [line for line, _ in lines]
         self.markers = [at for at, (_, has_marker) in enumerate(lines) if has_marker]
@@ -223,15 +224,16 @@ def build(sketch, out):
 
 
 seen = Counter()
-for seed in range(800):
+for seed in range(1000):
     rng = random.Random(seed)
     plan = Plan(rng, has_parts=seed >= 400)
     course, taught = plan.course, plan.taught
-    files = {name: File(rng, plan) for name in ["s.js", "lib/t & u.js"]}
+    shortens = seed >= 800
+    files = {name: File(rng, plan, 12 if shortens else 5) for name in ["s.js", "lib/t & u.js"]}
 
     sketch, out = Path(f"sketch-{seed}"), Path(f"out-{seed}")
     (sketch / "lib").mkdir(parents=True)
-    (sketch / "lessons.txt").write_bytes(plan.saved())
+    (sketch / "lessons.txt").write_bytes(plan.saved() + b"shorten: 5\n" * shortens)
     for name, file in files.items():
         (sketch / name).write_bytes(file.saved())
 
@@ -254,6 +256,7 @@ for seed in range(800):
         parts = plan.taught_of(name) if plan.parts[name] else []
         words = [f"{kind}({part})" for part in parts for kind in ["Title", "Words", "Sight"]]
         assert re.findall(r"(?:Title|Words|Sight)\(.*?\)", page) == words, seed
+        seen["shortened"] += "…" in page
         seen["parts left off"] += parts != plan.parts[name]
 
     warnings = list(expected_warnings(files, taught))
@@ -278,4 +281,4 @@ for seed in range(800):
     assert run.stderr.decode().startswith(f"unfold: {name}{complaint}"), (seed, data, run)
     seen["slip"] += 1
 
-assert len(seen) == 10 and min(seen.values()) > 20 and seen["slip"] > 100, seen
+assert len(seen) == 11 and min(seen.values()) > 20 and seen["slip"] > 100, seen

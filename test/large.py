@@ -9,20 +9,20 @@ sys.dont_write_bytecode = True
 from pupil import take_course
 
 
-def build(name, lesson_count, lines, picture=b"", part_count=0):
+def build(name, lesson_count, lines, picture=b"", part_count=0, settings="", kept=None):
     sketch, out = Path(name), Path(f"{name}-out")
     sketch.mkdir()
     names = [f"l{n}" for n in range(lesson_count)]
     parts = "".join(f"part p{n}: Deel\n" for n in range(part_count))
     plan = "".join(f"lesson {each}: Les\n{parts}" for each in names)
-    (sketch / "lessons.txt").write_text(f"{plan}course x: {' '.join(names)}\n")
+    (sketch / "lessons.txt").write_text(f"{settings}{plan}course x: {' '.join(names)}\n")
     (sketch / "s.js").write_text("".join(f"{line}\n" for line in lines))
     (sketch / "picture.png").write_bytes(picture)
     subprocess.run([os.environ["PROGRAM"], "build", sketch, "x", out],
                    check=True, timeout=120, stdout=subprocess.DEVNULL)
     stages = take_course(out)
     assert len(stages) == lesson_count * max(part_count, 1) + 1
-    finished = "".join(f"{line}\n" for line in lines if "@@" not in line).encode()
+    finished = "".join(f"{line}\n" for line in kept or lines if "@@" not in line).encode()
     assert stages[-1] == {"s.js": finished, "picture.png": picture}
 
 
@@ -45,3 +45,12 @@ lines = []
 for n in range(10):
     lines += ["step();"] * 500 + [f"// @@ add l{n % 2}", "step();", "// @@ end"]
 build("same", 2, lines)
+
+# Shortened, these deletions of 2,000 lines each look alike, but for the lines far above them.
+lines = []
+for n in range(10):
+    lines += [f"function f{n}() {{", *["step();"] * 50, "// @@ start", "a();", "b();",
+              *[f"dot({n});"] * 1996, "c();", "d();", f"// @@ remove l{n % 2}", *["step();"] * 50]
+kept = [line for n in range(10) for line in [f"function f{n}() {{", *["step();"] * 100]]
+build("shortened", 2, lines, settings="shorten: 999\n", kept=kept)
+assert "… 1996 more lines …" in Path("shortened-out/01-l0/handout.html").read_bytes().decode()

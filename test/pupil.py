@@ -15,10 +15,13 @@ ORDERS = {
     "delete": ("Delete this file", "Verwijder dit bestand"),
 }
 COMPARE = re.compile("Compare your work with the folder “(.*)”|Vergelijk je werk met de map ‘(.*)’")
+MORE_LINES = re.compile(r"… (\d+) more lines …|… nog (\d+) regels …")
+LEFT_OUT = ["del", None, None]
 
 
 class Handout(HTMLParser):
     """Each step's file, its orders, and its listings as rows of [tag, line number, text].
+    A row that stands for several lines becomes a LEFT_OUT for each.
     `stops` has each folder to compare with, and how many steps come before it."""
 
     def __init__(self, path):
@@ -34,6 +37,8 @@ class Handout(HTMLParser):
             self.is_in_step = True
         elif tag == "pre":
             self.steps[-1]["listings"].append([])
+        elif tag == "del" and attributes == [("class", "left-out")]:
+            self.inside = "left-out"
         elif tag in ("span", "ins", "del"):
             self.steps[-1]["listings"][-1].append([tag, int(dict(attributes)["data-line"]), ""])
 
@@ -52,6 +57,9 @@ class Handout(HTMLParser):
             self.stops.append((found[1] or found[2], len(self.steps)))
         elif self.inside == "h2" and self.is_in_step:
             assert text.split() in (["Step", str(len(self.steps))], ["Stap", str(len(self.steps))])
+        elif self.inside == "left-out":
+            found = MORE_LINES.fullmatch(text)
+            self.steps[-1]["listings"][-1] += [LEFT_OUT] * int(found[1] or found[2])
         elif self.inside in ("span", "ins", "del"):
             self.steps[-1]["listings"][-1][-1][2] += text
 
@@ -72,14 +80,22 @@ def check_context(lines, at, find, above, below):
         assert is_at_end or (count >= 2 and any(map(str.isalnum, texts(find)[outermost]))), find
 
 
+def places_of(find, lines):
+    """Where the printed lines fit, whatever their indentation."""
+    wanted = [(i, text.strip()) for i, text in enumerate(texts(find)) if text is not None]
+    bare = [line.strip() for line in lines]
+    return [at for at in range(len(lines) - len(find) + 1)
+            if bare[at] == wanted[0][1] and all(bare[at + i] == text for i, text in wanted)]
+
+
 def make_edit(lines, order, find, outcome):
     """Returns the index of the first line that changes."""
-    wanted = [text.strip() for text in texts(find)]
-    bare = [line.strip() for line in lines]
-    places = [at for at, line in enumerate(bare)
-              if line == wanted[0] and bare[at:at + len(wanted)] == wanted]
+    places = places_of(find, lines)
     assert len(places) == 1, (places, find)
     [at] = places
+    assert LEFT_OUT not in outcome
+    find = [["del", at + i + 1, lines[at + i]] if row == LEFT_OUT else row
+            for i, row in enumerate(find)]
     assert lines[at:at + len(find)] == texts(find)
     assert texts(find, "span") == texts(outcome, "span"), "a change isn't marked"
     assert texts(find) != texts(outcome), "the step changes nothing"

@@ -1,0 +1,79 @@
+#!/usr/bin/env python3
+"""Builds random workshops with and without `shorten:`. Their passages differ mostly in the middle,
+which is just what a shortened step leaves out."""
+import os
+import random
+import subprocess
+import sys
+from collections import Counter
+from pathlib import Path
+
+sys.dont_write_bytecode = True
+from pupil import LEFT_OUT, Handout, make_edit, places_of, take_course, texts
+
+PLAN = "lesson a: A\nlesson b: B\npart p: P\npart q: Q\ncourse x: a, b\n"
+UNITS = ["a", "b.p", "b.q"]
+
+
+def random_program(rng):
+    def filler():
+        return rng.choices(["x();", "x();", "x();", "  x();", "y();", "}"], k=rng.randint(0, 3))
+
+    lines = ["setup();"] * rng.randint(0, 1)
+    sizes = rng.choices([1, 2, 3, 4, 20], k=2)
+    for _ in range(rng.randint(2, 5)):
+        middle = [f"dot({rng.randrange(3)});"] * rng.choice(sizes)
+        ending = rng.choice([[f"// @@ remove {rng.choice(UNITS)}"],
+                             [f"// @@ change {rng.choice(UNITS)}",
+                              *["loop();"] * rng.randint(1, 9), "// @@ end"]])
+        lines += [*filler(), "x();", "x();", "// @@ start", "a();", "b();", *middle, "c();", "d();",
+                  *ending, *["x();", "x();"] * (rng.random() < 0.9)]
+    return "".join(f"{line}\n" for line in lines)
+
+
+def build(name, plan, program):
+    """What's printed, the program after each unit, and all the steps."""
+    sketch, out = Path(name), Path(f"{name}-out")
+    sketch.mkdir()
+    (sketch / "lessons.txt").write_text(plan)
+    (sketch / "s.js").write_text(program)
+    printed = [subprocess.check_output([os.environ["PROGRAM"], *args])
+               for args in (["check", sketch], ["build", sketch, "x", out])]
+    steps = [step for page in sorted(out.glob("*/handout.html")) for step in Handout(page).steps]
+    return printed, take_course(out), steps
+
+
+def shortened(find, limit):
+    """The ticket's rule."""
+    marked = [at for at, (tag, _, _) in enumerate(find) if tag == "del"]
+    middle = marked[2:-2] if len(marked) > limit else []
+    return [LEFT_OUT if at in middle else row for at, row in enumerate(find)]
+
+
+seen = Counter()
+for seed in range(300):
+    rng = random.Random(seed)
+    program, limit = random_program(rng), rng.randint(5, 8)
+    plan = f"language: {rng.choice(['en', 'nl'])}\n{PLAN}"
+    printed, stages, full_steps = build(f"full-{seed}", plan, program)
+    *same, short_steps = build(f"short-{seed}", f"{plan}shorten: {limit}\n", program)
+    assert same == [printed, stages] and len(short_steps) == len(full_steps), seed
+
+    lines = stages[0]["s.js"].decode().splitlines()
+    for full, short in zip(full_steps, short_steps):
+        assert short["orders"] == full["orders"], seed
+        (find, outcome), (short_find, short_outcome) = full["listings"], short["listings"]
+        expected = shortened(find, limit)
+        if len(places_of(expected, lines)) == 1:
+            assert short["listings"] == [expected, outcome], seed
+            seen["shortened" if LEFT_OUT in expected else "in full"] += 1
+        else:
+            above = find[0][1] - short_find[0][1]
+            assert above >= 0 and short_find[above:above + len(find)] == expected, seed
+            assert short_outcome[above:above + len(outcome)] == outcome, seed
+            seen["more context"] += 1
+        seen["just at the limit"] += len(texts(find, "del")) == limit
+        seen["much to type"] += len(texts(outcome, "ins")) > limit
+        make_edit(lines, full["orders"][1], find, outcome)
+
+assert len(seen) == 5 and min(seen.values()) > 20, seen
