@@ -16,7 +16,7 @@ pub data Edit {
 pub const kept_per_side = 2
 
 // The indexes, among the lines to find, of those that aren't printed.
-pub data Gap { start: Size, end: Size }
+pub data Gap { start: Int, end: Int }
 
 fn gap_after(above: Size, left_out: Size) -> Gap {
   if left_out == 0 { return Gap { start: 0, end: 0 } }
@@ -261,7 +261,7 @@ fn landmark_below(file: [Text], bottom: Size) -> Size {
 }
 
 fn is_repeated(file: [Text], top: Size, bottom: Size, gap: Gap) -> Bool {
-  require top <= bottom <= file.size and gap.start <= gap.end <= bottom - top
+  require top <= bottom <= file.size and 0 <= gap.start <= gap.end <= bottom - top
 
   claim if result { bottom - top < file.size }
   claim if not result {
@@ -279,7 +279,7 @@ fn is_repeated(file: [Text], top: Size, bottom: Size, gap: Gap) -> Bool {
 }
 
 fn is_found_at(file: [Text], at: Size, lines: [Text], gap: Gap) -> Bool {
-  require at + lines.size <= file.size and gap.start <= gap.end <= lines.size
+  require at + lines.size <= file.size and 0 <= gap.start <= gap.end <= lines.size
 
   claim result == looks_like(file, at, lines, gap)
 
