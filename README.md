@@ -100,6 +100,27 @@ and `solution` for the last part that's taught. `check` and `build` list the par
         part 1: 1 edit, Draw the bee
         part 2: 2 edits, Let it fly
 
+## Shortening long deletions
+
+To save paper, write this once, anywhere in `lessons.txt`, with a whole number from 5 to 999:
+
+    shorten: 6
+
+A step with more lines marked − than that shows only the first two and the last two. One row says
+how many are between them (in Dutch, `… nog 36 regels …`), and the line numbers stay those in the
+pupil's editor:
+
+     3 − petal(0);
+     4 − petal(9);
+       − … 36 more lines …
+    41 − petal(342);
+    42 − petal(351);
+
+Lines marked + and new files are always printed in full. The folders, the number of steps and what
+`check` and `build` print stay the same. If the lines that are left out were all that told the
+passage from another of the same length, the step shows more lines around it, so that it still fits
+only one place.
+
 ## Files to copy or leave out
 
 Anywhere in `lessons.txt`, and as often as you like, you can name a file or a folder by its path
@@ -134,7 +155,8 @@ to be saved. Between those, for all inputs that are accepted:
 - A lesson's starter has exactly the lines that the markers show after the earlier lessons, and its
   solution those that they show after this one, which is the next starter. A part's folder has those
   that they show after that part. So a line is never there before the lessons and parts that bring
-  it, or after one that takes it away. src/passages.stet defines that.
+  it, or after one that takes it away. src/passages.stet defines that, and `shorten:` has no say in
+  it.
 - Only the parts that the course teaches count there, so what a part that's left off would bring is
   in no starter, part's folder or solution.
 - Every lesson gets a handout, and each file that its starter, its parts' folders and its solution
@@ -146,6 +168,8 @@ to be saved. Between those, for all inputs that are accepted:
 - The lines that a step says to find are in exactly one place in the file at that point, even if
   you ignore indentation. Above and below the change they reach the file's edge, or else are at
   least two, out to one with a letter or a digit.
+- That's so for a shortened step too, if its row may stand for any lines, as many as it says. The
+  row only ever stands for lines to delete, and for all of those but the first two and the last two.
 - A line with `@@ |`, `@@ add `, `@@ change ` or `@@ remove ` in it is never read as code that still
   has those. Without `copy:`, a UTF-8 file is only copied whole if it has no such line, and none
   that reads as a marker. With it, the file has no line that reads as an `add`, `change` or
@@ -174,6 +198,9 @@ Only tested:
 - That the commands hand these parts the sketch and the course that you named, and their exit codes.
 - That every version that should get a warning does, with the right reason and in the right order,
   and printing the warnings and the list of lessons and parts.
+- That just the steps above your `shorten:` number are shortened, and get more context only if they
+  need it. That the number of steps and what's printed stay the same, and that the page has the row
+  and every line to type. A script compares random workshops with and without `shorten:`.
 - That edits are small, keep to your passages and go from the top down.
 - That the record's fingerprints tell your work from a build's, what counts as litter, and that OUT
   is looked at again once the course is written. That a crash, a full disk or a second build at the
