@@ -755,16 +755,17 @@ test "shorten: puts one row in place of the middle of a long deletion" with scen
   })
 }
 
-test "shorten: changes no folder, and nothing that's printed" with scenarios {
-  with_files(
-    [("lessons.txt", "{dots_plan}shorten: {each(5, 999)}\n"), ("x.js", eight_dots)],
-    () => {
+test "a rebuild with another shorten: has the same folders, and prints the same" with scenarios {
+  with_files([("x.js", eight_dots)], () => {
+    for limit in [5, 999] {
+      write_file("s/lessons.txt", "{dots_plan}shorten: {limit}\n")
       expect run_command("build s all o") == CommandResult { stdout: dots_summary }
       expect run_command("check s") == CommandResult { stdout: dots_summary }
       expect read_file("o/02-b/starter/x.js") == "size(400);\nclear();\n{dots(8)}show();\nwait();\n"
       expect read_file("o/02-b/solution/x.js") == "size(400);\nclear();\nshow();\nwait();\n"
-    },
-  )
+      expect scenarios.holds(read_file("o/02-b/handout.html"), "dot(4);") == (limit == 999)
+    }
+  })
 }
 
 test "a part's step is shortened too, and in Dutch" with scenarios {
