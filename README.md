@@ -150,41 +150,42 @@ the passage's own markers count, and the course is built all the same:
 ## What's proved, and what's only tested
 
 The proofs start once each line has been read as code or as a marker, and the plan as lessons, parts
-and needs. They stop at a handout's list of steps, and at the names and bytes that are handed over
-to be saved. Between those, for all inputs that are accepted:
-- A lesson's starter has exactly the lines that the markers show after the earlier lessons, and its
-  solution those that they show after this one, which is the next starter. A part's folder has those
-  that they show after that part. So a line is never there before the lessons and parts that bring
-  it, or after one that takes it away. src/passages.stet defines that, and `shorten:` has no say in
-  it.
-- Only the parts that the course teaches count there, so what a part that's left off would bring is
-  in no starter, part's folder or solution.
-- Every lesson gets a handout, and each file that its starter, its parts' folders and its solution
-  should have, with the right lines. The handout is made from that lesson's own steps.
+and needs. So they say nothing of a marker that's mistyped and taken for code. They stop at a
+handout's list of steps, before it becomes a page, and at the files' names and contents, before
+they're saved. Between those, this is proved for every sketch that's accepted:
+- A starter has exactly the lines that your markers call for after the earlier lessons. A part's
+  folder has those after that part, and a solution those after that lesson, so it's the next
+  starter. No line comes early or stays too long, and `shorten:` changes none of them.
+  src/passages.stet defines what the markers call for.
+- What a part would bring is in no starter, part's folder or solution if the course leaves it off.
+- Every lesson gets a handout with its own steps, and its folders have every file that's due, of
+  those that were found in the sketch.
 - A pupil who does those steps in order, typing only what's marked + and deleting only what's
-  marked −, turns the starter's lines into exactly the solution's. Each part's steps lead from the
-  folder before it to exactly the folder that's named with them. A step's unmarked lines are the
-  same on both sides.
-- The lines that a step says to find are in exactly one place in the file at that point, even if
-  you ignore indentation. Above and below the change they reach the file's edge, or else are at
-  least two, out to one with a letter or a digit.
-- That's so for a shortened step too, if its row may stand for any lines, as many as it says. The
-  row only ever stands for lines to delete, and for all of those but the first two and the last two.
-- A line with `@@ |`, `@@ add `, `@@ change ` or `@@ remove ` in it is never read as code that still
-  has those. Without `copy:`, a UTF-8 file is only copied whole if it has no such line, and none
-  that reads as a marker. With it, the file has no line that reads as an `add`, `change` or
-  `remove` for one of your lessons or parts.
-- No file whose path an `ignore:` covers is among those that the folders and handouts are made from.
-- A course is approved if, and only if, every lesson comes after all that it and its taught parts
-  need. Then no longer chain of needs is broken either.
-- No line of a version that gets a warning is shown in any starter, part or solution of that course.
+  marked −, turns the starter's lines into exactly the solution's. After each part, she has the
+  lines of the folder that's named there. A step's unmarked lines are the same before and after it.
+- The lines that a step says to find are in exactly one place in her file at that point, even if
+  she ignores indentation. There are at least two on each side of the change, out to one with a
+  letter or a digit, unless the file ends first.
+- A shortened step leaves out only lines to delete, and never the first two or the last two. It too
+  fits only one place, but she may need the row's count to tell: a longer or shorter passage can
+  have the same printed lines.
+- A UTF-8 file with a marker is never copied whole, and pupils get no line of it that still says
+  `@@ |`, `@@ add `, `@@ change ` or `@@ remove `. Under `copy:` less is proved: a UTF-8 file is
+  never copied if it has an `add`, `change` or `remove` marker for one of your lessons or parts.
+- No folder or handout is made from a file that `ignore:` covers.
+- A course passes the check of needs if, and only if, every lesson comes after all that it and its
+  taught parts need. It then also comes after what those need, and so on. Only the `needs:` that you
+  write count.
+- No line of a version that gets a warning is in any starter, part or solution of that course.
 - Nothing is written except by saving OUT as a whole. Before that begins, each file that's found
-  there is matched with the last build's record, apart from the record and file managers' litter.
+  there is checked against the last build's record of what it wrote. The exceptions are that record
+  and file managers' litter, such as Thumbs.db.
 
 Only tested:
 - Reading the plan, finding the sketch's files, and telling which marker a line is. That a sound
-  sketch is accepted. That other faulty markers, markers in another encoding, and a built course in
-  the sketch are refused.
+  sketch is accepted. That markers in another encoding, a built course in the sketch and most
+  mistyped markers are refused. Some slips get through, such as `// @2 change mouse`, and then
+  pupils get both versions at once.
 - Which part a name in a marker, a need or a course stands for. That a handout shows each taught
   part's words and folder beside its steps, and no words or code of a part that's left off.
 - That backups and hidden names are left out, and that what's ignored isn't examined. That just the
@@ -199,8 +200,9 @@ Only tested:
 - That every version that should get a warning does, with the right reason and in the right order,
   and printing the warnings and the list of lessons and parts.
 - That just the steps above your `shorten:` number are shortened, and get more context only if they
-  need it. That the number of steps and what's printed stay the same, and that the page has the row
-  and every line to type. A script compares random workshops with and without `shorten:`.
+  need it. That the number of steps stays the same, as does what `check` and `build` print. That the
+  page has the row and every line to type. A script compares random workshops with and without
+  `shorten:`.
 - That edits are small, keep to your passages and go from the top down.
 - That the record's fingerprints tell your work from a build's, what counts as litter, and that OUT
   is looked at again once the course is written. That a crash, a full disk or a second build at the
