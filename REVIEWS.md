@@ -77,3 +77,116 @@ README.md or NOTES.md allows each of these. I saw each happen, and each could hu
   is a marker, and pupils get `#`. `copy:` avoids it, if the teacher notices.
 - **A passage inside a skipped lesson's passage gets no warning.** With `add b` inside `add a`, a
   course of b alone is built without b's code. The only sign is a lower count of edits.
+
+## 2027-01-07, a second look at the same code
+
+I looked where the review above didn't, and don't repeat its findings. I tried 1,500 random
+workshops against a model of needs, warnings, `copy:`, `ignore:` and left-off parts' words, and fed
+each built course's last solution back in as a sketch. All agreed. I also tried 8,036 slips over
+every kind of comment and spacing, 13,120 characters in a handout, no-break spaces, other languages'
+uses of @, a linked plan, names that aren't UTF-8, Ctrl-C, and limits on file size and open files.
+Repetitive 16,000-line tables, ten courses of 300 parts and a 1 GB film under `copy:` (`check` alone
+for those two) each took under 6 s. I too had no browser, and no disk that ignores capitals.
+
+The cases use the command and the plan of the review above. `␣` stands for a no-break space, U+00A0,
+which comes with code that's pasted from a web page, or from Option-space on a Mac.
+
+### Bugs, worst first
+
+**4. A step fits two places, if one is indented with no-break spaces.** JavaScript allows those, so
+the teacher's program runs. `s/x.js`:
+
+    function leaf() {
+     push();
+     noStroke();
+     dot();
+     pop();
+    }
+    function petal() {
+    ␣push();
+    ␣noStroke();
+    // @@ add b
+     fill(0);
+    // @@ end
+    ␣dot();
+    ␣pop();
+    }
+
+- Right: the context reaches `function petal() {`, as it does with plain spaces. SPEC.md says that
+  it matches only one place, and README.md calls that proved "even if she ignores indentation".
+- Seen: lesson b's step shows only `push();`, `noStroke();`, `dot();` and `pop();`. Those fit
+  `leaf` too, which a pupil meets first. Only the line numbers tell the two apart.
+
+**5. A no-break space after `@@ |` gives pupils a program that doesn't run.** `s/x.py`:
+
+    # @@ add a
+    # @@ |␣print(1)
+    # @@ change b
+    print(2)
+    # @@ end
+
+- Right: a mistake at x.py:2, or else plain `print(1)`. NOTES.md says that a mistyped marker is
+  refused, and the same slip before the `|` is. The teacher can't see it, and her own copy runs.
+- Seen: `build` exits with 0. Lesson a's solution, and so b's starter, has `␣print(1)`, and Python
+  stops with `SyntaxError: invalid non-printable character U+00A0`.
+
+**6. Ordinary code with an @ is refused as a marker.** `s/x.coffee`, where `@add b` calls a method.
+A lesson `circle` and the line `@add circle` do the same.
+
+    # @@ add a
+    plant = (b) ->
+      @add b
+    # @@ end
+
+- Right: it's built. README.md says that any language will do, and NOTES.md refuses a line with one
+  @ only if it's a comment.
+- Seen: exit 1, `x.coffee:3: this looks like a marker with a slip in it`. `copy:` is refused too, as
+  the file has markers, so she has to rewrite her code or rename the lesson.
+- Ruby's `@size, @colour` on a line of its own, with a lesson `colour`, is refused the same way.
+  `def setup; @@start = Time.now; end` is refused as a misplaced marker.
+
+**7. With no spaces around the bar, a slip in the comment's opening isn't refused.** Unlike bug 1,
+the `@@` is whole. `// @@|circle(50);` is accepted as a marker, and here it has lost a slash:
+
+    // @@ add a
+    / @@|circle(50);
+    // @@ end
+
+- Right: a mistake at x.js:2, as with a space on either side of the bar. NOTES.md says that a marker
+  that's mistyped or in an unknown kind of comment is refused.
+- Seen: exit 0, and lesson a's solution has `/ @@|circle(50);`. All seven kinds of comment have such
+  slips, and `REM @@|x` passes too.
+- Two more for whoever fixes bug 1: `// @q@ change b` and `/@/@ change b` are taken for code.
+
+**8. If lessons.txt is a link, pupils get the plan.** That's rare.
+
+    mv s/lessons.txt s/plan.txt; ln -s plan.txt s/lessons.txt
+
+- Right: the link is refused, or the plan is left out. NOTES.md says that the plan is always left
+  out, and its rule 10 that a left-off part's words never reach pupils.
+- Seen: exit 0, and every starter and solution has plan.txt, with the words of any left-off part.
+- A link to a plan outside the sketch exits with 2, but tells the teacher to edit package.stet.
+
+### For the owner to decide
+
+README.md or NOTES.md allows each of these. I saw each happen, with no warning, and each could hurt.
+
+- **A `needs:` below a lesson's parts is the last part's, however it's indented.** With
+  `needs: mouse` below `part fly:`, lined up with the `part` lines, a course of only `bee.draw` is
+  built, though it skips `mouse`.
+- **What running the finished program leaves behind goes to the pupils.** After `python3 main.py` in
+  the sketch, lesson a's starter has `__pycache__/flower.cpython-311.pyc`, the compiled form of a
+  file that arrives in b, with its strings readable. `ignore:` avoids it, if the teacher notices.
+- **Under `copy:`, a wrong name in a marker hands the file out whole.** With `add bee.flight` for
+  `bee.fly`, as after a renaming, the first starter has the passage and its markers.
+- **So does a habit that's wrong in two ways.** A file with `REM @@ Add b` and `REM @@ End` is
+  copied into every starter.
+- **A step can tell pupils to replace a line with what looks like itself.** With
+  `background(220); ` in two versions, the `@@ |` one loses its last space. The handout then has a
+  step whose only change can't be seen on paper.
+- **A file that starts out empty isn't in the starter.** With all of sketch.js in `add a`, the first
+  starter's index.html loads a file that isn't there. An empty `__init__.py` in a passage never
+  arrives at all.
+- **Permissions and empty folders are lost.** `run.sh` isn't executable in a starter, and an empty
+  `frames/` isn't there. A `solution` that the teacher closed with `chmod 700` is open to all again
+  after the next build.
