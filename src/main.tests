@@ -815,3 +815,27 @@ test "a bad or second shorten: is a mistake at its line" with scenarios {
       == CommandResult { exit_code: 1, stderr: "unfold: lessons.txt:{said}\n" }
   })
 }
+
+const two_lessons = "lesson a: A\nlesson b: B\ncourse x: a, b\n"
+const one_edit_in_b = "x: 2 lessons\n  01-a  0 edits  A\n  02-b  1 edit   B\n"
+
+test "a wrong key in a marker's @@ is a mistake at its line" with scenarios {
+  (bar, change, line) = each(("@@", "@2", 3), ("2@", "@@", 2))
+  x = "// @@ add a\n// {bar} | circle(50);\n// {change} change b\nflower();\n// @@ end\n"
+  with_files([("lessons.txt", two_lessons), ("x.js", x)], () => {
+    run = run_command(each("check s", "build s x o"))
+    expect run.exit_code == 1 and run.stdout == ""
+    expect run.stderr.starts_with("unfold: x.js:{line}: this looks like a marker with a slip")
+  })
+}
+
+test "a comment that's further from a marker is handed out as it is" with scenarios {
+  comments = "// @param b\n// @2 change colour\n// @2x | for sharp screens\n"
+  x = "{comments}// @@ add b\nflower();\n// @@ end\n"
+  map = "########\n# @# | #\n########\n"
+  with_files([("lessons.txt", two_lessons), ("x.js", x), ("map.txt", map)], () => {
+    expect run_command("build s x o") == CommandResult { stdout: one_edit_in_b }
+    expect read_file("o/01-a/starter/x.js") == comments
+    expect read_file("o/01-a/starter/map.txt") == map
+  })
+}
