@@ -222,6 +222,57 @@ test "no slip of the finger in a marker changes what pupils get without a refusa
   }
 }
 
+// What @@ becomes with any key in place of an @, or beside one.
+fn with_stray_key() -> List<Text> {
+  keys = List.filled_by(95, i => Char(u8(i + ' '))) + "\t\u{a0}²€🌷".char_list()
+  keys.flat_map(key => ["K@", "@K", "K@@", "@K@", "@@K"].map(sign => sign.replace("K", "{key}")))
+}
+
+test "whichever key gets into a marker's @@, that line is refused or still means the same" {
+  (opener, closer) =
+    each(("//", ""), ("#", ""), ("--", ""), (";", ""), ("%", ""), ("/*", " */"), ("<!--", "-->"))
+  gap = each(" ", "")
+  words = ["add a", "| old", "change p.q", "remove p"]
+  lines = words.map(marker => "  {opener}{gap}@@{gap}{marker}{closer}")
+  at = each(0..4)
+  for sign in with_stray_key() {
+    if sign == "@@|" { continue }  // That makes a flawless `@@ |` line.
+
+    typed = lines[at].replace("@@", sign)
+    file = (lines[..at] + [typed] + lines[at + 1..]).join("\n")
+    if sign.trim() == "@@" {
+      expect stages_of(file) == stages_of(lines.join("\n")) and complaint(file) == "accepted"
+    } else {
+      expect (typed, complaint(file).first_bytes(7)) == (typed, "s.js:{at + 1}:")
+    }
+  }
+}
+
+test "a marker for a lesson with a stray key is refused as a file's only marker, but not as a copy" {
+  words = each("add b", "change p.q", "remove p")
+  for sign in with_stray_key() {
+    if sign.trim() is "@@" | "@@|" { continue }
+
+    file = "x\n// {sign} {words}\nanswer\n"
+    said = complaint(file)
+    expect (sign, said.first_bytes(7), said.ends_with(copy_advice)) == (sign, "s.js:2:", true)
+    expect refused_copy_at(file) is none
+  }
+}
+
+test "a comment is code if mending its @@ wouldn't make it a marker for a lesson or a bar line" {
+  sign = each("@2", "2@", "@#", "@2@", "@q@", "@€")
+  line = each(
+    "// {sign} add z",
+    "// {sign} add b c",
+    "// {sign} see b",
+    "// {sign}x | y",
+    "x {sign} | y",
+  )
+  expect stages_of(with_change_marker(line))?.get(1) == ["old", line, "answer"]
+  expect is_kept_as_asset("{line}\n# {sign} | #\n")
+}
+
 test "a program's own uses of @ are code, even beside a lesson's name" {
   line = each(
     "// @param a",
