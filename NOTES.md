@@ -66,6 +66,8 @@
 - A marker that's mistyped, after code or in an unknown kind of comment is refused, and so is one
   after `@@ |`. So is a comment with one @ that goes on as a marker does, with a lesson's name or,
   in a file with markers, a |. A line with no @ is code, and one with several slips may be.
+- The wrong or extra character in an @@ can be any at all, and an extra one can be before, between
+  or after the @s. But `// @@| add b` is a sound `@@ |` line, whose code is `add b`.
 - In a file with markers, any other comment that begins with @@ is refused. A file with only such
   comments, as a library's `// @@match logic`, is copied, unless one has a space and a word after
   the @@, has a marker's word, or is a word and a lesson's name.

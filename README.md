@@ -69,6 +69,17 @@ had. Passages can be inside each other. Put a whole file in a passage to have it
 disappear. Files without markers, such as pictures, are copied into every folder. Processing wants a
 sketch's folder named after it, so keep that folder inside SKETCH, beside `lessons.txt`.
 
+Most mistyped markers are refused at their line. That includes one wrong or extra character in the
+`@@`, as in `// @2 change mouse`, of an `add`, `change` or `remove` for one of your lessons or
+parts, or of a `|` line in a file with markers. These slips can still pass for code, and pupils may
+then get that line, or a passage too early:
+- A wrong or extra character in the `@@` of `start` or `end`, though a passage that's left unopened
+  or unclosed is refused.
+- The same in a `|` line, if the file has no other marker.
+- No `@` at all, as in `// 22 change mouse`, or two slips in one line, as in `// @2 change muose`.
+- A slip in the comment's opening, as in `/@/@ change mouse` or `/ @@|circle();`.
+- A bar straight after the `@@`, since `// @@| change mouse` is a `|` line.
+
 ## A lesson in parts
 
 Cut a lesson into parts, and pupils type a little, run it, and catch up if they're stuck:
@@ -184,8 +195,7 @@ they're saved. Between those, this is proved for every sketch that's accepted:
 Only tested:
 - Reading the plan, finding the sketch's files, and telling which marker a line is. That a sound
   sketch is accepted. That markers in another encoding, a built course in the sketch and most
-  mistyped markers are refused. Some slips get through, such as `// @2 change mouse`, and then
-  pupils get both versions at once.
+  mistyped markers are refused. "The markers" above lists the slips that get through.
 - Which part a name in a marker, a need or a course stands for. That a handout shows each taught
   part's words and folder beside its steps, and no words or code of a part that's left off.
 - That backups and hidden names are left out, and that what's ignored isn't examined. That just the

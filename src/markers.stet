@@ -120,6 +120,10 @@ pub fn check_code(code: Str, lessons: Names) {
 // A lesson's name gives away `// @ change mouse` and `' @@ chnage mouse`. With one @ the word has
 // to be a marker's, since `// @param mouse` is common.
 fn names_a_lesson(line: Str, lessons: Names) -> Bool {
+  if mendings(line).any(mended => { lesson_in(mended) is some(name) and lessons.has(name) }) {
+    return true
+  }
+
   (before, some(after)) = line.cut('@') else return false
   text = without_closer(after).replace("@", "")
   [word, name] = text.words().list() else return false
@@ -128,11 +132,38 @@ fn names_a_lesson(line: Str, lessons: Names) -> Bool {
     and (after.has('@') or word.lower_ascii() is "add" | "change" | "remove")
 }
 
-// As in `// @ | code`.
+// As in `// @ | code` or `// @2 | code`.
 fn is_mistyped_bar(line: Str) -> Bool {
+  if mendings(line).any(mended => {
+    marker_text(mended) is some(words) and words.starts_with("|")
+  }) {
+    return true
+  }
+
   (before, some(_)) = line.cut('|') else return false
   lead = before.bytes.filter(byte => byte != '@' and not spaces.has(byte))
   before.has('@') and Comment.all.any(comment => lead == comment.opener)
+}
+
+// Each way to read the line as a comment that begins with @@, but for one character that's missing,
+// wrong or extra there. One for `// @2 end` is `//@@ end`.
+fn mendings(line: Str) -> List<Text> {
+  var found = List<Text>()
+  if not line.has('@') { return found }
+
+  for comment in Comment.all {
+    inside = line.trim_start().strip_prefix(comment.opener)?.trim_start() else continue
+    var sign = ""
+    for c in inside.chars {
+      sign.push_char(c)
+      if sign.char_count() > 3 { break }
+      if sign.count("@") >= max(sign.char_count() - 1, 1) {
+        found.push("{comment.opener}@@{inside[sign.size..]}")
+      }
+    }
+  }
+
+  found
 }
 
 fn ends_with_opener(text: Str) -> Bool {
