@@ -839,3 +839,45 @@ test "a comment that's further from a marker is handed out as it is" with scenar
     expect read_file("o/01-a/starter/map.txt") == map
   })
 }
+
+fn shape(first: Int, count: Size) -> Text {
+  corners = List.filled_by(count, i => "  vertex({first + i}, {first + 2 * i});\n").join("")
+  "  push();\n  beginShape();\n{corners}  endShape(CLOSE);\n  pop();\n"
+}
+
+const paint = "  noStroke();\n  fill(kleur);\n"
+const turn = "  translate(40, 0);\n  rotate(hoek);\n"
+
+test "a shortened step tells the second of two look-alike shapes from the first" with scenarios {
+  second = "{paint}  // @@ start\n{shape(100, 13)}  // @@ remove b\n{turn}"
+  x = "function draw() \{\n{paint}{shape(0, 12)}{turn}{second}}\n"
+  with_files([("lessons.txt", "shorten: 6\n{two_lessons}"), ("x.js", x)], () => {
+    expect run_command("build s x o") == CommandResult { stdout: one_edit_in_b }
+    expect scenarios.holds(read_file("o/02-b/handout.html"), """
+      <pre>
+      <span data-line="21">  rotate(hoek);</span>
+      <span data-line="22">  noStroke();</span>
+      <span data-line="23">  fill(kleur);</span>
+      <del data-line="24">  push();</del>
+      <del data-line="25">  beginShape();</del>
+      <del class="left-out">… 13 more lines …</del>
+      """)
+  })
+}
+
+test "a shortened step tells its last lines from those that it leaves out" with scenarios {
+  both = "  // @@ start\n{shape(0, 12)}{turn}{shape(100, 13)}  // @@ remove b\n"
+  x = "function draw() \{\n{paint}{both}{turn}}\n"
+  with_files([("lessons.txt", "shorten: 6\n{two_lessons}"), ("x.js", x)], () => {
+    expect run_command("build s x o") == CommandResult { stdout: one_edit_in_b }
+    expect scenarios.holds(read_file("o/02-b/handout.html"), """
+      <del class="left-out">… 31 more lines …</del>
+      <del data-line="37">  endShape(CLOSE);</del>
+      <del data-line="38">  pop();</del>
+      <span data-line="39">  translate(40, 0);</span>
+      <span data-line="40">  rotate(hoek);</span>
+      <span data-line="41">}</span>
+      </pre>
+      """)
+  })
+}
