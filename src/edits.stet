@@ -34,14 +34,34 @@ pub spec fn looks_like(file: [Text], at: Int, lines: [Text], gap: Gap) -> Bool {
   }
 }
 
+// What's printed of the lines could be taken for file[first..end]. Nobody counts the lines in a
+// gap, so it stands for any number of them, even none.
+spec fn fits(file: [Text], first: Int, end: Int, lines: [Text], gap: Gap) -> Bool {
+  whole = Gap { start: 0, end: 0 }
+  if not (0 <= gap.start < gap.end <= lines.size) {
+    return end == first + lines.size and looks_like(file, first, lines, whole)
+  }
+
+  resumes_at = end - (lines.size - gap.end)
+  first + gap.start <= resumes_at
+    and looks_like(file, first, lines[..gap.start], whole)
+    and looks_like(file, resumes_at, lines[gap.end..], whole)
+}
+
+// What's printed of the lines fits no other first line, and no other last line.
+pub spec fn fits_only_at(file: [Text], at: Int, lines: [Text], gap: Gap) -> Bool {
+  every first in 0..file.size + 1 {
+    every end in 0..file.size + 1 {
+      if fits(file, first, end, lines, gap) { first == at and end == at + lines.size }
+    }
+  }
+}
+
 // The lines to find are in the file where the edit says, and nothing else there looks like them.
 spec fn has_one_place(file: [Text], step: Edit) -> Bool {
-  gap = gap_after(step.above, step.left_out)
   step.at + step.find.size <= file.size
     and file[step.at..step.at + step.find.size] == step.find
-    and every other in 0..file.size + 1 {
-      if other != step.at { not looks_like(file, other, step.find, gap) }
-    }
+    and fits_only_at(file, step.at, step.find, gap_after(step.above, step.left_out))
 }
 
 // The lines that are shown as context are the same on both sides, and what's between them isn't.

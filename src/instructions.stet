@@ -1,5 +1,5 @@
 // Decides what a handout tells a pupil to do to a file, apart from the words and the layout.
-import ./edits { Edit, Gap, after_edits, has_word, looks_like }
+import ./edits { Edit, Gap, after_edits, fits_only_at, has_word }
 import ./history { Step }
 
 pub type Instruction = create_file(List<Text>) | delete_file | change_lines(Change)
@@ -59,9 +59,7 @@ spec fn is_easy_to_find(file: [Text], change: Change) -> Bool {
   end <= file.size
     and (change.left_out == 0 or change.left_out + 4 == change.removed.size)
     and file[change.at..end] == find
-    and (every other in 0..file.size + 1 {
-      other == change.at or not looks_like(file, other, find, gap)
-    })
+    and fits_only_at(file, change.at, find, gap)
     and (change.at == 0 or (change.above.size >= 2 and has_word(change.above[0])))
     and (end == file.size
       or (change.below.size >= 2 and has_word(change.below[change.below.size - 1])))

@@ -1,6 +1,7 @@
 """A pupil who knows only the built folders, and follows each handout to the letter."""
 import re
 from html.parser import HTMLParser
+from itertools import product
 
 BOM = "\ufeff"
 
@@ -81,18 +82,29 @@ def check_context(lines, at, find, above, below):
 
 
 def places_of(find, lines):
-    """Where the printed lines fit, whatever their indentation."""
-    wanted = [(i, text.strip()) for i, text in enumerate(texts(find)) if text is not None]
+    """Each (first, end) that the printed lines fit, whatever their indentation. She doesn't count
+    the lines that are left out, so there may be any number of them."""
     bare = [line.strip() for line in lines]
-    return [at for at in range(len(lines) - len(find) + 1)
-            if bare[at] == wanted[0][1] and all(bare[at + i] == text for i, text in wanted)]
+
+    def starts_of(rows):
+        wanted = [text.strip() for text in texts(rows)]
+        return [at for at, line in enumerate(bare)
+                if line == wanted[0] and bare[at:at + len(wanted)] == wanted]
+
+    if LEFT_OUT not in find:
+        return [(at, at + len(find)) for at in starts_of(find)]
+    head = find[:find.index(LEFT_OUT)]
+    tail = find[len(head) + find.count(LEFT_OUT):]
+    return [(first, at + len(tail)) for first, at in product(starts_of(head), starts_of(tail))
+            if first + len(head) <= at]
 
 
 def make_edit(lines, order, find, outcome):
     """Returns the index of the first line that changes."""
     places = places_of(find, lines)
     assert len(places) == 1, (places, find)
-    [at] = places
+    [(at, end)] = places
+    assert end == at + len(find), "the row's count is wrong"
     assert LEFT_OUT not in outcome
     find = [["del", at + i + 1, lines[at + i]] if row == LEFT_OUT else row
             for i, row in enumerate(find)]
