@@ -1,16 +1,15 @@
 # Notes
 
 ## Open questions about the spec
-- Under `shorten:`, is the number in `… 36 more lines …` enough to tell two places apart? For now it
-  is: a passage with the same printed lines but another length isn't a second place, and adds no
-  context. If pupils go by neither that number nor the line numbers, such steps need more context.
+None.
 
 ## Rules that must always hold
 1. If I make a handout's edits in my starter, I have that lesson's solution, exactly.
 2. A lesson's solution is the next lesson's starter.
 3. The lines that an edit tells me to find are in only one place in my file, as I have it at that
-   step. In a shortened step only what's printed counts, and the row stands for any lines, as many
-   as it says.
+   step. In a shortened step only what's printed counts, and the row stands for any number of
+   lines. It fits only one first line and one last line, without the row's count or the line
+   numbers.
 4. A course that skips a needed lesson or part, or teaches it too late, is refused. No other is
    refused for its needs. Only the needs that I write count, and a part's only where it's taught.
 5. Pupils never see a passage before its lesson or part, or after the one that takes it away.
@@ -53,7 +52,10 @@
 - An edit shows at least two lines on each side, where the file has them. The context reaches to a
   line with a letter or a digit, and grows until it's unique.
 - A shortened step has the context that it has without `shorten:`. If what's printed would then fit
-  a second place, the context grows further, even if that takes more paper than the row saves.
+  a second place, the context grows further, even if that takes more paper than the row saves. If
+  even the whole file wouldn't do, the step is printed as it is without `shorten:`.
+- In telling places apart, the row may also stand for no lines. That a step reaches the top or the
+  bottom of its file tells none apart, as the paper doesn't show it.
 - The number after `shorten:` is written in digits alone, so `06` is 6 and `+6` is a mistake.
 - A handout's steps go by part, then by file name, and from the top of each file down. Their numbers
   run on through the lesson. Its line numbers are those in the pupil's editor at that step.

@@ -128,9 +128,9 @@ pupil's editor:
     42 − petal(351);
 
 Lines marked + and new files are always printed in full. The folders, the number of steps and what
-`check` and `build` print stay the same. If the lines that are left out were all that told the
-passage from another of the same length, the step shows more lines around it, so that it still fits
-only one place.
+`check` and `build` print stay the same. Pupils needn't count lines: what's printed fits only one
+first line and one last line, however many the row stands for. Where it wouldn't, the step shows
+more lines around the passage. If that doesn't help either, it shows the whole passage.
 
 ## Files to copy or leave out
 
@@ -177,9 +177,8 @@ they're saved. Between those, this is proved for every sketch that's accepted:
 - The lines that a step says to find are in exactly one place in her file at that point, even if
   she ignores indentation. There are at least two on each side of the change, out to one with a
   letter or a digit, unless the file ends first.
-- A shortened step leaves out only lines to delete, and never the first two or the last two. It too
-  fits only one place, but she may need the row's count to tell: a longer or shorter passage can
-  have the same printed lines.
+- A shortened step leaves out only lines to delete, and never the first two or the last two. What it
+  prints fits only one first line and one last line, whatever number of lines the row stands for.
 - A UTF-8 file with a marker is never copied whole, and pupils get no line of it that still says
   `@@ |`, `@@ add `, `@@ change ` or `@@ remove `. Under `copy:` less is proved: a UTF-8 file is
   never copied if it has an `add`, `change` or `remove` marker for one of your lessons or parts.
@@ -209,10 +208,10 @@ Only tested:
 - That the commands hand these parts the sketch and the course that you named, and their exit codes.
 - That every version that should get a warning does, with the right reason and in the right order,
   and printing the warnings and the list of lessons and parts.
-- That just the steps above your `shorten:` number are shortened, and get more context only if they
-  need it. That the number of steps stays the same, as does what `check` and `build` print. That the
-  page has the row and every line to type. A script compares random workshops with and without
-  `shorten:`.
+- That just the steps above your `shorten:` number are shortened, get more context only if they need
+  it, and lose their row only if no context would do. That the number of steps stays the same, as
+  does what `check` and `build` print. That the page has the row and every line to type. A script
+  compares random workshops with and without `shorten:`.
 - That edits are small, keep to your passages and go from the top down.
 - That the record's fingerprints tell your work from a build's, what counts as litter, and that OUT
   is looked at again once the course is written. That a crash, a full disk or a second build at the

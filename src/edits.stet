@@ -26,26 +26,24 @@ fn gap_after(above: Size, left_out: Size) -> Gap {
 // Proposes that a line of the old version lives on as a line of the new one.
 pub data Anchor { before: Size, after: Size }
 
-// A beginner can't be expected to tell two places apart by their indentation, and nobody can by
-// lines that aren't printed.
-pub spec fn looks_like(file: [Text], at: Int, lines: [Text], gap: Gap) -> Bool {
-  0 <= at and at + lines.size <= file.size and every i in 0..lines.size {
-    gap.start <= i < gap.end or file[at + i].trim() == lines[i].trim()
-  }
+// A beginner can't be expected to tell two places apart by their indentation.
+spec fn looks_like(file: [Text], at: Int, lines: [Text]) -> Bool {
+  0 <= at
+    and at + lines.size <= file.size
+    and every i in 0..lines.size { file[at + i].trim() == lines[i].trim() }
 }
 
 // What's printed of the lines could be taken for file[first..end]. Nobody counts the lines in a
 // gap, so it stands for any number of them, even none.
 spec fn fits(file: [Text], first: Int, end: Int, lines: [Text], gap: Gap) -> Bool {
-  whole = Gap { start: 0, end: 0 }
   if not (0 <= gap.start < gap.end <= lines.size) {
-    return end == first + lines.size and looks_like(file, first, lines, whole)
+    return end == first + lines.size and looks_like(file, first, lines)
   }
 
   resumes_at = end - (lines.size - gap.end)
   first + gap.start <= resumes_at
-    and looks_like(file, first, lines[..gap.start], whole)
-    and looks_like(file, resumes_at, lines[gap.end..], whole)
+    and looks_like(file, first, lines[..gap.start])
+    and looks_like(file, resumes_at, lines[gap.end..])
 }
 
 // What's printed of the lines fits no other first line, and no other last line.
@@ -185,8 +183,8 @@ fn make_edit(
   if file[start..end] == added { return none }
 
   is_long = limit is some(most) and end - start > most
-  left_out = if is_long { end - start - 2 * kept_per_side } else { 0 }
-  (top, bottom) = context_around(file, start, end, left_out)
+  middle = if is_long { end - start - 2 * kept_per_side } else { 0 }
+  Excerpt { top, bottom, left_out } = context_around(file, start, end, middle)
   step = Edit {
     at: top,
     find: copy file[top..bottom],
@@ -205,45 +203,57 @@ fn make_edit(
 
 const least_context = 2
 
+// A step shows file[top..bottom], but for this many from the middle of its lines to delete.
+data Excerpt { top: Size, bottom: Size, left_out: Size }
+
+spec fn Excerpt.has_one_place(self, file: [Text], start: Size) -> Bool {
+  @top <= start <= @bottom <= file.size
+    and fits_only_at(file, @top, file[@top..@bottom], gap_after(start - @top, @left_out))
+}
+
 // Widens start..end until what's printed of it is found in only one place. To leave lines out never
-// takes context away, and only adds some if those lines were what told two places apart.
-fn context_around(file: [Text], start: Size, end: Size, left_out: Size) -> (Size, Size) {
+// takes context away. If no amount of it makes up for those lines, they're printed after all.
+fn context_around(file: [Text], start: Size, end: Size, left_out: Size) -> Excerpt {
   require start <= end <= file.size
   require left_out == 0 or start + kept_per_side + left_out <= end
 
   claim terminates
-  claim result.0 <= start and end <= result.1 <= file.size
-  claim result.0 == 0 or (result.0 + 2 <= start and has_word(file[result.0]))
-  claim result.1 == file.size or (result.1 >= end + 2 and has_word(file[result.1 - 1]))
-  claim every other in 0..file.size + 1 {
-    gap = gap_after(start - result.0, left_out)
-    if other != result.0 { not looks_like(file, other, file[result.0..result.1], gap) }
-  }
+  claim result.top <= start and end <= result.bottom <= file.size
+  claim result.top == 0 or (result.top + 2 <= start and has_word(file[result.top]))
+  claim result.bottom == file.size
+    or (result.bottom >= end + 2 and has_word(file[result.bottom - 1]))
+  claim result.left_out == 0 or result.left_out == left_out
+  claim result.has_one_place(file, start)
 
   top = landmark_above(file, max(start - least_context + 1, 0))
   bottom = landmark_below(file, min(end + least_context - 1, file.size))
-  in_full = widened(file, top, bottom, start, 0)
-  if left_out == 0 { in_full } else { widened(file, in_full.0, in_full.1, start, left_out) }
+  in_full = widened(file, top, bottom, start, 0) else panic("a whole file has only one place")
+  if left_out == 0 { return in_full }
+  widened(file, in_full.top, in_full.bottom, start, left_out) else in_full
 }
 
-// Takes in landmarks until file[from..to] has only one place, as the whole file always has. The
-// lines to delete begin at `start`.
-fn widened(file: [Text], from: Size, to: Size, start: Size, left_out: Size) -> (Size, Size) {
+// Takes in landmarks until file[from..to] has only one place, or returns none if even the whole
+// file has more. The lines to delete begin at `start`.
+fn widened(file: [Text], from: Size, to: Size, start: Size, left_out: Size) -> Excerpt? {
   require from <= start <= to <= file.size
   require left_out == 0 or start + kept_per_side + left_out <= to
 
   claim terminates
-  claim result.0 <= from and to <= result.1 <= file.size
-  claim result.0 == from or result.0 == 0 or has_word(file[result.0])
-  claim result.1 == to or result.1 == file.size or has_word(file[result.1 - 1])
-  claim every other in 0..file.size + 1 {
-    gap = gap_after(start - result.0, left_out)
-    if other != result.0 { not looks_like(file, other, file[result.0..result.1], gap) }
+  claim match result {
+    some(wide) => wide.top <= from
+      and to <= wide.bottom <= file.size
+      and (wide.top == from or wide.top == 0 or has_word(file[wide.top]))
+      and (wide.bottom == to or wide.bottom == file.size or has_word(file[wide.bottom - 1]))
+      and wide.left_out == left_out
+      and wide.has_one_place(file, start)
+    none => left_out > 0
   }
 
   var top = from, bottom = to
   while is_repeated(file, top, bottom, gap_after(start - top, left_out)) {
     decreases file.size - (bottom - top)
+
+    if bottom - top == file.size { return none }
 
     // Long strides keep a file with thousands of equal lines quick.
     stride = (bottom - top - left_out) / 16
@@ -251,7 +261,7 @@ fn widened(file: [Text], from: Size, to: Size, start: Size, left_out: Size) -> (
     bottom = landmark_below(file, min(bottom + stride, file.size))
   }
 
-  (top, bottom)
+  Excerpt { top, bottom, left_out }
 }
 
 // Whether a pupil would recognize the line, unlike a blank one or a lone bracket.
@@ -283,32 +293,43 @@ fn landmark_below(file: [Text], bottom: Size) -> Size {
 fn is_repeated(file: [Text], top: Size, bottom: Size, gap: Gap) -> Bool {
   require top <= bottom <= file.size and 0 <= gap.start <= gap.end <= bottom - top
 
-  claim if result { bottom - top < file.size }
+  claim if result and gap.start == gap.end { bottom - top < file.size }
+  claim if not result { fits_only_at(file, top, file[top..bottom], gap) }
+
+  if gap.start == gap.end { return is_also_in(file, top, bottom, 0, file.size) }
+
+  // Any second place has another beginning above this one's ending, or the other way around.
+  pause = top + gap.start
+  resume = top + gap.end
+  is_also_in(file, top, pause, 0, resume) or is_also_in(file, resume, bottom, pause, file.size)
+}
+
+// Whether other lines of file[from..to] look like file[top..bottom].
+fn is_also_in(file: [Text], top: Size, bottom: Size, from: Size, to: Size) -> Bool {
+  require from <= top <= bottom <= to <= file.size
+
+  claim if result { bottom - top < to - from }
   claim if not result {
-    every other in 0..file.size + 1 {
-      if other != top { not looks_like(file, other, file[top..bottom], gap) }
+    every other in from..to - (bottom - top) + 1 {
+      other == top or not looks_like(file, other, file[top..bottom])
     }
   }
 
   lines = file[top..bottom]
-  for other in 0..file.size - lines.size + 1 {
-    if other != top and is_found_at(file, other, lines, gap) { return true }
+  for other in from..to - lines.size + 1 {
+    if other != top and is_found_at(file, other, lines) { return true }
   }
 
   false
 }
 
-fn is_found_at(file: [Text], at: Size, lines: [Text], gap: Gap) -> Bool {
-  require at + lines.size <= file.size and 0 <= gap.start <= gap.end <= lines.size
+fn is_found_at(file: [Text], at: Size, lines: [Text]) -> Bool {
+  require at + lines.size <= file.size
 
-  claim result == looks_like(file, at, lines, gap)
+  claim result == looks_like(file, at, lines)
 
-  for i in 0..gap.start {
-    if file[at + i].trim() != lines[i].trim() { return false }
-  }
-
-  for i in gap.end..lines.size {
-    if file[at + i].trim() != lines[i].trim() { return false }
+  for i, line in lines {
+    if file[at + i].trim() != line.trim() { return false }
   }
 
   true

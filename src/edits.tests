@@ -89,8 +89,30 @@ test "context grows, by no more than it must, if only left-out lines tell two pl
   expect step.find == lines("one|{red}|two") and step.left_out == size
 }
 
-test "context stays as it is if any printed line, or the length, tells two places apart" {
-  red = "a|b|1|2|red|red|3|4|c|d"
-  other = each(red.replace(each("a", "2", "3", "c"), "x"), red.replace("3", "red|3"))
-  expect deletion("one|{red}|two|{other}|end", 3, 9).find == lines(red)
+const reds = "a|b|1|2|red|red|3|4|c|d"
+
+test "context stays as it is if no other first line goes with a last line, or the other way around" {
+  ends_otherwise = reds.replace(each("3", "c"), "x")
+  begins_otherwise = reds.replace(each("a", "2"), "x")
+  step = deletion("one|{begins_otherwise}|two|{reds}|three|{ends_otherwise}|end", 14, 20)
+  expect step.find == lines(reds) and step.left_out == 2
+}
+
+test "context grows if a passage lower down ends the same, whatever its length and beginning" {
+  other = each(reds.replace(each("a", "2"), "x"), reds.replace("3", "red|3"))
+  step = deletion("one|{reds}|two|{other}|end", 3, 9)
+  expect step.find == lines("one|{reds}|two") and step.left_out == 2
+}
+
+test "context grows if the first or the last lines also stand among those left out" {
+  passage = "1|2|{each("a|b|1|2", "3|4|c|d", "red|3|4|c|d", "a|b|1|2|red")}|3|4"
+  step = deletion("top|one|a|b|{passage}|c|d|two|end", 4, 4 + lines(passage).size)
+  expect step.find == lines("one|a|b|{passage}|c|d|two") and step.left_out > 0
+}
+
+test "a passage is printed in full, with its usual context, if no more context would do" {
+  expect deletion("1|2|1|2|3|4|c|d|e", 0, 6)
+    == Edit { at: 0, find: lines("1|2|1|2|3|4|c|d"), replacement: lines("c|d"), above: 0, below: 2 }
+  expect deletion("x|a|b|1|2|3|4|3|4", 3, 9)
+    == Edit { at: 1, find: lines("a|b|1|2|3|4|3|4"), replacement: lines("a|b"), above: 2, below: 0 }
 }

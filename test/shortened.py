@@ -31,6 +31,14 @@ def random_program(rng):
     return "".join(f"{line}\n" for line in lines)
 
 
+def monotonous_program(rng):
+    """One passage, whose first and last lines can stand anywhere, in it or around it."""
+    def lines(least, most):
+        return "".join(rng.choices(["x();\n", "  x();\n", "y();\n"], k=rng.randint(least, most)))
+
+    return f"{lines(0, 6)}// @@ start\n{lines(5, 20)}// @@ remove b\n{lines(1, 6)}"
+
+
 def build(name, plan, program):
     """What's printed, the program after each unit, and all the steps."""
     sketch, out = Path(name), Path(f"{name}-out")
@@ -51,9 +59,10 @@ def shortened(find, limit):
 
 
 seen = Counter()
-for seed in range(300):
+for seed in range(500):
     rng = random.Random(seed)
-    program, limit = random_program(rng), rng.randint(5, 8)
+    program = random_program(rng) if seed < 300 else monotonous_program(rng)
+    limit = rng.randint(5, 8)
     plan = f"language: {rng.choice(['en', 'nl'])}\n{PLAN}"
     printed, stages, full_steps = build(f"full-{seed}", plan, program)
     *same, short_steps = build(f"short-{seed}", f"{plan}shorten: {limit}\n", program)
@@ -67,6 +76,11 @@ for seed in range(300):
         if len(places_of(expected, lines)) == 1:
             assert short["listings"] == [expected, outcome], seed
             seen["shortened" if LEFT_OUT in expected else "in full"] += 1
+        elif LEFT_OUT not in short_find:
+            everything = [["span", 0, line] for line in lines]
+            everything[find[0][1] - 1:find[-1][1]] = expected
+            assert len(places_of(everything, lines)) > 1 and short == full, seed
+            seen["no context would do"] += 1
         else:
             above = find[0][1] - short_find[0][1]
             assert above >= 0 and short_find[above:above + len(find)] == expected, seed
@@ -76,4 +90,4 @@ for seed in range(300):
         seen["much to type"] += len(texts(outcome, "ins")) > limit
         make_edit(lines, full["orders"][1], find, outcome)
 
-assert len(seen) == 5 and min(seen.values()) > 20, seen
+assert len(seen) == 6 and min(seen.values()) > 20, seen
