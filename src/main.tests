@@ -881,3 +881,12 @@ test "a shortened step tells its last lines from those that it leaves out" with 
       """)
   })
 }
+
+test "a no-break space after the bar is a mistake at its line" with scenarios {
+  x = "# @@ add a\n# @@ |\u{a0}print(1)\n# @@ change b\nprint(2)\n# @@ end\n"
+  with_files([("lessons.txt", two_lessons), ("x.py", x)], () => {
+    run = run_command(each("check s", "build s x o"))
+    expect run.exit_code == 1 and run.stdout == ""
+    expect run.stderr.starts_with("unfold: x.py:2: ") and run.stderr.contains("no-break space")
+  })
+}
