@@ -76,3 +76,26 @@ test "a program's own uses of @@ are left as they are" {
 test "a line without @@ is always code" (line: Text) {
   if not line.contains("@@") { expect read_line(line) == :code(line) }
 }
+
+// Unicode's white space beyond ASCII, and its two spaces of zero width.
+const odd_spaces = "\u{85}\u{a0}\u{1680}\u{2000}\u{2001}\u{2002}\u{2003}\u{2004}\u{2005}\u{2006}"
+  + "\u{2007}\u{2008}\u{2009}\u{200a}\u{200b}\u{2028}\u{2029}\u{202f}\u{205f}\u{3000}\u{feff}"
+
+test "no line that's commented out reaches pupils with an odd space before its code" {
+  (opener, closer) = each(("// ", ""), ("  #", ""), ("/* ", "*/"), ("<!-- ", " -->"))
+  before = each("", " ", "   ", "\t")
+  after = each("", "x", " x", "\t\u{a0}é")
+  for space in odd_spaces.chars {
+    line = "{opener}@@ |{before}{space}{after}{closer}"
+    said = "{read_line(line)}" catch e { "{e.message}" }
+    expect said.contains("no-break space")
+  }
+}
+
+test "an odd space further on in the code is handed out as it's written" {
+  start = each("x", "é", "  🌷 ", "|")
+  after = each("", "y")
+  for space in odd_spaces.chars {
+    expect read_line("// @@ | {start}{space}{after}") == :code("{start}{space}{after}")
+  }
+}
