@@ -75,7 +75,10 @@ None.
   the @@, has a marker's word, or is a word and a lesson's name.
 - The refusal of a faulty marker mentions `copy:` if no line of that file is a sound marker. `@@ |`
   counts as one, and so does a well-formed marker for a lesson that doesn't exist.
-- A `@@ |` line loses the spaces at its end.
+- A `@@ |` line loses the ASCII spaces at its end. A no-break space after the bar is a mistake even
+  if no code follows.
+- Unicode's other spaces are all its white space beyond ASCII, and the two of zero width, U+200B and
+  U+FEFF.
 - A lone CR ends a line, in lessons.txt too. A handout doesn't show a new file's line endings or
   byte order mark, so in those a pupil's file may differ from the solution.
 - Empty folders and permissions aren't copied. A link is refused, unless it's left out.

@@ -69,6 +69,9 @@ had. Passages can be inside each other. Put a whole file in a passage to have it
 disappear. Files without markers, such as pictures, are copied into every folder. Processing wants a
 sketch's folder named after it, so keep that folder inside SKETCH, beside `lessons.txt`.
 
+Code that's pasted from a web page may have no-break spaces, or Unicode's other spaces. One between
+`@@ |` and the code is a mistake at its line. One further on is handed out as you wrote it.
+
 Most mistyped markers are refused at their line. That includes one wrong or extra character in the
 `@@`, as in `// @2 change mouse`, of an `add`, `change` or `remove` for one of your lessons or
 parts, or of a `|` line in a file with markers. These slips can still pass for code, and pupils may

@@ -1,6 +1,7 @@
 // Recognizes the teacher's comments, such as `// @@ add colour`, in any language's text.
 // A marker treats a part as a lesson, so wherever markers are read, "lesson" covers parts too.
 import unicode
+import ./whitespace
 
 pub type Marker =
   | start         // opens a passage that's there before the first lesson
@@ -18,6 +19,7 @@ pub table BadMarker | message: Str {
   unknown           | "expected `start`, `add LESSON`, `change LESSON`, `remove LESSON`, `end` or `|` after @@"
   misplaced         | "a marker needs a line of its own, in a comment such as `// @@ end` or `# @@ end`"
   mistyped          | "this looks like a marker with a slip in it. Write it as in `// @@ add LESSON` or `// @@ | code`"
+  odd_space         | "there's a no-break space, or another unusual space, between the | and the code. Type plain spaces there"
 }
 
 table Comment | opener: Str | closer: Str {
@@ -39,6 +41,9 @@ pub fn read_line(line: Str) -> Reading {
   // Code that's commented out, so that the finished program doesn't run it.
   if words.strip_prefix("|") is some(code) {
     if code.is_empty() { return :code("") }
+    (lead, _) = unicode.split_prefix_where(code, whitespace.is_space)
+    if not lead.bytes.is_ascii() { fail BadMarker.odd_space }
+
     indentation = line[..line.size - line.trim_start().size]
     return as_code("{indentation}{code.trim_prefix(" ")}")
   }
