@@ -890,3 +890,17 @@ test "a no-break space after the bar is a mistake at its line" with scenarios {
     expect run.stderr.starts_with("unfold: x.py:2: ") and run.stderr.contains("no-break space")
   })
 }
+
+test "no-break spaces don't tell a step's place from another" with scenarios {
+  (indent, gap) = each(("\u{a0}", " "), (" ", "\u{a0}"))
+  leaf = "function leaf() \{\n push();\n noStroke();\n dot(1, 2);\n pop();\n}\n"
+  above = "{leaf}function petal() \{\n{indent}push();\n{indent}noStroke();\n"
+  below = "{indent}dot(1,{gap}2);\n{indent}pop();\n}\n"
+  x = "{above}// @@ add b\n fill(0);\n// @@ end\n{below}"
+  with_files([("lessons.txt", two_lessons), ("x.js", x)], () => {
+    expect run_command("build s x o") == CommandResult { stdout: one_edit_in_b }
+    expect scenarios.holds(read_file("o/02-b/handout.html"), ">function petal() \{</span>")
+    expect read_file("o/02-b/starter/x.js") == "{above}{below}"
+    expect read_file("o/02-b/solution/x.js") == "{above} fill(0);\n{below}"
+  })
+}
