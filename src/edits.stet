@@ -1,6 +1,7 @@
 // Works out the edits that turn one version of a file into the next. A file is a list of lines.
 import unicode
 import ./plan { DeletionLimit }
+import ./whitespace { on_paper }
 
 // One step of a handout: find these lines, and make them read like those.
 pub data Edit {
@@ -26,11 +27,12 @@ fn gap_after(above: Size, left_out: Size) -> Gap {
 // Proposes that a line of the old version lives on as a line of the new one.
 pub data Anchor { before: Size, after: Size }
 
-// A beginner can't be expected to tell two places apart by their indentation.
+// A beginner can't be expected to tell two places apart by their indentation, and nobody can by the
+// kind of a space.
 spec fn looks_like(file: [Text], at: Int, lines: [Text]) -> Bool {
   0 <= at
     and at + lines.size <= file.size
-    and every i in 0..lines.size { file[at + i].trim() == lines[i].trim() }
+    and every i in 0..lines.size { on_paper(file[at + i]) == on_paper(lines[i]) }
 }
 
 // What's printed of the lines could be taken for file[first..end]. Nobody counts the lines in a

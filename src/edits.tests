@@ -69,6 +69,40 @@ test "a pupil who searches for each edit's lines ends with the new version" (
   expect file == after
 }
 
+// Lines as they may be pasted from a web page, and the same with plain spaces.
+table Pasted | text: Str                 | plain: Str {
+  call       | "a(1, 2)"                 | "a(1, 2)"
+  indented   | "\u{a0}\u{a0}a(1, 2)"     | "  a(1, 2)"
+  inside     | "a(1,\u{202f}2)"          | "a(1, 2)"
+  trailing   | "a(1,\u{a0}2)\u{3000}"    | "a(1, 2) "
+  no_width   | "\u{200b}a(1\u{feff}, 2)" | "a(1, 2)"
+  tight      | "a(1,2)"                  | "a(1,2)"
+  blank      | ""                        | ""
+  spaces     | "\u{2003}"                | " "
+}
+
+test "a step shows the same lines whatever kinds of space they have" (
+  above: List<Pasted>,
+  removed: List<Pasted>,
+  below: List<Pasted>,
+  is_shortened: Bool,
+) {
+  all = above + removed + below
+  limit: DeletionLimit? = if is_shortened { 5 } else { none }
+  extents = [all.map(line => "{line.text}"), all.map(line => "{line.plain}")].map(file => {
+    // The new first line makes the second edit's file differ from the one that it began with.
+    after = ["a(1, 2)"] + file[..above.size] + ["new"] + file[above.size + removed.size..]
+    anchors = List.filled_by(above.size, i => Anchor { before: i, after: i + 1 })
+      + List.filled_by(below.size, i => {
+        Anchor { before: above.size + removed.size + i, after: above.size + 2 + i }
+      })
+
+    edits_between(file, after, anchors, limit).map(step => (step.at, step.find.size, step.left_out))
+  })
+
+  expect extents[0] == extents[1]
+}
+
 // The edit that deletes these lines under `shorten: 5`.
 fn deletion(text: Str, start: Size, end: Size) -> Edit {
   var file = lines(text)

@@ -81,13 +81,17 @@ def check_context(lines, at, find, above, below):
         assert is_at_end or (count >= 2 and any(map(str.isalnum, texts(find)[outermost]))), find
 
 
+def on_paper(line):
+    return line.strip() if line.isascii() else re.sub(r"[^\S\t]", " ", line).strip()
+
+
 def places_of(find, lines):
-    """Each (first, end) that the printed lines fit, whatever their indentation. She doesn't count
-    the lines that are left out, so there may be any number of them."""
-    bare = [line.strip() for line in lines]
+    """Each (first, end) that the printed lines fit, whatever their indentation or kind of space.
+    She doesn't count the lines that are left out, so there may be any number of them."""
+    bare = [on_paper(line) for line in lines]
 
     def starts_of(rows):
-        wanted = [text.strip() for text in texts(rows)]
+        wanted = [on_paper(text) for text in texts(rows)]
         return [at for at, line in enumerate(bare)
                 if line == wanted[0] and bare[at:at + len(wanted)] == wanted]
 

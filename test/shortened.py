@@ -34,7 +34,8 @@ def random_program(rng):
 def monotonous_program(rng):
     """One passage, whose first and last lines can stand anywhere, in it or around it."""
     def lines(least, most):
-        return "".join(rng.choices(["x();\n", "  x();\n", "y();\n"], k=rng.randint(least, most)))
+        return "".join(rng.choices(["x = 1\n", "\u00a0 x\u2009= 1\n", "y();\n"],
+                                   k=rng.randint(least, most)))
 
     return f"{lines(0, 6)}// @@ start\n{lines(5, 20)}// @@ remove b\n{lines(1, 6)}"
 
