@@ -1,15 +1,17 @@
 # Notes
 
 ## Open questions about the spec
-None.
+- What else looks the same on paper? For now, only indentation, spaces at a line's end and Unicode's
+  other spaces tell no places apart. A tab for spaces inside a line still does, as do one space for
+  two, and look-alike letters such as a Cyrillic а.
 
 ## Rules that must always hold
 1. If I make a handout's edits in my starter, I have that lesson's solution, exactly.
 2. A lesson's solution is the next lesson's starter.
 3. The lines that an edit tells me to find are in only one place in my file, as I have it at that
-   step. In a shortened step only what's printed counts, and the row stands for any number of
-   lines. It fits only one first line and one last line, without the row's count or the line
-   numbers.
+   step and as it looks on paper, where a no-break space is a space. In a shortened step only what's
+   printed counts, and the row stands for any number of lines. It fits only one first line and one
+   last line, without the row's count or the line numbers.
 4. A course that skips a needed lesson or part, or teaches it too late, is refused. No other is
    refused for its needs. Only the needs that I write count, and a part's only where it's taught.
 5. Pupils never see a passage before its lesson or part, or after the one that takes it away.
@@ -78,7 +80,7 @@ None.
 - A `@@ |` line loses the ASCII spaces at its end. A no-break space after the bar is a mistake even
   if no code follows.
 - Unicode's other spaces are all its white space beyond ASCII, and the two of zero width, U+200B and
-  U+FEFF.
+  U+FEFF. In telling places apart, those two count as nothing, and each of the rest as one space.
 - A lone CR ends a line, in lessons.txt too. A handout doesn't show a new file's line endings or
   byte order mark, so in those a pupil's file may differ from the solution.
 - Empty folders and permissions aren't copied. A link is refused, unless it's left out.

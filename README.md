@@ -70,7 +70,8 @@ disappear. Files without markers, such as pictures, are copied into every folder
 sketch's folder named after it, so keep that folder inside SKETCH, beside `lessons.txt`.
 
 Code that's pasted from a web page may have no-break spaces, or Unicode's other spaces. One between
-`@@ |` and the code is a mistake at its line. One further on is handed out as you wrote it.
+`@@ |` and the code is a mistake at its line. One further on is handed out as you wrote it. On
+paper they're plain spaces, so no step relies on one to tell two places apart.
 
 Most mistyped markers are refused at their line. That includes one wrong or extra character in the
 `@@`, as in `// @2 change mouse`, of an `add`, `change` or `remove` for one of your lessons or
@@ -178,8 +179,9 @@ they're saved. Between those, this is proved for every sketch that's accepted:
   marked −, turns the starter's lines into exactly the solution's. After each part, she has the
   lines of the folder that's named there. A step's unmarked lines are the same before and after it.
 - The lines that a step says to find are in exactly one place in her file at that point, even if
-  she ignores indentation. There are at least two on each side of the change, out to one with a
-  letter or a digit, unless the file ends first.
+  she ignores indentation and takes a no-break space, or another of Unicode's, for a plain one.
+  There are at least two on each side of the change, out to one with a letter or a digit, unless the
+  file ends first.
 - A shortened step leaves out only lines to delete, and never the first two or the last two. What it
   prints fits only one first line and one last line, whatever number of lines the row stands for.
 - A UTF-8 file with a marker is never copied whole, and pupils get no line of it that still says

@@ -1,7 +1,7 @@
 // Works out the edits that turn one version of a file into the next. A file is a list of lines.
 import unicode
 import ./plan { DeletionLimit }
-import ./whitespace { on_paper }
+import ./whitespace { look_of, on_paper }
 
 // One step of a handout: find these lines, and make them read like those.
 pub data Edit {
@@ -123,6 +123,26 @@ pub proof fn holds_partway(file: [Text], edits: [Edit], count: Size) {
   if count < edits.size { holds_partway(file, edits[..edits.size - 1], count) }
 }
 
+// A file as the pupil has it between two edits. Each edit searches all of it, so how each line
+// looks is worked out just once.
+type Draft { lines: List<Text>, looks: List<Text> }
+  claim @looks.size == @lines.size and every at, line in @lines { @looks[at] == on_paper(line) }
+
+fn Draft.new(take lines: List<Text>) -> Draft {
+  claim result.lines == old lines
+
+  Draft { looks: lines.map(line => look_of(line)), lines }
+}
+
+fn Draft.replace(edit self, start: Size, end: Size, added: [Text]) {
+  require start <= end <= @lines.size
+
+  claim @lines == (old @lines)[..start] + added + (old @lines)[end..]
+
+  @lines.replace_range(start, end, added)
+  @looks.replace_range(start, end, added.map(line => look_of(line)))
+}
+
 // Returns an edit for each stretch between anchors that differs, from the top down. The anchors
 // only decide how the work is cut up: poor ones make the edits longer, and never wrong.
 pub fn edits_between(
@@ -135,11 +155,11 @@ pub fn edits_between(
   claim each_has_one_place(before, result)
   claim each_has_context(before, result)
 
-  var edits = List<Edit>(), file = copy before
+  var edits = List<Edit>(), file = Draft(before)
   var old_done: Size = 0, new_done: Size = 0
   for anchor in anchors {
-    invariant file == after[..new_done] + before[old_done..]
-    invariant after_edits(before, edits) == file and each_has_one_place(before, edits)
+    invariant file.lines == after[..new_done] + before[old_done..]
+    invariant after_edits(before, edits) == file.lines and each_has_one_place(before, edits)
 
     is_usable = old_done <= anchor.before < before.size
       and new_done <= anchor.after < after.size
@@ -155,7 +175,7 @@ pub fn edits_between(
     new_done = anchor.after + 1
   }
 
-  if make_edit(edit file, new_done, file.size, after[new_done..], limit) is some(step) {
+  if make_edit(edit file, new_done, file.lines.size, after[new_done..], limit) is some(step) {
     edits.push(step)
   }
 
@@ -164,42 +184,40 @@ pub fn edits_between(
 
 // Replaces file[start..end], and returns the edit that does so, or none if nothing changes.
 fn make_edit(
-  edit file: List<Text>,
+  edit file: Draft,
   start: Size,
   end: Size,
   added: [Text],
   limit: DeletionLimit? = none,
 ) -> Edit? {
-  require start <= end <= file.size
+  require start <= end <= file.lines.size
 
-  claim file == (old file)[..start] + added + (old file)[end..]
+  claim file.lines == (old file.lines)[..start] + added + (old file.lines)[end..]
   claim match result {
-    some(step) => has_one_place(old file, step) and after_edit(old file, step) == file
-    none => file == old file
+    some(step) =>
+      has_one_place(old file.lines, step) and after_edit(old file.lines, step) == file.lines
+    none => file.lines == old file.lines
   }
 
   claim if result is some(step) {
-    marks_its_change(step) and has_enough_context(old file, step)
+    marks_its_change(step) and has_enough_context(old file.lines, step)
   }
 
-  if file[start..end] == added { return none }
+  if file.lines[start..end] == added { return none }
 
   is_long = limit is some(most) and end - start > most
   middle = if is_long { end - start - 2 * kept_per_side } else { 0 }
   Excerpt { top, bottom, left_out } = context_around(file, start, end, middle)
   step = Edit {
     at: top,
-    find: copy file[top..bottom],
-    replacement: file[top..start] + added + file[end..bottom],
+    find: copy file.lines[top..bottom],
+    replacement: file.lines[top..start] + added + file.lines[end..bottom],
     above: start - top,
     below: bottom - end,
     left_out,
   }
 
-  rest = file.split_off(end)
-  file.truncate(start)
-  file.extend(added)
-  file.append(rest)
+  file.replace(start, end, added)
   step
 }
 
@@ -215,20 +233,20 @@ spec fn Excerpt.has_one_place(self, file: [Text], start: Size) -> Bool {
 
 // Widens start..end until what's printed of it is found in only one place. To leave lines out never
 // takes context away. If no amount of it makes up for those lines, they're printed after all.
-fn context_around(file: [Text], start: Size, end: Size, left_out: Size) -> Excerpt {
-  require start <= end <= file.size
+fn context_around(file: Draft, start: Size, end: Size, left_out: Size) -> Excerpt {
+  require start <= end <= file.lines.size
   require left_out == 0 or start + kept_per_side + left_out <= end
 
   claim terminates
-  claim result.top <= start and end <= result.bottom <= file.size
-  claim result.top == 0 or (result.top + 2 <= start and has_word(file[result.top]))
-  claim result.bottom == file.size
-    or (result.bottom >= end + 2 and has_word(file[result.bottom - 1]))
+  claim result.top <= start and end <= result.bottom <= file.lines.size
+  claim result.top == 0 or (result.top + 2 <= start and has_word(file.lines[result.top]))
+  claim result.bottom == file.lines.size
+    or (result.bottom >= end + 2 and has_word(file.lines[result.bottom - 1]))
   claim result.left_out == 0 or result.left_out == left_out
-  claim result.has_one_place(file, start)
+  claim result.has_one_place(file.lines, start)
 
-  top = landmark_above(file, max(start - least_context + 1, 0))
-  bottom = landmark_below(file, min(end + least_context - 1, file.size))
+  top = landmark_above(file.lines, max(start - least_context + 1, 0))
+  bottom = landmark_below(file.lines, min(end + least_context - 1, file.lines.size))
   in_full = widened(file, top, bottom, start, 0) else panic("a whole file has only one place")
   if left_out == 0 { return in_full }
   widened(file, in_full.top, in_full.bottom, start, left_out) else in_full
@@ -236,31 +254,33 @@ fn context_around(file: [Text], start: Size, end: Size, left_out: Size) -> Excer
 
 // Takes in landmarks until file[from..to] has only one place, or returns none if even the whole
 // file has more. The lines to delete begin at `start`.
-fn widened(file: [Text], from: Size, to: Size, start: Size, left_out: Size) -> Excerpt? {
-  require from <= start <= to <= file.size
+fn widened(file: Draft, from: Size, to: Size, start: Size, left_out: Size) -> Excerpt? {
+  require from <= start <= to <= file.lines.size
   require left_out == 0 or start + kept_per_side + left_out <= to
 
   claim terminates
   claim match result {
     some(wide) => wide.top <= from
-      and to <= wide.bottom <= file.size
-      and (wide.top == from or wide.top == 0 or has_word(file[wide.top]))
-      and (wide.bottom == to or wide.bottom == file.size or has_word(file[wide.bottom - 1]))
+      and to <= wide.bottom <= file.lines.size
+      and (wide.top == from or wide.top == 0 or has_word(file.lines[wide.top]))
+      and (wide.bottom == to
+        or wide.bottom == file.lines.size
+        or has_word(file.lines[wide.bottom - 1]))
       and wide.left_out == left_out
-      and wide.has_one_place(file, start)
+      and wide.has_one_place(file.lines, start)
     none => left_out > 0
   }
 
   var top = from, bottom = to
   while is_repeated(file, top, bottom, gap_after(start - top, left_out)) {
-    decreases file.size - (bottom - top)
+    decreases file.lines.size - (bottom - top)
 
-    if bottom - top == file.size { return none }
+    if bottom - top == file.lines.size { return none }
 
     // Long strides keep a file with thousands of equal lines quick.
     stride = (bottom - top - left_out) / 16
-    top = landmark_above(file, max(top - stride, 0))
-    bottom = landmark_below(file, min(bottom + stride, file.size))
+    top = landmark_above(file.lines, max(top - stride, 0))
+    bottom = landmark_below(file.lines, min(bottom + stride, file.lines.size))
   }
 
   Excerpt { top, bottom, left_out }
@@ -292,47 +312,36 @@ fn landmark_below(file: [Text], bottom: Size) -> Size {
   bottom + distance + 1
 }
 
-fn is_repeated(file: [Text], top: Size, bottom: Size, gap: Gap) -> Bool {
-  require top <= bottom <= file.size and 0 <= gap.start <= gap.end <= bottom - top
+fn is_repeated(file: Draft, top: Size, bottom: Size, gap: Gap) -> Bool {
+  require top <= bottom <= file.lines.size and 0 <= gap.start <= gap.end <= bottom - top
 
-  claim if result and gap.start == gap.end { bottom - top < file.size }
-  claim if not result { fits_only_at(file, top, file[top..bottom], gap) }
+  claim if result and gap.start == gap.end { bottom - top < file.lines.size }
+  claim if not result { fits_only_at(file.lines, top, file.lines[top..bottom], gap) }
 
-  if gap.start == gap.end { return is_also_in(file, top, bottom, 0, file.size) }
+  if gap.start == gap.end { return is_also_in(file, top, bottom, 0, file.lines.size) }
 
   // Any second place has another beginning above this one's ending, or the other way around.
   pause = top + gap.start
   resume = top + gap.end
-  is_also_in(file, top, pause, 0, resume) or is_also_in(file, resume, bottom, pause, file.size)
+  is_also_in(file, top, pause, 0, resume)
+    or is_also_in(file, resume, bottom, pause, file.lines.size)
 }
 
 // Whether other lines of file[from..to] look like file[top..bottom].
-fn is_also_in(file: [Text], top: Size, bottom: Size, from: Size, to: Size) -> Bool {
-  require from <= top <= bottom <= to <= file.size
+fn is_also_in(file: Draft, top: Size, bottom: Size, from: Size, to: Size) -> Bool {
+  require from <= top <= bottom <= to <= file.lines.size
 
   claim if result { bottom - top < to - from }
   claim if not result {
     every other in from..to - (bottom - top) + 1 {
-      other == top or not looks_like(file, other, file[top..bottom])
+      other == top or not looks_like(file.lines, other, file.lines[top..bottom])
     }
   }
 
-  lines = file[top..bottom]
-  for other in from..to - lines.size + 1 {
-    if other != top and is_found_at(file, other, lines) { return true }
+  wanted = file.looks[top..bottom]
+  for other in from..to - wanted.size + 1 {
+    if other != top and file.looks[other..other + wanted.size] == wanted { return true }
   }
 
   false
-}
-
-fn is_found_at(file: [Text], at: Size, lines: [Text]) -> Bool {
-  require at + lines.size <= file.size
-
-  claim result == looks_like(file, at, lines)
-
-  for i, line in lines {
-    if file[at + i].trim() != line.trim() { return false }
-  }
-
-  true
 }

@@ -2,7 +2,7 @@ fn lines(text: Str) -> List<Text> { text.split('|').map(line => "{line}") }
 
 // The edit that puts "new" in front of the line with this index.
 fn insertion(text: Str, at: Size) -> Edit {
-  var file = lines(text)
+  var file = Draft(lines(text))
   make_edit(edit file, at, at, ["new"]) else panic("an insertion changes the file")
 }
 
@@ -105,7 +105,7 @@ test "a step shows the same lines whatever kinds of space they have" (
 
 // The edit that deletes these lines under `shorten: 5`.
 fn deletion(text: Str, start: Size, end: Size) -> Edit {
-  var file = lines(text)
+  var file = Draft(lines(text))
   make_edit(edit file, start, end, [], 5) else panic("a deletion changes the file")
 }
 

@@ -15,3 +15,32 @@ spec fn printed(code: Int) -> [u8] {
     else => ""  // There is no such character.
   }
 }
+
+// Two lines look the same on paper if this gives the same for both.
+pub fn look_of(line: Str) -> Text {
+  claim result == on_paper(line)
+
+  if line.bytes.is_ascii() {
+    proof ascii_is_printed(line)
+    return line.trim()
+  }
+
+  var seen = ""
+  for at, c in line.char_list() {
+    invariant seen == utf8_chars(line)[..at].flat_map(code => printed(code))
+
+    if has_no_width(c) { continue }
+    seen.push_char(if c.is_space() and Int(c) >= 0x80 { ' ' } else { c })
+  }
+
+  seen.trim()
+}
+
+proof fn ascii_is_printed(line: [u8]) {
+  require every byte in line { byte < 0x80 }
+
+  claim utf8_chars(line).flat_map(code => printed(code)) == line
+  decreases line.size
+
+  if line.size > 0 { ascii_is_printed(line[1..]) }
+}
