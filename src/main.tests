@@ -904,3 +904,15 @@ test "no-break spaces don't tell a step's place from another" with scenarios {
     expect read_file("o/02-b/solution/x.js") == "{above} fill(0);\n{below}"
   })
 }
+
+test "a picture with no pixel above 127 is copied byte for byte" with scenarios {
+  pixels = each("\u{0}\u{1}\n#@@|\u{3}", "\u{0}\u{1}\u{2}\u{3}@@ |")
+  picture = "P5 4 2 255\n{pixels}"
+  with_files([("lessons.txt", two_lessons), ("p.pgm", picture)], () => {
+    stdout = "x: 2 lessons\n  01-a  0 edits  A\n  02-b  0 edits  B\n"
+    expect run_command("build s x o") == CommandResult { stdout }
+    for folder in ["01-a/starter", "01-a/solution", "02-b/starter", "02-b/solution"] {
+      expect read_file("o/{folder}/p.pgm") == picture
+    }
+  })
+}
