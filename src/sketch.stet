@@ -61,6 +61,11 @@ pub fn Sketch.add_file(edit self, name: Str, take bytes: List<u8>, lessons: Name
       and if contents.utf8() is some(text) { has_no_markers(text) }
   }
 
+  // No text has a zero byte, and nearly every picture does. Such a file is never rewritten.
+  claim if succeeds and contents.has(0) {
+    @assets == old @assets + [Asset { name, bytes: contents }]
+  }
+
   if encodings.hides_markers(bytes, lessons) {
     text = encodings.unify_line_endings(encodings.guesses(bytes).join("\n"))
     message = "a file with markers has to be saved as UTF-8{advice(name, text.lines(), lessons)}"

@@ -123,6 +123,49 @@ test "a picture isn't refused for bytes that happen to look like a marker" {
   expect is_kept_as_asset(bytes)
 }
 
+// How pictures begin. The first is a TGA, and the others are Netpbm's, which need no zero byte.
+table Header | text: Str {
+  tga        | "\u{0}\u{0}\u{3}\u{0}\u{0}\u{0}\u{0}\u{0}"
+  bitmap     | "P4\n8 8\n"
+  grey       | "P5 4 2 255\n"
+  colour     | "P6\n# Made by hand\n4 2 # wide\n127\n"
+  layered    | "P7\nWIDTH 4\nHEIGHT 2\nDEPTH 1\nMAXVAL 255\nENDHDR\n"
+}
+
+table Pixels | text: Str {
+  black      | "\u{0}"
+  dark       | "\u{1}\u{2}"
+  grey       | "AB"
+  bright     | "é"
+  line_feed  | "\n"
+  line_end   | "\r\n"
+  bar        | "#@@|"
+  spaced_bar | "@@ |"
+  word       | "; @@ x"
+  slip       | "// @2 add b"
+}
+
+test "a picture is kept byte for byte, however dark, and whatever its pixels spell by chance" (
+  header: Header,
+  pixels: List<Pixels>,
+  last: u8,
+) {
+  expect is_kept_as_asset(concat([header.text, pixels.map(run => run.text).join(""), [last]]))
+}
+
+test "a flawless marker is refused in a file that isn't text, whatever its lesson's name" {
+  marked = annotated(each("@add a,x,@end", "@add ë,x,@remove é"))
+  expect complaint("{each(Header.all).text}\n{marked}")
+    == "s.js: a file with markers has to be saved as UTF-8"
+}
+
+test "a text keeps its markers if it has a control character, or begins as a picture might" {
+  first =
+    each("print(\"\u{1b}[31m\")", "\u{1}", "P5", "P5 notes 2027", "P5 2027 notes", "P2 4 2 255")
+  expect shown("{first},@| x", "") == "{first},x"
+  expect complaint("{first}\n// @2 add b\n").starts_with("s.js:2: this looks like a marker")
+}
+
 test "each mistake is reported with its line" {
   cases = [
     ("x,@add z,@end", "s.js:2: there's no lesson `z`"),
