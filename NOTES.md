@@ -25,6 +25,7 @@
 10. Nothing of a part that the course leaves off reaches pupils, neither its code nor my words.
 11. Every line that a pupil has to type is printed.
 12. `shorten:` changes no starter, part's folder or solution.
+13. A picture that's handed out is byte for byte mine.
 
 ## Other rules
 - Short and long versions are courses. A lesson has one handout in each course.
@@ -66,7 +67,8 @@
 - A file with markers isn't there while it has only blank lines. It keeps its byte order mark. All
   its lines, even the last, end in CR LF if any did, and otherwise in LF.
 - A file with markers has to be UTF-8 with no zero bytes, or it's refused. In one that isn't text in
-  any encoding, such as a picture, only a flawless marker counts, and `@@ |` doesn't.
+  any encoding, such as a picture, only a flawless marker counts, and `@@ |` doesn't. A file that
+  begins as a raw PBM, PGM, PPM or PAM does, as in `P5 4 2`, is a picture whatever its pixels are.
 - A marker that's mistyped, after code or in an unknown kind of comment is refused, and so is one
   after `@@ |`. So is a comment with one @ that goes on as a marker does, with a lesson's name or,
   in a file with markers, a |. A line with no @ is code, and one with several slips may be.

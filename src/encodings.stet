@@ -15,18 +15,36 @@ pub fn unify_line_endings(text: Str) -> Text { text.replace("\r\n", "\n").replac
 
 // Whether the file has markers but isn't plain UTF-8. Copying it would give its lessons away.
 pub fn hides_markers(bytes: [u8], lessons: Names) -> Bool {
-  if is_plain_utf8(bytes) { return false }
+  claim if not result and plain_text(bytes) is none and bytes.utf8() is some(text) {
+    has_no_flawless_marker(text)
+  }
 
-  for encoding in Encoding.all {
-    text = encoding.read_text(bytes) else continue
-    if unify_line_endings(text).lines().any(line => has_marker(line, lessons)) { return true }
+  if plain_text(bytes) is not none { return false }
+
+  if not is_netpbm(bytes) {
+    for encoding in Encoding.all {
+      text = encoding.read_text(bytes) else continue
+      if unify_line_endings(text).lines().any(line => has_marker(line, lessons)) { return true }
+    }
   }
 
   // It may still be text, as in a mix of encodings. But a large picture will have `@@ |` somewhere
   // by chance, so here only a flawless marker counts.
-  ascii_in(bytes)
-    .split_in(ascii_set("\r\n"))
-    .any(line => (read_line(line) is :marker(_)) catch _ { false })
+  (bytes.utf8() is some(text)
+      and text.contains("@")
+      and unify_line_endings(text).lines().any(is_flawless))
+    or ascii_in(bytes).split_in(ascii_set("\r\n")).any(is_flawless)
+}
+
+fn is_flawless(line: Str) -> Bool {
+  (read_line(line) is :marker(_)) catch _ { false }
+}
+
+// No line opens, changes or closes a passage.
+pub spec fn has_no_flawless_marker(text: Str) -> Bool {
+  not text.contains("@") or every line in unify_line_endings(text).lines() {
+    if read_line(line) returns reading { reading is :code(_) }
+  }
 }
 
 // The index of a line with a flawless marker for one of these lessons, in whatever encoding.
@@ -63,12 +81,38 @@ pub spec fn names_no_lesson(text: Str, lessons: Names) -> Bool {
   }
 }
 
-// With only ASCII letters and no byte order mark, UTF-16 is valid UTF-8 that's full of zeros.
-fn is_plain_utf8(bytes: [u8]) -> Bool { bytes.utf8() is not none and not bytes.has(0) }
+// The file's text, if it's plain UTF-8. A picture with no byte above 127 is valid UTF-8 too, and so
+// is UTF-16 with only ASCII letters and no byte order mark, which is full of zeros.
+pub fn plain_text(bytes: [u8]) -> Str? {
+  if bytes.has(0) or is_netpbm(bytes) { none } else { bytes.utf8() }
+}
+
+// Unlike other pictures, a raw PBM, PGM, PPM or PAM needn't have a zero byte. It begins with its
+// kind and its size, and perhaps comments between them.
+pub fn is_netpbm(bytes: [u8]) -> Bool {
+  if not bytes.starts_with("P") { return false }
+
+  var words = List<[u8]>()
+  for line in bytes.split('\n') {
+    for word in line.cut('#').0.words() {
+      if words.size < 3 { words.push(word) }
+    }
+
+    if words.size == 3 { break }
+  }
+
+  match words {
+    ["P4" | "P5" | "P6", width, height] => is_number(width) and is_number(height)
+    ["P7", "WIDTH", width] => is_number(width)
+    else => false
+  }
+}
+
+fn is_number(word: [u8]) -> Bool { word.all(byte => byte.is_digit()) }
 
 // What the file may say, if it isn't plain UTF-8. Only the ASCII in these texts can be trusted.
 pub fn guesses(bytes: [u8]) -> List<Text> {
-  if is_plain_utf8(bytes) { return [] }
+  if plain_text(bytes) is not none { return [] }
 
   var texts = List<Text>()
   for encoding in Encoding.all {

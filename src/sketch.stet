@@ -46,8 +46,10 @@ const byte_order_mark = "\u{feff}"
 // `lessons` are the names that its markers may use.
 pub fn Sketch.add_file(edit self, name: Str, take bytes: List<u8>, lessons: Names) {
   spec contents = old bytes
+  spec is_binary = contents.has(0) or encodings.is_netpbm(contents)
 
-  // The file is added in one way or the other. If it's UTF-8, it's only an asset if it's unmarked.
+  // The file is added in one way or the other. If it's UTF-8, it's only an asset if it's unmarked,
+  // though a picture's pixels may spell `@@ |` or a faulty marker.
   claim if succeeds and @assets == old @assets {
     @sources.last() is some(source)
       and identical(@sources, old @sources + [source])
@@ -58,21 +60,22 @@ pub fn Sketch.add_file(edit self, name: Str, take bytes: List<u8>, lessons: Name
   claim if succeeds and @assets != old @assets {
     identical(@sources, old @sources)
       and @assets == old @assets + [Asset { name, bytes: contents }]
-      and if contents.utf8() is some(text) { has_no_markers(text) }
+      and if contents.utf8() is some(text) {
+        if is_binary { encodings.has_no_flawless_marker(text) } else { has_no_markers(text) }
+      }
   }
 
-  // No text has a zero byte, and nearly every picture does. Such a file is never rewritten.
-  claim if succeeds and contents.has(0) {
-    @assets == old @assets + [Asset { name, bytes: contents }]
-  }
+  // A picture is never rewritten, even if it happens to be valid UTF-8.
+  claim if succeeds and is_binary { @assets == old @assets + [Asset { name, bytes: contents }] }
 
   if encodings.hides_markers(bytes, lessons) {
-    text = encodings.unify_line_endings(encodings.guesses(bytes).join("\n"))
+    guessed = encodings.guesses(bytes).join("\n")
+    text = encodings.unify_line_endings("{guessed}\n{bytes.utf8() else ""}")
     message = "a file with markers has to be saved as UTF-8{advice(name, text.lines(), lessons)}"
     fail Mistake { file: name, line: none, message }
   }
 
-  if bytes.utf8() is some(text) and parse(name, text, lessons) is some(source) {
+  if encodings.plain_text(bytes) is some(text) and parse(name, text, lessons) is some(source) {
     @sources.push(source)
   } else {
     @assets.push(Asset { name, bytes })
