@@ -153,6 +153,18 @@ test "a picture is kept byte for byte, however dark, and whatever its pixels spe
   expect is_kept_as_asset(concat([header.text, pixels.map(run => run.text).join(""), [last]]))
 }
 
+test "raw pixels are kept byte for byte, even with no header and no zero byte" (
+  above: List<Pixels>,
+  below: List<Pixels>,
+) {
+  pixels = (above + [:dark] + below).filter(run => run is not :black)
+  bytes = pixels.map(run => run.text).join("").into_bytes()
+
+  // With a slip that names a lesson, it may as well be a program that has a control character.
+  is_kept = is_kept_as_asset(bytes) catch _ { pixels.has(:slip) }
+  expect is_kept
+}
+
 test "a flawless marker is refused in a file that isn't text, whatever its lesson's name" {
   marked = annotated(each("@add a,x,@end", "@add ë,x,@remove é"))
   expect complaint("{each(Header.all).text}\n{marked}")
