@@ -188,8 +188,9 @@ they're saved. Between those, this is proved for every sketch that's accepted:
   `@@ |`, `@@ add `, `@@ change ` or `@@ remove `. Under `copy:` less is proved: a UTF-8 file is
   never copied if it has an `add`, `change` or `remove` marker for one of your lessons or parts.
 - A file that isn't UTF-8, has a zero byte or is known for a picture by its header doesn't count as
-  such a text. If it's handed out, that's byte for byte. Outside `copy:`, one that's valid UTF-8 is
-  still never copied if it has a flawless `start`, `add`, `change`, `remove` or `end`.
+  such a text. If it's handed out, that's byte for byte. One with a control character that texts
+  don't have may be copied too, as raw pixels. But outside `copy:`, no file that's valid UTF-8 is
+  copied if it has a flawless `start`, `add`, `change`, `remove` or `end`.
 - No folder or handout is made from a file that `ignore:` covers.
 - A course passes the check of needs if, and only if, every lesson comes after all that it and its
   taught parts need. It then also comes after what those need, and so on. Only the `needs:` that you
@@ -203,8 +204,8 @@ Only tested:
 - Reading the plan, finding the sketch's files, and telling which marker a line is. That a sound
   sketch is accepted. That markers in another encoding, a built course in the sketch and most
   mistyped markers are refused. "The markers" above lists the slips that get through.
-- Knowing a raw PBM, PGM, PPM or PAM by its header, and that a picture isn't refused for what its
-  pixels happen to spell.
+- Knowing a raw PBM, PGM, PPM or PAM by its header, and pixels with no header by their control
+  characters. That a picture isn't refused for an `@@ |` that its pixels happen to spell.
 - Which part a name in a marker, a need or a course stands for. That a handout shows each taught
   part's words and folder beside its steps, and no words or code of a part that's left off.
 - That backups and hidden names are left out, and that what's ignored isn't examined. That just the

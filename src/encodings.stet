@@ -1,5 +1,5 @@
 // Copes with the ways in which an editor may have saved a file.
-import ./markers { Names, has_marker, lesson_in, read_line }
+import ./markers { Names, has_marker, lesson_in, names_a_lesson, read_line }
 
 // Where an ASCII character's byte is in its unit. The unit's other bytes are zeros.
 table Encoding | unit_size: Size | ascii_at: Size {
@@ -34,6 +34,22 @@ pub fn hides_markers(bytes: [u8], lessons: Names) -> Bool {
       and text.contains("@")
       and unify_line_endings(text).lines().any(is_flawless))
     or ascii_in(bytes).split_in(ascii_set("\r\n")).any(is_flawless)
+}
+
+// Whether what passes for a text is a picture with no header. A program may have a stray control
+// character too, but then a passage's marker or a lesson's name shows what it is.
+pub fn is_raw_pixels(text: Str, lessons: Names) -> Bool {
+  claim if result { has_stray_control(text) and has_no_flawless_marker(text) }
+
+  has_stray_control(text)
+    and not unify_line_endings(text)
+      .lines()
+      .any(line => is_flawless(line) or names_a_lesson(line, lessons))
+}
+
+// Texts have those from bell to carriage return, an old end-of-file mark, and a terminal's escape.
+pub fn has_stray_control(text: Str) -> Bool {
+  text.bytes.any(byte => byte < ' ' and byte is not 7..=13 | 26 | 27)
 }
 
 fn is_flawless(line: Str) -> Bool {

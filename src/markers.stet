@@ -124,7 +124,7 @@ pub fn check_code(code: Str, lessons: Names) {
 
 // A lesson's name gives away `// @ change mouse` and `' @@ chnage mouse`. With one @ the word has
 // to be a marker's, since `// @param mouse` is common.
-fn names_a_lesson(line: Str, lessons: Names) -> Bool {
+pub fn names_a_lesson(line: Str, lessons: Names) -> Bool {
   if mendings(line).any(mended => { lesson_in(mended) is some(name) and lessons.has(name) }) {
     return true
   }

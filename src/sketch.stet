@@ -61,7 +61,11 @@ pub fn Sketch.add_file(edit self, name: Str, take bytes: List<u8>, lessons: Name
     identical(@sources, old @sources)
       and @assets == old @assets + [Asset { name, bytes: contents }]
       and if contents.utf8() is some(text) {
-        if is_binary { encodings.has_no_flawless_marker(text) } else { has_no_markers(text) }
+        if is_binary or encodings.has_stray_control(text) {
+          encodings.has_no_flawless_marker(text)
+        } else {
+          has_no_markers(text)
+        }
       }
   }
 
@@ -75,7 +79,9 @@ pub fn Sketch.add_file(edit self, name: Str, take bytes: List<u8>, lessons: Name
     fail Mistake { file: name, line: none, message }
   }
 
-  if encodings.plain_text(bytes) is some(text) and parse(name, text, lessons) is some(source) {
+  if encodings.plain_text(bytes) is some(text)
+      and not encodings.is_raw_pixels(text, lessons)
+      and parse(name, text, lessons) is some(source) {
     @sources.push(source)
   } else {
     @assets.push(Asset { name, bytes })

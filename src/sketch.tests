@@ -172,10 +172,22 @@ test "a flawless marker is refused in a file that isn't text, whatever its lesso
 }
 
 test "a text keeps its markers if it has a control character, or begins as a picture might" {
-  first =
-    each("print(\"\u{1b}[31m\")", "\u{1}", "P5", "P5 notes 2027", "P5 2027 notes", "P2 4 2 255")
+  first = each(
+    "print(\"\u{1b}[31m\")",
+    "\u{7}\u{8}\u{b}\u{1a}",
+    "P5",
+    "P5 notes 2027",
+    "P5 2027 notes",
+    "P2 4 2 255",
+  )
   expect shown("{first},@| x", "") == "{first},x"
   expect complaint("{first}\n// @2 add b\n").starts_with("s.js:2: this looks like a marker")
+}
+
+test "a passage or a lesson's name shows that a file with a stray control character is a program" {
+  expect shown("\u{1},@| x,@{each("start", "add a")},y,@end", "a") == "\u{1},x,y"
+  line = each("// @2 add b", "// @@ ad b", "x; // @@ add b", "// @@ add z")
+  expect complaint("\u{1}\n{line}\n").starts_with("s.js:2: ")
 }
 
 test "each mistake is reported with its line" {
