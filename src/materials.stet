@@ -114,6 +114,7 @@ fn Materials.pass_on_program<E>(self, at: Size, done: Size, add: fn(Str, [u8]) f
       file.steps[first + done - 1].solution
     }
 
+    // The steps were worked out from the markers, so either end of one is what they call for.
     prove lines == shown_after(file.source, taught)
     if not lines.is_empty() {
       pass_on("{folder}/{file.source.name}", file.source.contents(lines), add)
