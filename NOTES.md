@@ -69,9 +69,9 @@
 - A file with markers has to be UTF-8 with no zero bytes, or it's refused. In one that isn't text in
   any encoding, such as a picture, only a flawless marker counts, and `@@ |` doesn't. A file that
   begins as a raw PBM, PGM, PPM or PAM does, as in `P5 4 2`, is a picture whatever its pixels are.
-- A UTF-8 file with a control character other than bell, backspace, white space, Ctrl-Z or escape is
-  taken for raw pixels and copied, unless a line is a flawless marker other than `@@ |`, or a faulty
-  one that names a lesson.
+- Any other UTF-8 file with a control character, apart from bell, backspace, white space, Ctrl-Z,
+  escape and delete, is taken for raw pixels and copied. That's unless a line is a flawless marker
+  other than `@@ |`, or a faulty one that names a lesson.
 - A marker that's mistyped, after code or in an unknown kind of comment is refused, and so is one
   after `@@ |`. So is a comment with one @ that goes on as a marker does, with a lesson's name or,
   in a file with markers, a |. A line with no @ is code, and one with several slips may be.

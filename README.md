@@ -77,8 +77,8 @@ Most mistyped markers are refused at their line. That includes one wrong or extr
 `@@`, as in `// @2 change mouse`, of an `add`, `change` or `remove` for one of your lessons or
 parts, or of a `|` line in a file with markers. These slips can still pass for code, and pupils may
 then get that line, or a passage too early:
-- A wrong or extra character in the `@@` of `start` or `end`, though a passage that's left unopened
-  or unclosed is refused.
+- A wrong, extra or missing character in the `@@` of `start` or `end`, though a passage that's left
+  unopened or unclosed is refused.
 - The same in a `|` line, if the file has no other marker.
 - No `@` at all, as in `// 22 change mouse`, or two slips in one line, as in `// @2 change muose`.
 - A slip in the comment's opening, as in `/@/@ change mouse` or `/ @@|circle();`.
