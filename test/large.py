@@ -54,3 +54,12 @@ for n in range(10):
 kept = [line for n in range(10) for line in [f"function f{n}() {{", *["step();"] * 100]]
 build("shortened", 2, lines, settings="shorten: 999\n", kept=kept)
 assert "… 1996 more lines …" in Path("shortened-out/01-l0/handout.html").read_bytes().decode()
+
+# Only the end of the file tells this deletion's last lines from those far below, as the no-break
+# spaces don't. The picture is valid UTF-8, and full of what looks like markers.
+plain, pasted = ["step(1, 2);"] * 3000, ["\u00a0step(1,\u00a02);"] * 3000
+kept = ["setup();", *plain, *plain, "c();", "d();", *pasted, "done();"]
+passage = ["// @@ start", "a();", "b();", "dot(1);", "dot(2);", "c();", "d();", "// @@ remove l0"]
+build("far", 1, kept[:3001] + passage + kept[3001:], settings="shorten: 5\n", kept=kept,
+      picture=b"P5 1000 1000 255\n" + b"\0\1\n#@@|\3" * 125_000)
+assert "… 2 more lines …" in Path("far-out/01-l0/handout.html").read_bytes().decode()
