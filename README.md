@@ -73,16 +73,8 @@ Code that's pasted from a web page may have no-break spaces, or Unicode's other 
 `@@ |` and the code is a mistake at its line. One further on is handed out as you wrote it. On
 paper they're plain spaces, so no step relies on one to tell two places apart.
 
-Most mistyped markers are refused at their line. That includes one wrong or extra character in the
-`@@`, as in `// @2 change mouse`, of an `add`, `change` or `remove` for one of your lessons or
-parts, or of a `|` line in a file with markers. These slips can still pass for code, and pupils may
-then get that line, or a passage too early:
-- A wrong, extra or missing character in the `@@` of `start` or `end`, though a passage that's left
-  unopened or unclosed is refused.
-- The same in a `|` line, if the file has no other marker.
-- No `@` at all, as in `// 22 change mouse`, or two slips in one line, as in `// @2 change muose`.
-- A slip in the comment's opening, as in `/@/@ change mouse` or `/ @@|circle();`.
-- A bar straight after the `@@`, since `// @@| change mouse` is a `|` line.
+Most mistyped markers are refused at their line, as `// @2 change mouse` is. "Limits" lists the
+slips that aren't.
 
 ## A lesson in parts
 
@@ -203,7 +195,7 @@ they're saved. Between those, this is proved for every sketch that's accepted:
 Only tested:
 - Reading the plan, finding the sketch's files, and telling which marker a line is. That a sound
   sketch is accepted. That markers in another encoding, a built course in the sketch and most
-  mistyped markers are refused. "The markers" above lists the slips that get through.
+  mistyped markers are refused. "Limits" lists the slips that get through.
 - Knowing a raw PBM, PGM, PPM or PAM by its header, and pixels with no header by their control
   characters. That a picture isn't refused for an `@@ |` that its pixels happen to spell.
 - Which part a name in a marker, a need or a course stands for. That a handout shows each taught
@@ -228,6 +220,21 @@ Only tested:
   is looked at again once the course is written. That a crash, a full disk or a second build at the
   same time leaves a whole course.
 
-A file that you save in OUT during a build stops it, except in the last moments, while the new
-course is flushed to the disk. Then the file may be lost. Nothing checks that a lesson's program
-runs, since `unfold` doesn't know its language.
+## Limits
+
+- Nothing checks that a lesson's program runs, since `unfold` doesn't know its language.
+- A tab inside a line, two spaces for one, and a look-alike letter such as a Cyrillic а do tell two
+  places apart, though they may look the same on paper.
+- A removal and an addition that cancel out are counted as edits, though the handout has no step.
+- Some real code is refused as a marker, such as `@add b` if you have a lesson `b`.
+- If lessons.txt is a link to a file in the sketch, that file is handed out.
+- A file that you save in OUT during a build stops it, except in the last moments, while the new
+  course is flushed to the disk. Then the file may be lost.
+
+These slips in a marker can pass for code. Pupils may then get that line, or a passage too early.
+- There's a wrong, extra or missing character in the `@@` of `start` or `end`. A passage that's left
+  unopened or unclosed is still refused.
+- There's such a slip in a `|` line, and the file has no other marker.
+- The line has no `@` at all, as in `// 22 change mouse`, or two slips, as in `// @2 change muose`.
+- The slip is in the comment's opening, as in `/@/@ change mouse` or `/ @@|circle();`.
+- A bar comes straight after the `@@`, since `// @@| change mouse` is a `|` line.
