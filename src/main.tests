@@ -30,9 +30,19 @@ const program = """
 
   """
 
-fn with_sketch(scene: fn()) {
-  files = [("in/lessons.txt", lessons), ("in/sketch.js", program)]
-  scenarios.run(main, autostart: false, files: files.map(x => (x.0, x.1.bytes)), scene)
+const drawing: List<(Text, Text)> = [("lessons.txt", lessons), ("sketch.js", program)]
+
+// The names are paths inside the sketch, which is the folder `in`.
+fn with_files(files: [(Text, Text)], scene: fn()) {
+  paths = files.map(file => "in/{file.0}")
+  on_disk = List.filled_by(files.size, at => (paths[at][..], files[at].1.bytes))
+  scenarios.run(main, autostart: false, files: on_disk, scene)
+}
+
+// The paths, inside this folder, of all the files that it has.
+fn files_in(folder: Str) -> List<Text> {
+  paths = scenarios.main_host().edit_disk(disk => disk.files.keys())
+  paths.filter_map(path => path.strip_prefix("{folder}/").map(name => "{name}")).sorted()
 }
 
 const short_summary =
@@ -47,13 +57,13 @@ const long_summary = """
   """
 
 test "check lists every course" with scenarios {
-  with_sketch(() => {
+  with_files(drawing, () => {
     expect run_command("check in") == CommandResult { stdout: "{short_summary}{long_summary}" }
   })
 }
 
 test "check reports each course that's refused, and lists the rest" with scenarios {
-  with_sketch(() => {
+  with_files(drawing, () => {
     write_file("in/lessons.txt", "{lessons}course x: mouse\ncourse y: colour circle\n")
     expect run_command("check in") == CommandResult {
       exit_code: 1,
@@ -65,7 +75,7 @@ test "check reports each course that's refused, and lists the rest" with scenari
 }
 
 test "a mistake in the sketch exits with 1, and a missing file with 2" with scenarios {
-  with_sketch(() => {
+  with_files(drawing, () => {
     write_file("in/lib/a.js", "\n// @@ add color\n")
     expect run_command("check in")
       == CommandResult { exit_code: 1, stderr: "unfold: lib/a.js:2: there's no lesson `color`\n" }
@@ -77,7 +87,7 @@ test "a mistake in the sketch exits with 1, and a missing file with 2" with scen
 }
 
 test "build makes a starter, a solution and a handout for each lesson" with scenarios {
-  with_sketch(() => {
+  with_files(drawing, () => {
     expect run_command("build in short out") == CommandResult { stdout: short_summary }
 
     still = "function draw() \{\n  circle(200, 200, 50);\n}\n"
@@ -94,7 +104,7 @@ test "build makes a starter, a solution and a handout for each lesson" with scen
 }
 
 test "every folder gets the assets, and none gets the plan or hidden files" with scenarios {
-  with_sketch(() => {
+  with_files(drawing, () => {
     picture: List<u8> = [0x89, 0, '\r', '\n', 0xff]
     write_file("in/data/tulp.png", picture)
     for name in [".git/config", "data/.DS_Store"] { write_file("in/{name}", "x") }
@@ -112,7 +122,7 @@ test "every folder gets the assets, and none gets the plan or hidden files" with
 }
 
 test "a course that skips a needed lesson isn't built, and the others still are" with scenarios {
-  with_sketch(() => {
+  with_files(drawing, () => {
     write_file("in/lessons.txt", "{lessons}course x: mouse\n")
     stderr = "unfold: lessons.txt:8: course `x` skips `circle`, which `mouse` needs\n"
     expect run_command("build in x out") == CommandResult { exit_code: 1, stderr }
@@ -122,14 +132,14 @@ test "a course that skips a needed lesson isn't built, and the others still are"
 }
 
 test "an unknown course is refused, with the names of those that there are" with scenarios {
-  with_sketch(() => {
+  with_files(drawing, () => {
     stderr = "unfold: lessons.txt: there's no course `kort`. The courses are: short, long\n"
     expect run_command("build in kort out") == CommandResult { exit_code: 1, stderr }
   })
 }
 
 test "a course isn't built inside the sketch" with scenarios {
-  with_sketch(() => {
+  with_files(drawing, () => {
     stderr = "unfold: OUT has to be outside the sketch's folder\n"
     expect run_command("build in short {each("in", "in/out")}")
       == CommandResult { exit_code: 2, stderr }
@@ -137,7 +147,7 @@ test "a course isn't built inside the sketch" with scenarios {
 }
 
 test "a built course that was put in the sketch isn't handed out" with scenarios {
-  with_sketch(() => {
+  with_files(drawing, () => {
     expect run_command("build in long out").exit_code == 0
     for name in [".unfold", "03-mouse/solution/sketch.js"] {
       write_file("in/last-year/{name}", read_file("out/{name}") else panic("it was built"))
@@ -152,7 +162,7 @@ test "a built course that was put in the sketch isn't handed out" with scenarios
 }
 
 test "wherever a course was built, no starter gets its solutions" with scenarios {
-  with_sketch(() => {
+  with_files(drawing, () => {
     for (name, text) in [("lessons.txt", lessons), ("sketch.js", program)] {
       write_file("copy/{name}", text)
     }
@@ -169,7 +179,7 @@ test "wherever a course was built, no starter gets its solutions" with scenarios
 }
 
 test "a build replaces an earlier one, and leaves nothing of it" with scenarios {
-  with_sketch(() => {
+  with_files(drawing, () => {
     expect run_command("build in long out").exit_code == 0
     write_file("out/02-colour/.DS_Store", "x")
     expect run_command("build in short out") == CommandResult { stdout: short_summary }
@@ -179,7 +189,7 @@ test "a build replaces an earlier one, and leaves nothing of it" with scenarios 
 }
 
 test "a build that would lose a changed or added file is refused" with scenarios {
-  with_sketch(() => {
+  with_files(drawing, () => {
     expect run_command("build in long out").exit_code == 0
     name = each("out/01-circle/starter/sketch.js", "out/notes.txt", "out/.git/config")
     write_file(name, "mine")
@@ -210,7 +220,7 @@ fn save_during_build(operation: Int, name: Str, text: Str) -> Bool? {
 }
 
 test "a file that's saved in OUT while the course is being written isn't lost" with scenarios {
-  with_sketch(() => {
+  with_files(drawing, () => {
     expect run_command("build in long out").exit_code == 0
     expect save_during_build(50, "out/notes.txt", "mine") == false
     expect read_file("out/notes.txt") == "mine"
@@ -219,7 +229,7 @@ test "a file that's saved in OUT while the course is being written isn't lost" w
 
 test "whenever a file is saved before all of the course is written, it's kept" with scenarios {
   set_time_limit(120s)
-  with_sketch(() => {
+  with_files(drawing, () => {
     built = "out/01-circle/starter/sketch.js"
     (is_rebuild, name) = each((true, built), (true, "out/new/notes.txt"), (false, built))
     if is_rebuild { expect run_command("build in short out").exit_code == 0 }
@@ -234,7 +244,7 @@ test "whenever a file is saved before all of the course is written, it's kept" w
 }
 
 test "a file isn't discarded for being like a built file, the record or litter" with scenarios {
-  with_sketch(() => {
+  with_files(drawing, () => {
     expect run_command("build in long out").exit_code == 0
     built = read_file("out/01-circle/starter/sketch.js") else panic("it was built")
     name = each("01-circle/starter/copy.js", "01-circle/.unfold", "my Thumbs.db", "Thumbs.db/mine")
@@ -245,7 +255,7 @@ test "a file isn't discarded for being like a built file, the record or litter" 
 }
 
 test "a build whose record has been emptied isn't replaced" with scenarios {
-  with_sketch(() => {
+  with_files(drawing, () => {
     expect run_command("build in long out").exit_code == 0
     write_file("out/.unfold", "")
     expect run_command("build in short out").exit_code == 2
@@ -254,7 +264,7 @@ test "a build whose record has been emptied isn't replaced" with scenarios {
 }
 
 test "a mistake in the sketch leaves the earlier build as it was" with scenarios {
-  with_sketch(() => {
+  with_files(drawing, () => {
     expect run_command("build in long out").exit_code == 0
     write_file("in/z.js", "y // @@ | z\n")
     expect run_command("build in short out").exit_code == 1
@@ -264,13 +274,13 @@ test "a mistake in the sketch leaves the earlier build as it was" with scenarios
 }
 
 test "a wrong command line, or an OUT in a missing folder, exits with 2" with scenarios {
-  with_sketch(() => {
+  with_files(drawing, () => {
     expect run_command(each("build in short", "unfold in", "build in short no/out")).exit_code == 2
   })
 }
 
 test "a folder that no build made isn't replaced" with scenarios {
-  with_sketch(() => {
+  with_files(drawing, () => {
     write_file("work/sketch/lessons.txt", lessons)
     expect run_command("build {each("in", "work/sketch")} short work").exit_code == 2
     expect read_file("work/sketch/lessons.txt") == lessons
@@ -279,18 +289,20 @@ test "a folder that no build made isn't replaced" with scenarios {
 
 test "whatever fails, the folder has the old course or the new one" with scenarios {
   set_time_limit(120s)
-  with_sketch(() => {
+  with_files(drawing, () => {
     if each(false, true) { expect run_command("build in long out").exit_code == 0 }
     check_all_or_nothing("build in short out")
   })
 }
 
 test "two builds at once act as if one ran after the other" with scenarios {
-  with_sketch(() => check_concurrent("build in short out", "build in long out", busy: ["busy"]))
+  with_files(drawing, () => {
+    check_concurrent("build in short out", "build in long out", busy: ["busy"])
+  })
 }
 
 test "a file in OUT's place is left alone" with scenarios {
-  with_sketch(() => {
+  with_files(drawing, () => {
     write_file("out", "mine")
     expect run_command("build in short out")
       == CommandResult { exit_code: 2, stderr: "unfold: out: it isn't a folder\n" }
@@ -299,7 +311,7 @@ test "a file in OUT's place is left alone" with scenarios {
 }
 
 test "a file with a tab or a line break in its name is refused by check and build" with scenarios {
-  with_sketch(() => {
+  with_files(drawing, () => {
     write_file("in/petal{each("\t", "\n")}list.txt", "8\n")
     stderr = "unfold: petal\u{fffd}list.txt: this name has a tab, a line break or another control "
       + "character in it. Rename it\n"
@@ -311,7 +323,7 @@ test "a file with a tab or a line break in its name is refused by check and buil
 const no_name = "unfold: OUT has to end in a folder's name, and not in . or ..\n"
 
 test "an OUT that ends in a dot is refused with the reason" with scenarios {
-  with_sketch(() => {
+  with_files(drawing, () => {
     write_file("out/.DS_Store", "")
     expect run_command("build in short out/.") == CommandResult { exit_code: 2, stderr: no_name }
   })
@@ -319,7 +331,7 @@ test "an OUT that ends in a dot is refused with the reason" with scenarios {
 
 test "however OUT is spelled, it's built if and only if its last part is a name" with scenarios {
   set_time_limit(120s)
-  with_sketch(() => {
+  with_files(drawing, () => {
     write_file("work/old/.DS_Store", "")
     start = each("", "./", "work/", "work/./", "work/old/../", "work/old//")
     (last, is_name) = each((".", false), ("..", false), ("o", true), (".o", true), ("o..", true))
@@ -331,7 +343,7 @@ test "however OUT is spelled, it's built if and only if its last part is a name"
 }
 
 test "an OUT with no name is refused as such, whatever else is wrong" with scenarios {
-  with_sketch(() => {
+  with_files(drawing, () => {
     expect run_command("build in {each("short", "kort")} {each("in/.", "in/..", "missing/.", "/")}")
       == CommandResult { exit_code: 2, stderr: no_name }
   })
@@ -339,14 +351,6 @@ test "an OUT with no name is refused as such, whatever else is wrong" with scena
 
 const three_lessons = "lesson a: A\nlesson b: B\nlesson c: C\n"
 const whole_course = "{three_lessons}course all: a, b, c\n"
-
-// The names are paths inside the sketch, which is the folder s.
-fn with_files(files: [(Str, Str)], scene: fn()) {
-  scenarios.run(main, autostart: false, () => {
-    for (name, text) in files { write_file("s/{name}", text) }
-    scene()
-  })
-}
 
 test "build warns of versions that are never shown, and builds without them" with scenarios {
   x = "// @@ add a\n// @@ | one\n// @@ change c\nthree\n// @@ change b\n// @@ | two\n// @@ end\n"
@@ -362,9 +366,9 @@ test "build warns of versions that are never shown, and builds without them" wit
         warning: x.js:3: the version for `c` is never shown, as `b` is taught first
 
       """
-    expect run_command("build s all o") == CommandResult { stdout }
-    expect read_file("o/03-c/solution/x.js") == "two\n"
-    expect read_file("o/03-c/solution/w.js") == "k\n"
+    expect run_command("build in all out") == CommandResult { stdout }
+    expect read_file("out/03-c/solution/x.js") == "two\n"
+    expect read_file("out/03-c/solution/w.js") == "k\n"
   })
 }
 
@@ -383,15 +387,15 @@ test "check puts each warning under its own course" with scenarios {
         03-c  1 edit   C
 
       """
-    expect run_command("check s") == CommandResult { stdout }
+    expect run_command("check in") == CommandResult { stdout }
   })
 }
 
 test "warnings go by the whole of a file's name" with scenarios {
   names = ["B.js", "a-b.js", "a.js", "a/z.js", "a0.js"]
   with_files([("lessons.txt", whole_course)], () => {
-    for name in names.reversed() { write_file("s/{name}", "// @@ add b\n// @@ remove a\n") }
-    expect run_command("check s").stdout.lines()[4..].map(line => "{line}") == names.map(name => {
+    for name in names.reversed() { write_file("in/{name}", "// @@ add b\n// @@ remove a\n") }
+    expect run_command("check in").stdout.lines()[4..].map(line => "{line}") == names.map(name => {
       "  warning: {name}:1: the version for `b` is never shown, as `a` is taught first"
     })
   })
@@ -400,20 +404,14 @@ test "warnings go by the whole of a file's name" with scenarios {
 const held_back = "k\n// @@ add b\nsecret\n// @@ end\n"
 const one_edit = "all: 3 lessons\n  01-a  0 edits  A\n  02-b  1 edit   B\n  03-c  0 edits  C\n"
 
-// The files in the last solution.
-fn handed_out() -> List<Text> {
-  paths = scenarios.main_host().edit_disk(disk => disk.files.keys())
-  paths.filter_map(path => path.strip_prefix("o/03-c/solution/").map(name => "{name}")).sorted()
-}
-
 test "backups and litter are left out, as files and as folders" with scenarios {
   with_files([("lessons.txt", whole_course), ("x.js", held_back)], () => {
     name = each("x.js~", "x.js.bak", "#x.js#", "Thumbs.db", "desktop.ini")
-    write_file("s/{name}", held_back)
-    write_file("s/lib/{name}", "// @@ ad b\n")
-    for inside in [".unfold", "y.js", "a\tb"] { write_file("s/old/{name}/{inside}", held_back) }
-    expect run_command("build s all o") == CommandResult { stdout: one_edit }
-    expect handed_out() == ["x.js"]
+    write_file("in/{name}", held_back)
+    write_file("in/lib/{name}", "// @@ ad b\n")
+    for inside in [".unfold", "y.js", "a\tb"] { write_file("in/old/{name}/{inside}", held_back) }
+    expect run_command("build in all out") == CommandResult { stdout: one_edit }
+    expect files_in("out/03-c/solution") == ["x.js"]
   })
 }
 
@@ -422,23 +420,23 @@ test "a name that's only like a backup's is handed out" with scenarios {
     "#a/b#", "#x", "Thumbs.db.txt", "bak", "my desktop.ini", "x#", "x.bak.js", "x.baker", "~x",
   ]
   with_files([("lessons.txt", whole_course)], () => {
-    for name in names { write_file("s/{name}", "x") }
-    expect run_command("build s all o").exit_code == 0
-    expect handed_out() == names
+    for name in names { write_file("in/{name}", "x") }
+    expect run_command("build in all out").exit_code == 0
+    expect files_in("out/03-c/solution") == names
   })
 }
 
 test "what's ignored is left out unexamined" with scenarios {
   plan = "ignore: {each("my notes", "my notes/")}\n{whole_course}ignore: lib/y.js\n"
   with_files([("lessons.txt", plan), ("x.js", held_back), ("lib/z.js", "z")], () => {
-    write_file("s/lib/y.js", each(held_back, "// @@ ad b\n", "// @@ add b\n// @@ remove a\n"))
+    write_file("in/lib/y.js", each(held_back, "// @@ ad b\n", "// @@ add b\n// @@ remove a\n"))
     for name in ["y.js", ".unfold", "old/.unfold", "a\nb"] {
-      write_file("s/my notes/{name}", held_back)
+      write_file("in/my notes/{name}", held_back)
     }
 
-    expect run_command("check s") == CommandResult { stdout: one_edit }
-    expect run_command("build s all o") == CommandResult { stdout: one_edit }
-    expect handed_out() == ["lib/z.js", "x.js"]
+    expect run_command("check in") == CommandResult { stdout: one_edit }
+    expect run_command("build in all out") == CommandResult { stdout: one_edit }
+    expect files_in("out/03-c/solution") == ["lib/z.js", "x.js"]
   })
 }
 
@@ -446,12 +444,12 @@ test "a file that's ignored later is gone from the next build" with scenarios {
   with_files(
     [("lessons.txt", whole_course), ("x.js", held_back), ("answers.js", held_back)],
     () => {
-      expect run_command("build s all o").exit_code == 0
-      expect scenarios.holds(read_file("o/02-b/handout.html"), "answers.js")
-      write_file("s/lessons.txt", "{whole_course}ignore: answers.js\n")
-      expect run_command("build s all o") == CommandResult { stdout: one_edit }
-      expect handed_out() == ["x.js"]
-      expect not scenarios.holds(read_file("o/02-b/handout.html"), "answers.js")
+      expect run_command("build in all out").exit_code == 0
+      expect scenarios.holds(read_file("out/02-b/handout.html"), "answers.js")
+      write_file("in/lessons.txt", "{whole_course}ignore: answers.js\n")
+      expect run_command("build in all out") == CommandResult { stdout: one_edit }
+      expect files_in("out/03-c/solution") == ["x.js"]
+      expect not scenarios.holds(read_file("out/02-b/handout.html"), "answers.js")
     },
   )
 }
@@ -463,7 +461,7 @@ test "a path that names nothing in the sketch is a mistake at its line" with sce
     "answers.*",
     "./answers.txt",
     "/answers.txt",
-    "../s/answers.txt",
+    "../in/answers.txt",
     "answers.txt/x",
     "notes//1",
     "notes/2",
@@ -475,7 +473,8 @@ test "a path that names nothing in the sketch is a mistake at its line" with sce
   plan = "ignore: notes\n{each("ignore", "copy")}: {path}\n{whole_course}"
   with_files([("lessons.txt", plan), ("answers.txt", "// @@ 42\n"), ("notes/1", "")], () => {
     stderr = "unfold: lessons.txt:2: there's no file or folder `{path}` in the sketch\n"
-    expect run_command(each("check s", "build s all o")) == CommandResult { exit_code: 1, stderr }
+    expect run_command(each("check in", "build in all out"))
+      == CommandResult { exit_code: 1, stderr }
   })
 }
 
@@ -484,18 +483,18 @@ test "a path may name something that's left out anyway, and it stays out" with s
   plan = "ignore: notes\n{each("ignore", "copy")}: {path}\n{whole_course}"
   with_files([("lessons.txt", plan)], () => {
     for name in ["x.js", "x.js~", "notes/old/1", "notes/old/.unfold", ".old/1", ".old/.unfold"] {
-      write_file("s/{name}", held_back)
+      write_file("in/{name}", held_back)
     }
 
-    expect run_command("build s all o") == CommandResult { stdout: one_edit }
-    expect handed_out() == ["x.js"]
+    expect run_command("build in all out") == CommandResult { stdout: one_edit }
+    expect files_in("out/03-c/solution") == ["x.js"]
   })
 }
 
 test "a built course isn't handed out if only its record is ignored" with scenarios {
   record = each(".unfold", "old/.unfold")
   with_files([("lessons.txt", "ignore: {record}\n{whole_course}"), (record, "")], () => {
-    result = run_command("build s all o")
+    result = run_command("build in all out")
     expect result.exit_code == 1
     expect result.stderr.starts_with("unfold: {record}: this folder holds a built course")
   })
@@ -505,20 +504,20 @@ test "what's copied is handed out byte for byte" with scenarios {
   plan = "copy: maps/\ncopy: text art.js\n{whole_course}"
   map = "#@@|x#\n#....#\n"
   art = "const art = [\n  \"| @@ |\",\n];\n// @add b\n"
-  files = [
-    ("lessons.txt", plan[..]),
+  files: List<(Text, Text)> = [
+    ("lessons.txt", plan),
     ("x.js", held_back),
     ("maps/1.txt", map),
     ("text art.js", art),
   ]
   with_files(files, () => {
-    expect run_command("build s all o") == CommandResult { stdout: one_edit }
+    expect run_command("build in all out") == CommandResult { stdout: one_edit }
     for folder in ["01-a/starter", "02-b/starter", "02-b/solution", "03-c/solution"] {
-      expect read_file("o/{folder}/maps/1.txt") == map
-      expect read_file("o/{folder}/text art.js") == art
+      expect read_file("out/{folder}/maps/1.txt") == map
+      expect read_file("out/{folder}/text art.js") == art
     }
 
-    expect read_file("o/01-a/starter/x.js") == "k\n"
+    expect read_file("out/01-a/starter/x.js") == "k\n"
   })
 }
 
@@ -530,7 +529,7 @@ test "a marker for a lesson, a built course or a bad name is refused under copy:
   )
   plan = "copy: lib\n{whole_course}"
   with_files([("lessons.txt", plan), ("x.js", held_back), (name, held_back)], () => {
-    result = run_command(each("build s all o", "check s"))
+    result = run_command(each("build in all out", "check in"))
     expect result.exit_code == 1 and result.stdout == ""
     expect result.stderr.starts_with("unfold: {start}")
   })
@@ -544,13 +543,13 @@ test "ignore: wins over copy:, and backups stay out of a copied folder" with sce
   )
   with_files([("lessons.txt", "{lines}\n{whole_course}"), ("x.js.bak", "// @@ ad b\n")], () => {
     for name in ["x.js", "x.js~", "#x.js#", "notes/y.js", "notes/y.js~", "notes2/z.js"] {
-      write_file("s/{name}", held_back)
+      write_file("in/{name}", held_back)
     }
 
-    write_file("s/notes/old/.unfold", "")
+    write_file("in/notes/old/.unfold", "")
     stdout = "all: 3 lessons\n  01-a  0 edits  A\n  02-b  2 edits  B\n  03-c  0 edits  C\n"
-    expect run_command("build s all o") == CommandResult { stdout }
-    expect handed_out() == ["notes2/z.js", "x.js"]
+    expect run_command("build in all out") == CommandResult { stdout }
+    expect files_in("out/03-c/solution") == ["notes2/z.js", "x.js"]
   })
 }
 
@@ -575,15 +574,15 @@ test "a course that leaves off a needed part is refused" with scenarios {
   plan = "{in_parts}  needs: b\ncourse short: a, b.one, c\n"
   with_files([("lessons.txt", plan), ("x.js", two_dots)], () => {
     stderr = "unfold: lessons.txt:10: course `short` skips `b.two`, which `c` needs\n"
-    expect run_command("build s short o") == CommandResult { exit_code: 1, stderr }
+    expect run_command("build in short out") == CommandResult { exit_code: 1, stderr }
   })
 }
 
 test "a course that stops at a part has the program as it is there" with scenarios {
   with_files([("lessons.txt", "{in_parts}course short: a, b.one, c\n"), ("x.js", two_dots)], () => {
-    expect run_command("build s short o").exit_code == 0
+    expect run_command("build in short out").exit_code == 0
     for folder in ["02-b/solution", "03-c/starter", "03-c/solution"] {
-      expect read_file("o/{folder}/x.js") == "k\nm\ndot(1);\n"
+      expect read_file("out/{folder}/x.js") == "k\nm\ndot(1);\n"
     }
   })
 }
@@ -592,7 +591,7 @@ test "a lesson's name and its last part's can't both be in one passage" with sce
   x = "// @@ add b\n// @@ | one\n// @@ change b.two\ntwo\n// @@ end\n"
   with_files([("lessons.txt", all_parts), ("x.js", "k\n{x}")], () => {
     stderr = "unfold: x.js:4: `b.two` already has a version of the passage from line 2\n"
-    expect run_command("build s all o") == CommandResult { exit_code: 1, stderr }
+    expect run_command("build in all out") == CommandResult { exit_code: 1, stderr }
   })
 }
 
@@ -601,7 +600,7 @@ test "a marker for a part is refused under copy:" with scenarios {
   with_files(
     [("lessons.txt", "copy: lib\n{all_parts}"), ("x.js", two_dots), ("lib/y.js", y)],
     () => {
-      result = run_command("build s all o")
+      result = run_command("build in all out")
       expect result.exit_code == 1 and result.stdout == ""
       expect result.stderr.starts_with("unfold: lib/y.js:2: this is a marker for a lesson")
     },
@@ -620,15 +619,16 @@ const parts_summary = """
 
 test "each part is listed under its lesson" with scenarios {
   with_files([("lessons.txt", all_parts), ("x.js", two_dots)], () => {
-    expect run_command(each("build s all o", "check s")) == CommandResult { stdout: parts_summary }
+    expect run_command(each("build in all out", "check in"))
+      == CommandResult { stdout: parts_summary }
   })
 }
 
 test "only taught parts are listed, and warnings give their full names" with scenarios {
   plan = in_parts.replace("Second\n", "Second\n    needs: a\n")
     + "  needs: b.one\ncourse short: b.one, c\ncourse all: a, b, c\n"
-  files = [
-    ("lessons.txt", plan[..]),
+  files: List<(Text, Text)> = [
+    ("lessons.txt", plan),
     ("x.js", "k\n// @@ add b.one\n// @@ | try();\n// @@ remove b.two\n"),
     ("y.js", "k\n// @@ add b\n// @@ | one\n// @@ change c\ntwo\n// @@ end\n"),
     ("z.js", "k\n// @@ add b\nlate\n// @@ change b.one\n// @@ | early\n// @@ end\n"),
@@ -650,7 +650,7 @@ test "only taught parts are listed, and warnings give their full names" with sce
         warning: z.js:2: the version for `b.two` is never shown, as `b.one` is taught first
 
       """
-    expect run_command("check s") == CommandResult { stdout }
+    expect run_command("check in") == CommandResult { stdout }
   })
 }
 
@@ -668,52 +668,47 @@ test "parts that undo each other keep their steps" with scenarios {
         03-c  0 edits  C
 
       """
-    expect run_command("build s all o") == CommandResult { stdout }
+    expect run_command("build in all out") == CommandResult { stdout }
     for row in ["try();</ins>", "try();</del>"] {
-      expect scenarios.holds(read_file("o/02-b/handout.html"), row)
+      expect scenarios.holds(read_file("out/02-b/handout.html"), row)
     }
   })
-}
-
-// The files that were built for lesson b.
-fn files_of_b() -> List<Text> {
-  paths = scenarios.main_host().edit_disk(disk => disk.files.keys())
-  paths.filter_map(path => path.strip_prefix("o/02-b/").map(name => "{name}")).sorted()
 }
 
 test "each taught part but the last has a folder with the whole program" with scenarios {
   plan = "{all_parts}course short: a, b.one\n"
   with_files([("lessons.txt", plan), ("x.js", two_dots), ("y.png", "dot")], () => {
-    expect run_command("build s all o") == CommandResult { stdout: parts_summary }
-    expect read_file("o/02-b/starter/x.js") == "k\nm\n"
-    expect read_file("o/02-b/part-1/x.js") == "k\nm\ndot(1);\n"
-    expect read_file("o/02-b/solution/x.js") == "k\nuse();\nm\ndot(2);\n"
+    expect run_command("build in all out") == CommandResult { stdout: parts_summary }
+    expect read_file("out/02-b/starter/x.js") == "k\nm\n"
+    expect read_file("out/02-b/part-1/x.js") == "k\nm\ndot(1);\n"
+    expect read_file("out/02-b/solution/x.js") == "k\nuse();\nm\ndot(2);\n"
 
     ends: List<Text> = ["solution/x.js", "solution/y.png", "starter/x.js", "starter/y.png"]
-    expect files_of_b().join(" ") == "handout.html part-1/x.js part-1/y.png {ends.join(" ")}"
-    expect run_command("build s short o").exit_code == 0
-    expect files_of_b().join(" ") == "handout.html {ends.join(" ")}"
+    expect files_in("out/02-b").join(" ")
+      == "handout.html part-1/x.js part-1/y.png {ends.join(" ")}"
+    expect run_command("build in short out").exit_code == 0
+    expect files_in("out/02-b").join(" ") == "handout.html {ends.join(" ")}"
   })
 }
 
 test "a rebuild replaces a part's folder, unless there's work in it" with scenarios {
   with_files([("lessons.txt", all_parts), ("x.js", two_dots)], () => {
     for _ in 0..2 {
-      expect run_command("build s all o") == CommandResult { stdout: parts_summary }
+      expect run_command("build in all out") == CommandResult { stdout: parts_summary }
     }
 
-    name = "o/02-b/part-1/{each("x.js", "mine.js")}"
+    name = "out/02-b/part-1/{each("x.js", "mine.js")}"
     write_file(name, "my own work\n")
     stderr =
       "unfold: {name} isn't as a build left it, and would be lost. Move it, or choose another OUT\n"
-    expect run_command("build s all o") == CommandResult { exit_code: 2, stderr }
+    expect run_command("build in all out") == CommandResult { exit_code: 2, stderr }
     expect read_file(name) == "my own work\n"
   })
 }
 
 test "nothing of a part that's left off is in any file that's built" with scenarios {
   plan = in_parts.replace("two: Second\n", "secret: secret\n> secret\nsee: secret\n")
-  files = [
+  files: List<(Text, Text)> = [
     ("lessons.txt", "{plan}course short: a, b.one, c\n"),
     (
       "x.js",
@@ -721,14 +716,12 @@ test "nothing of a part that's left off is in any file that's built" with scenar
     ),
     ("secret.js", "// @@ add b.secret\nsecret\n// @@ change c\nsecret too\n// @@ end\n"),
   ]
-  with_files(files.map(file => (file.0[..], file.1[..])), () => {
-    expect run_command("build s short o").exit_code == 0
-    expect scenarios.holds(read_file("o/02-b/handout.html"), "Run it. You should see: A dot.")
-    expect scenarios.holds(read_file("o/02-b/handout.html"), "with the folder “solution”")
-    for path in scenarios.main_host().edit_disk(disk => disk.files.keys()) {
-      if not path.starts_with("o/") { continue }
-
-      expect not path.contains("secret") and not scenarios.holds(read_file(path), "secret")
+  with_files(files, () => {
+    expect run_command("build in short out").exit_code == 0
+    expect scenarios.holds(read_file("out/02-b/handout.html"), "Run it. You should see: A dot.")
+    expect scenarios.holds(read_file("out/02-b/handout.html"), "with the folder “solution”")
+    for name in files_in("out") {
+      expect not name.contains("secret") and not scenarios.holds(read_file("out/{name}"), "secret")
     }
   })
 }
@@ -742,8 +735,8 @@ const eight_dots = "size(400);\nclear();\n// @@ add a\n{dots(8)}// @@ remove b\n
 
 test "shorten: puts one row in place of the middle of a long deletion" with scenarios {
   with_files([("lessons.txt", "shorten: 6\n{dots_plan}"), ("x.js", eight_dots)], () => {
-    expect run_command("build s all o") == CommandResult { stdout: dots_summary }
-    expect scenarios.holds(read_file("o/02-b/handout.html"), """
+    expect run_command("build in all out") == CommandResult { stdout: dots_summary }
+    expect scenarios.holds(read_file("out/02-b/handout.html"), """
       <span data-line="2">clear();</span>
       <del data-line="3">dot(1);</del>
       <del data-line="4">dot(2);</del>
@@ -758,12 +751,13 @@ test "shorten: puts one row in place of the middle of a long deletion" with scen
 test "a rebuild with another shorten: has the same folders, and prints the same" with scenarios {
   with_files([("x.js", eight_dots)], () => {
     for limit in [5, 999] {
-      write_file("s/lessons.txt", "{dots_plan}shorten: {limit}\n")
-      expect run_command("build s all o") == CommandResult { stdout: dots_summary }
-      expect run_command("check s") == CommandResult { stdout: dots_summary }
-      expect read_file("o/02-b/starter/x.js") == "size(400);\nclear();\n{dots(8)}show();\nwait();\n"
-      expect read_file("o/02-b/solution/x.js") == "size(400);\nclear();\nshow();\nwait();\n"
-      expect scenarios.holds(read_file("o/02-b/handout.html"), "dot(4);") == (limit == 999)
+      write_file("in/lessons.txt", "{dots_plan}shorten: {limit}\n")
+      expect run_command("build in all out") == CommandResult { stdout: dots_summary }
+      expect run_command("check in") == CommandResult { stdout: dots_summary }
+      expect read_file("out/02-b/starter/x.js")
+        == "size(400);\nclear();\n{dots(8)}show();\nwait();\n"
+      expect read_file("out/02-b/solution/x.js") == "size(400);\nclear();\nshow();\nwait();\n"
+      expect scenarios.holds(read_file("out/02-b/handout.html"), "dot(4);") == (limit == 999)
     }
   })
 }
@@ -795,9 +789,9 @@ test "a part's step is shortened too, and in Dutch" with scenarios {
           part 2: 1 edit, Met een lus
 
       """
-    expect run_command("build s lang o") == CommandResult { stdout }
+    expect run_command("build in lang out") == CommandResult { stdout }
     for words in [">… nog 2 regels …</del>", ">dot(3);</ins>", "zien: Zes stippen."] {
-      expect scenarios.holds(read_file("o/01-stip/handout.html"), words)
+      expect scenarios.holds(read_file("out/01-stip/handout.html"), words)
     }
   })
 }
@@ -811,7 +805,7 @@ test "a bad or second shorten: is a mistake at its line" with scenarios {
     ("shorten: 6\n{dots_plan}shorten: 6\n", "5: there's a `shorten:` already"),
   )
   with_files([("lessons.txt", plan), ("x.js", eight_dots)], () => {
-    expect run_command(each("check s", "build s all o"))
+    expect run_command(each("check in", "build in all out"))
       == CommandResult { exit_code: 1, stderr: "unfold: lessons.txt:{said}\n" }
   })
 }
@@ -823,7 +817,7 @@ test "a wrong key in a marker's @@ is a mistake at its line" with scenarios {
   (bar, change, line) = each(("@@", "@2", 3), ("2@", "@@", 2))
   x = "// @@ add a\n// {bar} | circle(50);\n// {change} change b\nflower();\n// @@ end\n"
   with_files([("lessons.txt", two_lessons), ("x.js", x)], () => {
-    run = run_command(each("check s", "build s x o"))
+    run = run_command(each("check in", "build in x out"))
     expect run.exit_code == 1 and run.stdout == ""
     expect run.stderr.starts_with("unfold: x.js:{line}: this looks like a marker with a slip")
   })
@@ -834,9 +828,9 @@ test "a comment that's further from a marker is handed out as it is" with scenar
   x = "{comments}// @@ add b\nflower();\n// @@ end\n"
   map = "########\n# @# | #\n########\n"
   with_files([("lessons.txt", two_lessons), ("x.js", x), ("map.txt", map)], () => {
-    expect run_command("build s x o") == CommandResult { stdout: one_edit_in_b }
-    expect read_file("o/01-a/starter/x.js") == comments
-    expect read_file("o/01-a/starter/map.txt") == map
+    expect run_command("build in x out") == CommandResult { stdout: one_edit_in_b }
+    expect read_file("out/01-a/starter/x.js") == comments
+    expect read_file("out/01-a/starter/map.txt") == map
   })
 }
 
@@ -852,8 +846,8 @@ test "a shortened step tells the second of two look-alike shapes from the first"
   second = "{paint}  // @@ start\n{shape(100, 13)}  // @@ remove b\n{turn}"
   x = "function draw() \{\n{paint}{shape(0, 12)}{turn}{second}}\n"
   with_files([("lessons.txt", "shorten: 6\n{two_lessons}"), ("x.js", x)], () => {
-    expect run_command("build s x o") == CommandResult { stdout: one_edit_in_b }
-    expect scenarios.holds(read_file("o/02-b/handout.html"), """
+    expect run_command("build in x out") == CommandResult { stdout: one_edit_in_b }
+    expect scenarios.holds(read_file("out/02-b/handout.html"), """
       <pre>
       <span data-line="21">  rotate(hoek);</span>
       <span data-line="22">  noStroke();</span>
@@ -869,8 +863,8 @@ test "a shortened step tells its last lines from those that it leaves out" with 
   both = "  // @@ start\n{shape(0, 12)}{turn}{shape(100, 13)}  // @@ remove b\n"
   x = "function draw() \{\n{paint}{both}{turn}}\n"
   with_files([("lessons.txt", "shorten: 6\n{two_lessons}"), ("x.js", x)], () => {
-    expect run_command("build s x o") == CommandResult { stdout: one_edit_in_b }
-    expect scenarios.holds(read_file("o/02-b/handout.html"), """
+    expect run_command("build in x out") == CommandResult { stdout: one_edit_in_b }
+    expect scenarios.holds(read_file("out/02-b/handout.html"), """
       <del class="left-out">… 31 more lines …</del>
       <del data-line="37">  endShape(CLOSE);</del>
       <del data-line="38">  pop();</del>
@@ -885,7 +879,7 @@ test "a shortened step tells its last lines from those that it leaves out" with 
 test "a no-break space after the bar is a mistake at its line" with scenarios {
   x = "# @@ add a\n# @@ |\u{a0}print(1)\n# @@ change b\nprint(2)\n# @@ end\n"
   with_files([("lessons.txt", two_lessons), ("x.py", x)], () => {
-    run = run_command(each("check s", "build s x o"))
+    run = run_command(each("check in", "build in x out"))
     expect run.exit_code == 1 and run.stdout == ""
     expect run.stderr.starts_with("unfold: x.py:2: ") and run.stderr.contains("no-break space")
   })
@@ -898,10 +892,10 @@ test "no-break spaces don't tell a step's place from another" with scenarios {
   below = "{indent}dot(1,{gap}2);\n{indent}pop();\n}\n"
   x = "{above}// @@ add b\n fill(0);\n// @@ end\n{below}"
   with_files([("lessons.txt", two_lessons), ("x.js", x)], () => {
-    expect run_command("build s x o") == CommandResult { stdout: one_edit_in_b }
-    expect scenarios.holds(read_file("o/02-b/handout.html"), ">function petal() \{</span>")
-    expect read_file("o/02-b/starter/x.js") == "{above}{below}"
-    expect read_file("o/02-b/solution/x.js") == "{above} fill(0);\n{below}"
+    expect run_command("build in x out") == CommandResult { stdout: one_edit_in_b }
+    expect scenarios.holds(read_file("out/02-b/handout.html"), ">function petal() \{</span>")
+    expect read_file("out/02-b/starter/x.js") == "{above}{below}"
+    expect read_file("out/02-b/solution/x.js") == "{above} fill(0);\n{below}"
   })
 }
 
@@ -910,9 +904,9 @@ test "a picture with no pixel above 127 is copied byte for byte" with scenarios 
   picture = "P5 4 2 255\n{pixels}"
   with_files([("lessons.txt", two_lessons), ("p.pgm", picture)], () => {
     stdout = "x: 2 lessons\n  01-a  0 edits  A\n  02-b  0 edits  B\n"
-    expect run_command("build s x o") == CommandResult { stdout }
+    expect run_command("build in x out") == CommandResult { stdout }
     for folder in ["01-a/starter", "01-a/solution", "02-b/starter", "02-b/solution"] {
-      expect read_file("o/{folder}/p.pgm") == picture
+      expect read_file("out/{folder}/p.pgm") == picture
     }
   })
 }
