@@ -1,60 +1,19 @@
 // These tests run the real main on a simulated machine.
-import sim
-import server/scenarios {
-  CommandResult, check_all_or_nothing, check_concurrent, read_file, read_file_bytes, run_command,
-  write_file,
-}
-
-const lessons = """
-  lesson circle: A circle
-  lesson colour: Colour
-    needs: circle
-  lesson mouse: The mouse
-    needs: circle
-  course short: circle, mouse
-  course long: circle, colour, mouse
-
-  """
-
-const program = """
-  function draw() \{
-    // @@ add colour
-    fill("red");
-    // @@ end
-    // @@ add circle
-    // @@ | circle(200, 200, 50);
-    // @@ change mouse
-    circle(mouseX, mouseY, 50);
-    // @@ end
-  }
-
-  """
-
-const drawing: List<(Text, Text)> = [("lessons.txt", lessons), ("sketch.js", program)]
+import server/scenarios { CommandResult, read_file, read_file_bytes, run_command, write_file }
+import ./samples { drawing, lessons, long_summary, program, short_summary }
 
 // The names are paths inside the sketch, which is the folder `in`.
-fn with_files(files: [(Text, Text)], scene: fn()) {
+pub fn with_files(files: [(Text, Text)], scene: fn()) {
   paths = files.map(file => "in/{file.0}")
   on_disk = List.filled_by(files.size, at => (paths[at][..], files[at].1.bytes))
   scenarios.run(main, autostart: false, files: on_disk, scene)
 }
 
 // The paths, inside this folder, of all the files that it has.
-fn files_in(folder: Str) -> List<Text> {
+pub fn files_in(folder: Str) -> List<Text> {
   paths = scenarios.main_host().edit_disk(disk => disk.files.keys())
   paths.filter_map(path => path.strip_prefix("{folder}/").map(name => "{name}")).sorted()
 }
-
-const short_summary =
-  "short: 2 lessons\n  01-circle  1 edit  A circle\n  02-mouse   1 edit  The mouse\n"
-
-const long_summary = """
-  long: 3 lessons
-    01-circle  1 edit  A circle
-    02-colour  1 edit  Colour
-    03-mouse   1 edit  The mouse
-
-  """
 
 test "check lists every course" with scenarios {
   with_files(drawing, () => {
@@ -138,14 +97,6 @@ test "an unknown course is refused, with the names of those that there are" with
   })
 }
 
-test "a course isn't built inside the sketch" with scenarios {
-  with_files(drawing, () => {
-    stderr = "unfold: OUT has to be outside the sketch's folder\n"
-    expect run_command("build in short {each("in", "in/out")}")
-      == CommandResult { exit_code: 2, stderr }
-  })
-}
-
 test "a built course that was put in the sketch isn't handed out" with scenarios {
   with_files(drawing, () => {
     expect run_command("build in long out").exit_code == 0
@@ -178,135 +129,9 @@ test "wherever a course was built, no starter gets its solutions" with scenarios
   })
 }
 
-test "a build replaces an earlier one, and leaves nothing of it" with scenarios {
-  with_files(drawing, () => {
-    expect run_command("build in long out").exit_code == 0
-    write_file("out/02-colour/.DS_Store", "x")
-    expect run_command("build in short out") == CommandResult { stdout: short_summary }
-    expect read_file("out/02-mouse/handout.html") is not none
-    expect read_file("out/02-colour/handout.html") is none
-  })
-}
-
-test "a build that would lose a changed or added file is refused" with scenarios {
-  with_files(drawing, () => {
-    expect run_command("build in long out").exit_code == 0
-    name = each("out/01-circle/starter/sketch.js", "out/notes.txt", "out/.git/config")
-    write_file(name, "mine")
-    stderr =
-      "unfold: {name} isn't as a build left it, and would be lost. Move it, or choose another OUT\n"
-    expect run_command("build in short out") == CommandResult { exit_code: 2, stderr }
-    expect read_file(name) == "mine" and read_file("out/02-colour/handout.html") is not none
-  })
-}
-
-// Builds the short course, and saves a file just before the build's nth file operation. Returns
-// none if the build ended first, and otherwise whether it had written all of the new course by
-// then.
-fn save_during_build(operation: Int, name: Str, text: Str) -> Bool? {
-  (_, was_written) = sim.pause_at_file_operation(
-    operation,
-    1m,
-    () => run_command("build in short out"),
-    _ => {
-      write_file(name, text)
-      scenarios.main_host().edit_disk(disk => {
-        disk.files.any((path, _) => path.ends_with("/.unfold") and path != "out/.unfold")
-      })
-    },
-  )
-
-  was_written
-}
-
-test "a file that's saved in OUT while the course is being written isn't lost" with scenarios {
-  with_files(drawing, () => {
-    expect run_command("build in long out").exit_code == 0
-    expect save_during_build(50, "out/notes.txt", "mine") == false
-    expect read_file("out/notes.txt") == "mine"
-  })
-}
-
-test "whenever a file is saved before all of the course is written, it's kept" with scenarios {
-  set_time_limit(120s)
-  with_files(drawing, () => {
-    built = "out/01-circle/starter/sketch.js"
-    (is_rebuild, name) = each((true, built), (true, "out/new/notes.txt"), (false, built))
-    if is_rebuild { expect run_command("build in short out").exit_code == 0 }
-
-    mine = "function mine() \{\n}\n"  // It's as long as the built file.
-    last = 120
-    operation = each(1..=last)
-    was_written = save_during_build(operation, name, mine)
-    if operation == last { expect was_written != false }  // So no operation was left out.
-    if was_written == false { expect read_file(name) == mine }
-  })
-}
-
-test "a file isn't discarded for being like a built file, the record or litter" with scenarios {
-  with_files(drawing, () => {
-    expect run_command("build in long out").exit_code == 0
-    built = read_file("out/01-circle/starter/sketch.js") else panic("it was built")
-    name = each("01-circle/starter/copy.js", "01-circle/.unfold", "my Thumbs.db", "Thumbs.db/mine")
-    write_file("out/{name}", built)
-    expect run_command("build in short out").exit_code == 2
-    expect read_file("out/{name}") == built
-  })
-}
-
-test "a build whose record has been emptied isn't replaced" with scenarios {
-  with_files(drawing, () => {
-    expect run_command("build in long out").exit_code == 0
-    write_file("out/.unfold", "")
-    expect run_command("build in short out").exit_code == 2
-    expect read_file("out/02-colour/handout.html") is not none
-  })
-}
-
-test "a mistake in the sketch leaves the earlier build as it was" with scenarios {
-  with_files(drawing, () => {
-    expect run_command("build in long out").exit_code == 0
-    write_file("in/z.js", "y // @@ | z\n")
-    expect run_command("build in short out").exit_code == 1
-    expect read_file("out/02-colour/handout.html") is not none
-    expect read_file("out/01-circle/starter/z.js") is none
-  })
-}
-
 test "a wrong command line, or an OUT in a missing folder, exits with 2" with scenarios {
   with_files(drawing, () => {
     expect run_command(each("build in short", "unfold in", "build in short no/out")).exit_code == 2
-  })
-}
-
-test "a folder that no build made isn't replaced" with scenarios {
-  with_files(drawing, () => {
-    write_file("work/sketch/lessons.txt", lessons)
-    expect run_command("build {each("in", "work/sketch")} short work").exit_code == 2
-    expect read_file("work/sketch/lessons.txt") == lessons
-  })
-}
-
-test "whatever fails, the folder has the old course or the new one" with scenarios {
-  set_time_limit(120s)
-  with_files(drawing, () => {
-    if each(false, true) { expect run_command("build in long out").exit_code == 0 }
-    check_all_or_nothing("build in short out")
-  })
-}
-
-test "two builds at once act as if one ran after the other" with scenarios {
-  with_files(drawing, () => {
-    check_concurrent("build in short out", "build in long out", busy: ["busy"])
-  })
-}
-
-test "a file in OUT's place is left alone" with scenarios {
-  with_files(drawing, () => {
-    write_file("out", "mine")
-    expect run_command("build in short out")
-      == CommandResult { exit_code: 2, stderr: "unfold: out: it isn't a folder\n" }
-    expect read_file("out") == "mine"
   })
 }
 
@@ -317,35 +142,6 @@ test "a file with a tab or a line break in its name is refused by check and buil
       + "character in it. Rename it\n"
     expect run_command(each("check in", "build in short out"))
       == CommandResult { exit_code: 1, stderr }
-  })
-}
-
-const no_name = "unfold: OUT has to end in a folder's name, and not in . or ..\n"
-
-test "an OUT that ends in a dot is refused with the reason" with scenarios {
-  with_files(drawing, () => {
-    write_file("out/.DS_Store", "")
-    expect run_command("build in short out/.") == CommandResult { exit_code: 2, stderr: no_name }
-  })
-}
-
-test "however OUT is spelled, it's built if and only if its last part is a name" with scenarios {
-  set_time_limit(120s)
-  with_files(drawing, () => {
-    write_file("work/old/.DS_Store", "")
-    start = each("", "./", "work/", "work/./", "work/old/../", "work/old//")
-    (last, is_name) = each((".", false), ("..", false), ("o", true), (".o", true), ("o..", true))
-    out = "{start}{last}{each("", "/", "//")}"
-    built = CommandResult { stdout: short_summary }
-    expect run_command("build in short {out}")
-      == if is_name { built } else { CommandResult { exit_code: 2, stderr: no_name } }
-  })
-}
-
-test "an OUT with no name is refused as such, whatever else is wrong" with scenarios {
-  with_files(drawing, () => {
-    expect run_command("build in {each("short", "kort")} {each("in/.", "in/..", "missing/.", "/")}")
-      == CommandResult { exit_code: 2, stderr: no_name }
   })
 }
 

@@ -1,0 +1,39 @@
+// The small workshops that several subjects' tests run the commands on.
+
+pub const lessons = """
+  lesson circle: A circle
+  lesson colour: Colour
+    needs: circle
+  lesson mouse: The mouse
+    needs: circle
+  course short: circle, mouse
+  course long: circle, colour, mouse
+
+  """
+
+pub const program = """
+  function draw() \{
+    // @@ add colour
+    fill("red");
+    // @@ end
+    // @@ add circle
+    // @@ | circle(200, 200, 50);
+    // @@ change mouse
+    circle(mouseX, mouseY, 50);
+    // @@ end
+  }
+
+  """
+
+pub const drawing: List<(Text, Text)> = [("lessons.txt", lessons), ("sketch.js", program)]
+
+pub const short_summary =
+  "short: 2 lessons\n  01-circle  1 edit  A circle\n  02-mouse   1 edit  The mouse\n"
+
+pub const long_summary = """
+  long: 3 lessons
+    01-circle  1 edit  A circle
+    02-colour  1 edit  Colour
+    03-mouse   1 edit  The mouse
+
+  """
