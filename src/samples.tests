@@ -37,3 +37,11 @@ pub const long_summary = """
     03-mouse   1 edit  The mouse
 
   """
+
+pub const three_lessons = "lesson a: A\nlesson b: B\nlesson c: C\n"
+
+pub const whole_course = "{three_lessons}course all: a, b, c\n"
+
+pub const held_back = "k\n// @@ add b\nsecret\n// @@ end\n"
+
+pub const one_edit = "all: 3 lessons\n  01-a  0 edits  A\n  02-b  1 edit   B\n  03-c  0 edits  C\n"
