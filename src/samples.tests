@@ -45,3 +45,20 @@ pub const whole_course = "{three_lessons}course all: a, b, c\n"
 pub const held_back = "k\n// @@ add b\nsecret\n// @@ end\n"
 
 pub const one_edit = "all: 3 lessons\n  01-a  0 edits  A\n  02-b  1 edit   B\n  03-c  0 edits  C\n"
+
+pub const in_parts = """
+  lesson a: A
+  lesson b: B
+    > Introduction.
+    part one: First
+      > Words.
+      see: A dot.
+    part two: Second
+  lesson c: C
+
+  """
+
+pub const all_parts = "{in_parts}course all: a, b, c\n"
+
+pub const two_dots = "k\n// @@ add b.two\nuse();\n// @@ end\nm\n// @@ add b.one\n// @@ | dot(1);\n// @@ change b\ndot(2);\n"
+  + "// @@ end\n"
