@@ -1,17 +1,14 @@
 import ./course
+import ./helpers { source_of }
 import ./history
 import ./names
 import ./plan
-import ./sketch { Sketch }
 
-// The handout for lesson b. In `short`, a comma ends a line, and @ stands for `// @@ `.
+// The handout for lesson b.
 fn handout_for(short: Str, settings: Str = "") -> Text {
   parsed = plan.parse("lesson a: A\nlesson b: B & B\n{settings}\ncourse x: a b")
   chosen = course.approve(parsed.courses["x"])
-  var sketch = Sketch {}
-  text = short.replace("@", "// @@ ").replace(",", "\n")
-  sketch.add_file("s.js", text.bytes, parsed.unit_names())
-  steps = history.follow(sketch.sources[0], chosen, parsed.shorten).steps
+  steps = history.follow(source_of(short, parsed), chosen, parsed.shorten).steps
   units = List.filled_by(steps.size - 1, i => {
     work = FileWork { name: "s.js", instructions: instructions.for_step(steps[i + 1]) }
     UnitWork { files: [work], folder: names.stage_folder(i + 1, steps.size - 1) }

@@ -1,14 +1,10 @@
 import ./course
+import ./helpers { source_of }
 import ./plan
-import ./sketch { Sketch }
 
-// In `short`, a comma ends a line, and @ stands for `// @@ `.
 fn steps_of(short: Str, lessons: Str) -> List<Step> {
   parsed = plan.parse("lesson a: A\nlesson b: B\ncourse x: {lessons}")
-  var sketch = Sketch {}
-  text = short.replace("@", "// @@ ").replace(",", "\n")
-  sketch.add_file("s.js", text.bytes, parsed.unit_names())
-  follow(sketch.sources[0], course.approve(parsed.courses["x"]), none).steps
+  follow(source_of(short, parsed), course.approve(parsed.courses["x"]), none).steps
 }
 
 // Each edit of lesson a, without its context, as "removed>added".

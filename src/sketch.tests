@@ -1,4 +1,5 @@
 import random
+import ./helpers { annotated }
 
 // These lessons, and a lesson p with the parts p.q and p.r.
 fn names(list: Str) -> Names {
@@ -14,9 +15,6 @@ fn sketch_of(bytes: [u8]) -> Sketch {
   sketch.add_file("s.js", bytes, names("a b c"))
   sketch
 }
-
-// In `short`, a comma ends a line, and @ stands for `// @@ `.
-fn annotated(short: Str) -> Text { short.replace("@", "// @@ ").replace(",", "\n") }
 
 fn shown(short: Str, taught: Str) -> Text {
   source = sketch_of(annotated(short)).sources[0]

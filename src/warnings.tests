@@ -1,17 +1,13 @@
 import server/scenarios { CommandResult, read_file, run_command, write_file }
 import ./course
+import ./helpers { source_of }
 import ./main { with_files }
 import ./plan
 import ./samples { three_lessons, whole_course }
-import ./sketch { Sketch }
 
-// In `short`, a comma ends a line, and @ stands for `// @@ `.
 fn warnings_for(short: Str, lessons: Str) -> List<(Size, Cause)> {
   parsed = plan.parse("lesson a: A\nlesson b: B\nlesson c: C\nlesson d: D\ncourse x: {lessons}")
-  var sketch = Sketch {}
-  text = short.replace("@", "// @@ ").replace(",", "\n")
-  sketch.add_file("s.js", text.bytes, parsed.unit_names())
-  found = lost_versions(sketch.sources[0], course.approve(parsed.courses["x"]))
+  found = lost_versions(source_of(short, parsed), course.approve(parsed.courses["x"]))
   found.map(warning => (warning.line, warning.cause))
 }
 
