@@ -1,8 +1,8 @@
 // These tests run the real main on a simulated machine.
 import server/scenarios { CommandResult, read_file, run_command, write_file }
 import ./samples {
-  all_parts, drawing, held_back, lessons, long_summary, one_edit, short_summary, two_dots,
-  whole_course,
+  all_parts, drawing, held_back, lessons, long_summary, one_edit, one_edit_in_b, two_lessons,
+  short_summary, two_dots, whole_course,
 }
 
 // The names are paths inside the sketch, which is the folder `in`.
@@ -219,30 +219,6 @@ test "a bad or second shorten: is a mistake at its line" with scenarios {
   })
 }
 
-const two_lessons = "lesson a: A\nlesson b: B\ncourse x: a, b\n"
-const one_edit_in_b = "x: 2 lessons\n  01-a  0 edits  A\n  02-b  1 edit   B\n"
-
-test "a wrong key in a marker's @@ is a mistake at its line" with scenarios {
-  (bar, change, line) = each(("@@", "@2", 3), ("2@", "@@", 2))
-  x = "// @@ add a\n// {bar} | circle(50);\n// {change} change b\nflower();\n// @@ end\n"
-  with_files([("lessons.txt", two_lessons), ("x.js", x)], () => {
-    run = run_command(each("check in", "build in x out"))
-    expect run.exit_code == 1 and run.stdout == ""
-    expect run.stderr.starts_with("unfold: x.js:{line}: this looks like a marker with a slip")
-  })
-}
-
-test "a comment that's further from a marker is handed out as it is" with scenarios {
-  comments = "// @param b\n// @2 change colour\n// @2x | for sharp screens\n"
-  x = "{comments}// @@ add b\nflower();\n// @@ end\n"
-  map = "########\n# @# | #\n########\n"
-  with_files([("lessons.txt", two_lessons), ("x.js", x), ("map.txt", map)], () => {
-    expect run_command("build in x out") == CommandResult { stdout: one_edit_in_b }
-    expect read_file("out/01-a/starter/x.js") == comments
-    expect read_file("out/01-a/starter/map.txt") == map
-  })
-}
-
 fn shape(first: Int, count: Size) -> Text {
   corners = List.filled_by(count, i => "  vertex({first + i}, {first + 2 * i});\n").join("")
   "  push();\n  beginShape();\n{corners}  endShape(CLOSE);\n  pop();\n"
@@ -282,15 +258,6 @@ test "a shortened step tells its last lines from those that it leaves out" with 
       <span data-line="41">}</span>
       </pre>
       """)
-  })
-}
-
-test "a no-break space after the bar is a mistake at its line" with scenarios {
-  x = "# @@ add a\n# @@ |\u{a0}print(1)\n# @@ change b\nprint(2)\n# @@ end\n"
-  with_files([("lessons.txt", two_lessons), ("x.py", x)], () => {
-    run = run_command(each("check in", "build in x out"))
-    expect run.exit_code == 1 and run.stdout == ""
-    expect run.stderr.starts_with("unfold: x.py:2: ") and run.stderr.contains("no-break space")
   })
 }
 

@@ -1,24 +1,7 @@
 import random
-import ./helpers { annotated }
-
-// These lessons, and a lesson p with the parts p.q and p.r.
-fn names(list: Str) -> Names {
-  var found = Map.of("{list} p.q p.r".words().list(), word => ("{word}", "{word}"))
-  found["p"] = "p.r"
-  found
-}
-
-fn units(list: Str) -> List<Text> { list.words().map(word => "{word}") }
-
-fn sketch_of(bytes: [u8]) -> Sketch {
-  var sketch = Sketch {}
-  sketch.add_file("s.js", bytes, names("a b c"))
-  sketch
-}
-
-fn shown(short: Str, taught: Str) -> Text {
-  source = sketch_of(annotated(short)).sources[0]
-  source.lines_after(units(taught)).map(line => line.text[..]).join(",")
+import ./helpers {
+  annotated, complaint, copy_advice, in_any_encoding, in_each_encoding, is_kept_as_asset,
+  refused_copy_at, shown, sketch_of,
 }
 
 test "a passage arrives, changes and disappears" {
@@ -54,40 +37,16 @@ test "a file keeps its line endings and its byte order mark" {
   expect source.contents(source.lines.map(line => line.text)) == "\u{feff}x\r\n"
 }
 
-fn is_kept_as_asset(bytes: [u8]) -> Bool {
-  sketch = sketch_of(bytes)
-  sketch.sources.is_empty() and sketch.assets == [Asset { name: "s.js", bytes }]
-}
-
 test "a file with no markers is an asset" {
   bytes = each(concat(["a\r\nb\n@@c"]), concat([""]), [0x89, 0, '\n', '#', '@', '@', 'x', 0xff])
   expect is_kept_as_asset(bytes)
 }
-
-fn complaint(bytes: [u8]) -> Text {
-  _ = sketch_of(bytes) catch e { return "{e}" }
-  "accepted"
-}
-
-const copy_advice = ". If it's meant to have no markers, add `copy: s.js` to lessons.txt"
 
 test "a file with markers in another encoding is refused, and not handed out" {
   text = annotated("@add a,x,@end")
   latin = text.bytes + [0xeb]
   wide = [0xff, 0xfe] + text.bytes.flat_map(byte => [byte, 0])
   expect complaint(each(latin, wide)) == "s.js: a file with markers has to be saved as UTF-8"
-}
-
-// Every way to save the text that isn't UTF-8. One byte can only hold the first 256 characters.
-fn in_each_encoding(text: Str) -> List<u8> {
-  wide = "{each("", byte_order_mark)}{text}".char_list().map(c => u32(Int(c)))
-  match each(0..5) {
-    0 => "é\n{text}".char_list().map(c => u8.of(Int(c)) else '?')
-    1 => wide.flat_map(code => copy code.le_bytes()[..2])
-    2 => wide.flat_map(code => copy code.be_bytes()[2..])
-    3 => wide.flat_map(code => copy code.le_bytes()[..])
-    else => wide.flat_map(code => copy code.be_bytes()[..])
-  }
 }
 
 test "any sign of a marker is enough to refuse a file in another encoding" {
@@ -211,190 +170,6 @@ test "each mistake is reported with its line" {
   }
 }
 
-// Lesson b's answer, held back only by this line.
-fn with_change_marker(line: Str) -> Text { "// @@ add a\n// @@ | old\n{line}\nanswer\n// @@ end\n" }
-
-test "a marker with one @ is refused" {
-  line =
-    each("// @ change b", "#@change b", "x; /* @Change b*/", "<!-- @ @ change b-->", "// @ | x")
-  expect complaint(with_change_marker(line)).starts_with("s.js:3: this looks like a marker")
-}
-
-test "a marker that names a lesson is refused with two slips too" {
-  line = each("' @@ chnage b", "x; //@@chnage b", "// @@@ Change b", "/// @@wijzig b")
-  expect complaint(with_change_marker(line)).starts_with("s.js:3: this looks like a marker")
-}
-
-test "a file in which every marker has one @ isn't handed out whole" {
-  expect complaint("x\n// @add b\nanswer\n// @end\n")
-    .starts_with("s.js:2: this looks like a marker")
-  expect complaint(in_each_encoding("// @add b\nanswer\n// @end\n"))
-    == "s.js: a file with markers has to be saved as UTF-8{copy_advice}"
-}
-
-// What pupils get after each lesson, apart from indentation, or none if the file is refused.
-fn stages_of(text: Str) -> List<List<Text>>? {
-  sketch = sketch_of(text) catch _ { return none }
-  ["", "a", "a b", "a b c"].map(taught => {
-    sketch.sources[0].lines_after(units(taught)).map(line => "{line.text.trim()}")
-  })
-}
-
-// The text with a key missed, hit twice, hit too late or shifted, or with a stray space.
-fn slips_of(text: Str) -> List<Text> {
-  var slips = List<Text>()
-  for at in 0..text.size {
-    key = text[at..at + 1]
-    rest = text[at + 1..]
-    late = "{rest.first_bytes(1)}{key}{rest[min(1, rest.size)..]}"
-    for ending in [
-      "{rest}",
-      "{key}{key}{rest}",
-      late,
-      "{key.upper_ascii()}{rest}",
-      " {key}{rest}",
-    ] {
-      slips.push("{text[..at]}{ending}")
-    }
-  }
-
-  slips
-}
-
-test "no slip of the finger in a marker changes what pupils get without a refusal" {
-  (opener, closer) = each(("//", ""), ("#", ""), ("--", ""), ("/*", " */"), ("<!--", " -->"))
-  gap = each(" ", "")
-  file = annotated("@start,@| old,@change a,one,@add b,two,@end,@remove c,last")
-  lines = file.lines().map(line => {
-    if line.strip_prefix("// @@ ") is some(words) {
-      "{opener}{gap}@@{gap}{words}{closer}"
-    } else {
-      "{line}"
-    }
-  })
-
-  meant = stages_of(lines.join("\n"))
-  expect meant is not none
-  for at, line in lines {
-    if not line.contains("@@") { continue }
-
-    end = line.find('|') else line.size  // What follows is the teacher's code.
-    for slip in slips_of(line[..end]) {
-      typed = "{slip}{line[end..]}"
-      stages = stages_of((lines[..at] + [typed] + lines[at + 1..]).join("\n"))
-      if stages is not none { expect (typed, stages) == (typed, meant) }
-    }
-  }
-}
-
-// What @@ becomes with any key in place of an @, or beside one.
-fn with_stray_key() -> List<Text> {
-  keys = List.filled_by(95, i => Char(u8(i + ' '))) + "\t\u{a0}²€🌷".char_list()
-  keys.flat_map(key => ["K@", "@K", "K@@", "@K@", "@@K"].map(sign => sign.replace("K", "{key}")))
-}
-
-test "whichever key gets into a marker's @@, that line is refused or still means the same" {
-  (opener, closer) =
-    each(("//", ""), ("#", ""), ("--", ""), (";", ""), ("%", ""), ("/*", " */"), ("<!--", "-->"))
-  gap = each(" ", "")
-  words = ["add a", "| old", "change p.q", "remove p"]
-  lines = words.map(marker => "  {opener}{gap}@@{gap}{marker}{closer}")
-  at = each(0..4)
-  for sign in with_stray_key() {
-    if sign == "@@|" { continue }  // That makes a flawless `@@ |` line.
-
-    typed = lines[at].replace("@@", sign)
-    file = (lines[..at] + [typed] + lines[at + 1..]).join("\n")
-    if sign.trim() == "@@" {
-      expect stages_of(file) == stages_of(lines.join("\n")) and complaint(file) == "accepted"
-    } else {
-      expect (typed, complaint(file).first_bytes(7)) == (typed, "s.js:{at + 1}:")
-    }
-  }
-}
-
-test "a marker for a lesson with a stray key is refused as a file's only marker, but not as a copy" {
-  words = each("add b", "change p.q", "remove p")
-  for sign in with_stray_key() {
-    if sign.trim() is "@@" | "@@|" { continue }
-
-    file = "x\n// {sign} {words}\nanswer\n"
-    said = complaint(file)
-    expect (sign, said.first_bytes(7), said.ends_with(copy_advice)) == (sign, "s.js:2:", true)
-    expect refused_copy_at(file) is none
-  }
-}
-
-test "a comment is code if mending its @@ wouldn't make it a marker for a lesson or a bar line" {
-  sign = each("@2", "2@", "@#", "@2@", "@q@", "@€")
-  line = each(
-    "// {sign} add z",
-    "// {sign} add b c",
-    "// {sign} see b",
-    "// {sign}x | y",
-    "x {sign} | y",
-  )
-  expect stages_of(with_change_marker(line))?.get(1) == ["old", line, "answer"]
-  expect is_kept_as_asset("{line}\n# {sign} | #\n")
-}
-
-test "a program's own uses of @ are code, even beside a lesson's name" {
-  line = each(
-    "// @param a",
-    " * @see b",
-    "// @add a circle",
-    "// @change handler",
-    "<input @change b>",
-    "draw @@ fill a",
-    "# juf@school.nl | a",
-  )
-  expect stages_of(with_change_marker(line))?.get(1) == ["old", line.trim(), "answer"]
-  expect is_kept_as_asset(line)
-}
-
-test "a map with one @ before a bar is an asset" { expect is_kept_as_asset("#####\n# @ |\n") }
-
-test "a library whose comments begin with @@ is an asset" {
-  core_js = "// @@match logic\nfixRegExpWellKnownSymbolLogic('match');\n  // @@replace logic\n"
-  expect is_kept_as_asset(core_js)
-  expect is_kept_as_asset(in_each_encoding(core_js))
-}
-
-test "a map with a row that begins with #@@ is an asset" {
-  expect is_kept_as_asset("######\n#@@..#\n# @@ #\n######\n")
-}
-
-test "a program's own @@ doesn't make a file one with markers, wherever it stands" {
-  before = each("", "x = ", "  // ", "//", "# ", "#", "-- ", ";", "% ", "/* ", "<!-- ", "x // ")
-  after = each("iterator", "count = 0", "species logic", "ending", "", "..#", " #", " -1,2 +1,2 @@")
-  expect is_kept_as_asset("one\n{before}@@{after}{each("", " */", " -->")}\ntwo\n")
-}
-
-test "a file whose markers are all wrong in the same way isn't taken for a library" {
-  line = each("//@@Add Kleur", "// @@: add b", "#@@(add b)", "//@@voeg b", "// @@ voeg toe b")
-  expect complaint("{line}\nanswer\n").starts_with("s.js:1: expected `start`")
-}
-
-test "in a file with markers, any other comment that begins with @@ is refused" {
-  line = each("// @@match logic", "//@@circle();", "// @@ / old", "// @@")
-  expect complaint(with_change_marker(line)).starts_with("s.js:3: expected `start`")
-}
-
-// The line at which `copy:` refuses the file, or none if it's kept byte for byte.
-fn refused_copy_at(bytes: [u8]) -> Size? {
-  var sketch = Sketch {}
-  sketch.add_copy("s.js", bytes, names("a b café ë")) catch e {
-    return e.line else panic("no line")
-  }
-
-  expect sketch.sources.is_empty() and sketch.assets == [Asset { name: "s.js", bytes }]
-  none
-}
-
-fn in_any_encoding(text: Str) -> List<u8> {
-  if each(true, false) { concat([each("", byte_order_mark), text]) } else { in_each_encoding(text) }
-}
-
 test "a copy may have any @s but a flawless marker for a lesson" {
   line = each(
     "\"| @@ |\",",
@@ -434,27 +209,8 @@ test "in UTF-8, a copy's marker has to name a lesson exactly" {
   expect refused_copy_at("// @@ add {each("cafè", "é", "bé")}\n") is none
 }
 
-test "the refusal of a file with no sound marker mentions copy:" {
-  line = each("\"| @@ |\",", "// @@ ad b", "// @add b", "x; // @@ add b", "// @@ | // @add b")
-  expect complaint(in_any_encoding("x\n{line}\n")).ends_with(copy_advice)
-}
-
-test "the refusal of a file with a sound marker doesn't mention copy:" {
-  sound = each("// @@ add a", "// @@ add z", "// @@ start", "// @@ end", "// @@ | x")
-  faulty = each("\"| @@ |\",", "// @add b")
-  said = complaint(in_any_encoding(each("{sound}\n{faulty}\n", "{faulty}\r{sound}")))
-  expect said.starts_with("s.js:") and not said.contains("copy:")
-}
-
 test "a passage can arrive and change within a lesson, whose plain name is its last part's" {
   text = "top,@add p.q,one,@change {each("p", "p.r")},two,@end,@start,old,@remove p,@add p,new,@end"
   expect shown(text, "") == "top,old" and shown(text, "p.q") == "top,one,old"
   expect shown(text, "p.q p.r") == "top,two,new"
-}
-
-test "a part's name gives a slip away, as a lesson's does" {
-  line = "{each("// @ change", "' @@ chnage")} {each("p", "p.q", "p.r")}"
-  expect complaint(with_change_marker(line)).starts_with("s.js:3: this looks like a marker")
-  expect complaint("{line}\nanswer\n").starts_with("s.js:1: this looks like a marker")
-  expect complaint(in_each_encoding(line)).starts_with("s.js: a file with markers has to be saved")
 }
