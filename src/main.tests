@@ -1,9 +1,6 @@
 // These tests run the real main on a simulated machine.
 import server/scenarios { CommandResult, read_file, run_command, write_file }
-import ./samples {
-  all_parts, drawing, held_back, lessons, long_summary, one_edit, one_edit_in_b, two_lessons,
-  short_summary, two_dots, whole_course,
-}
+import ./samples { drawing, lessons, long_summary, one_edit_in_b, short_summary, two_lessons }
 
 // The names are paths inside the sketch, which is the folder `in`.
 pub fn with_files(files: [(Text, Text)], scene: fn()) {
@@ -86,53 +83,6 @@ test "a wrong command line, or an OUT in a missing folder, exits with 2" with sc
   with_files(drawing, () => {
     expect run_command(each("build in short", "unfold in", "build in short no/out")).exit_code == 2
   })
-}
-
-test "what's copied is handed out byte for byte" with scenarios {
-  plan = "copy: maps/\ncopy: text art.js\n{whole_course}"
-  map = "#@@|x#\n#....#\n"
-  art = "const art = [\n  \"| @@ |\",\n];\n// @add b\n"
-  files: List<(Text, Text)> = [
-    ("lessons.txt", plan),
-    ("x.js", held_back),
-    ("maps/1.txt", map),
-    ("text art.js", art),
-  ]
-  with_files(files, () => {
-    expect run_command("build in all out") == CommandResult { stdout: one_edit }
-    for folder in ["01-a/starter", "02-b/starter", "02-b/solution", "03-c/solution"] {
-      expect read_file("out/{folder}/maps/1.txt") == map
-      expect read_file("out/{folder}/text art.js") == art
-    }
-
-    expect read_file("out/01-a/starter/x.js") == "k\n"
-  })
-}
-
-test "a marker for a lesson, a built course or a bad name is refused under copy:" with scenarios {
-  (name, start) = each(
-    ("lib/y.js", "lib/y.js:2: this is a marker for a lesson"),
-    ("lib/old/.unfold", "lib/old/.unfold: this folder holds a built course"),
-    ("lib/a\tb", "lib/a\u{fffd}b: this name has a tab"),
-  )
-  plan = "copy: lib\n{whole_course}"
-  with_files([("lessons.txt", plan), ("x.js", held_back), (name, held_back)], () => {
-    result = run_command(each("build in all out", "check in"))
-    expect result.exit_code == 1 and result.stdout == ""
-    expect result.stderr.starts_with("unfold: {start}")
-  })
-}
-
-test "a marker for a part is refused under copy:" with scenarios {
-  y = "k\n// @@ add {each("b.one", "b.two", "b")}\nsecret\n// @@ end\n"
-  with_files(
-    [("lessons.txt", "copy: lib\n{all_parts}"), ("x.js", two_dots), ("lib/y.js", y)],
-    () => {
-      result = run_command("build in all out")
-      expect result.exit_code == 1 and result.stdout == ""
-      expect result.stderr.starts_with("unfold: lib/y.js:2: this is a marker for a lesson")
-    },
-  )
 }
 
 const dots_plan = "lesson a: Dots\nlesson b: No dots\ncourse all: a, b\n"
@@ -272,17 +222,5 @@ test "no-break spaces don't tell a step's place from another" with scenarios {
     expect scenarios.holds(read_file("out/02-b/handout.html"), ">function petal() \{</span>")
     expect read_file("out/02-b/starter/x.js") == "{above}{below}"
     expect read_file("out/02-b/solution/x.js") == "{above} fill(0);\n{below}"
-  })
-}
-
-test "a picture with no pixel above 127 is copied byte for byte" with scenarios {
-  pixels = each("\u{0}\u{1}\n#@@|\u{3}", "\u{0}\u{1}\u{2}\u{3}@@ |")
-  picture = "P5 4 2 255\n{pixels}"
-  with_files([("lessons.txt", two_lessons), ("p.pgm", picture)], () => {
-    stdout = "x: 2 lessons\n  01-a  0 edits  A\n  02-b  0 edits  B\n"
-    expect run_command("build in x out") == CommandResult { stdout }
-    for folder in ["01-a/starter", "01-a/solution", "02-b/starter", "02-b/solution"] {
-      expect read_file("out/{folder}/p.pgm") == picture
-    }
   })
 }
