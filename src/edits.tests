@@ -1,3 +1,7 @@
+import server/scenarios { CommandResult, read_file, run_command }
+import ./main { with_files }
+import ./samples { one_edit_in_b, two_lessons }
+
 fn lines(text: Str) -> List<Text> { text.split('|').map(line => "{line}") }
 
 // The edit that puts "new" in front of the line with this index.
@@ -149,4 +153,60 @@ test "a passage is printed in full, with its usual context, if no more context w
     == Edit { at: 0, find: lines("1|2|1|2|3|4|c|d"), replacement: lines("c|d"), above: 0, below: 2 }
   expect deletion("x|a|b|1|2|3|4|3|4", 3, 9)
     == Edit { at: 1, find: lines("a|b|1|2|3|4|3|4"), replacement: lines("a|b"), above: 2, below: 0 }
+}
+
+fn shape(first: Int, count: Size) -> Text {
+  corners = List.filled_by(count, i => "  vertex({first + i}, {first + 2 * i});\n").join("")
+  "  push();\n  beginShape();\n{corners}  endShape(CLOSE);\n  pop();\n"
+}
+
+const paint = "  noStroke();\n  fill(kleur);\n"
+const turn = "  translate(40, 0);\n  rotate(hoek);\n"
+
+test "a shortened step tells the second of two look-alike shapes from the first" with scenarios {
+  second = "{paint}  // @@ start\n{shape(100, 13)}  // @@ remove b\n{turn}"
+  x = "function draw() \{\n{paint}{shape(0, 12)}{turn}{second}}\n"
+  with_files([("lessons.txt", "shorten: 6\n{two_lessons}"), ("x.js", x)], () => {
+    expect run_command("build in x out") == CommandResult { stdout: one_edit_in_b }
+    expect scenarios.holds(read_file("out/02-b/handout.html"), """
+      <pre>
+      <span data-line="21">  rotate(hoek);</span>
+      <span data-line="22">  noStroke();</span>
+      <span data-line="23">  fill(kleur);</span>
+      <del data-line="24">  push();</del>
+      <del data-line="25">  beginShape();</del>
+      <del class="left-out">… 13 more lines …</del>
+      """)
+  })
+}
+
+test "a shortened step tells its last lines from those that it leaves out" with scenarios {
+  both = "  // @@ start\n{shape(0, 12)}{turn}{shape(100, 13)}  // @@ remove b\n"
+  x = "function draw() \{\n{paint}{both}{turn}}\n"
+  with_files([("lessons.txt", "shorten: 6\n{two_lessons}"), ("x.js", x)], () => {
+    expect run_command("build in x out") == CommandResult { stdout: one_edit_in_b }
+    expect scenarios.holds(read_file("out/02-b/handout.html"), """
+      <del class="left-out">… 31 more lines …</del>
+      <del data-line="37">  endShape(CLOSE);</del>
+      <del data-line="38">  pop();</del>
+      <span data-line="39">  translate(40, 0);</span>
+      <span data-line="40">  rotate(hoek);</span>
+      <span data-line="41">}</span>
+      </pre>
+      """)
+  })
+}
+
+test "no-break spaces don't tell a step's place from another" with scenarios {
+  (indent, gap) = each(("\u{a0}", " "), (" ", "\u{a0}"))
+  leaf = "function leaf() \{\n push();\n noStroke();\n dot(1, 2);\n pop();\n}\n"
+  above = "{leaf}function petal() \{\n{indent}push();\n{indent}noStroke();\n"
+  below = "{indent}dot(1,{gap}2);\n{indent}pop();\n}\n"
+  x = "{above}// @@ add b\n fill(0);\n// @@ end\n{below}"
+  with_files([("lessons.txt", two_lessons), ("x.js", x)], () => {
+    expect run_command("build in x out") == CommandResult { stdout: one_edit_in_b }
+    expect scenarios.holds(read_file("out/02-b/handout.html"), ">function petal() \{</span>")
+    expect read_file("out/02-b/starter/x.js") == "{above}{below}"
+    expect read_file("out/02-b/solution/x.js") == "{above} fill(0);\n{below}"
+  })
 }

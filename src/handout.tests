@@ -5,7 +5,7 @@ import ./names
 import ./plan
 
 // The handout for lesson b.
-fn handout_for(short: Str, settings: Str = "") -> Text {
+pub fn handout_for(short: Str, settings: Str = "") -> Text {
   parsed = plan.parse("lesson a: A\nlesson b: B & B\n{settings}\ncourse x: a b")
   chosen = course.approve(parsed.courses["x"])
   steps = history.follow(source_of(short, parsed), chosen, parsed.shorten).steps
@@ -127,44 +127,4 @@ test "parts are in Dutch too, and keep their words in a lesson with no edits" {
     <p>Klaar, of loop je vast? Vergelijk je werk met de map ‘solution’.</p>
     </html>
     """
-}
-
-const six_lines = "1,2,3,4,5,6"
-
-test "a long replacement loses the middle of its lines to delete, and none to type" {
-  text = handout_for("top,@start,{six_lines},@change b,a,b,c,d,e,f,g,@end,end", "shorten: 5")
-  expect text.contains("del.left-out \{") and text.contains("""
-    <pre>
-    <span data-line="1">top</span>
-    <del data-line="2">1</del>
-    <del data-line="3">2</del>
-    <del class="left-out">… 2 more lines …</del>
-    <del data-line="6">5</del>
-    <del data-line="7">6</del>
-    <span data-line="8">end</span>
-    </pre>
-    <p>Replace what’s marked − with what’s marked +, so that it reads:</p>
-    <pre>
-    <span data-line="1">top</span>
-    <ins data-line="2">a</ins>
-    <ins data-line="3">b</ins>
-    <ins data-line="4">c</ins>
-    <ins data-line="5">d</ins>
-    <ins data-line="6">e</ins>
-    <ins data-line="7">f</ins>
-    <ins data-line="8">g</ins>
-    <span data-line="9">end</span>
-    </pre>
-    """)
-}
-
-test "a handout with no more lines to delete than the limit is as it is without one" {
-  short = each(
-    "top,@add a,1,2,3,4,5,@remove b",
-    "top,@add b,{six_lines},@end",
-    "@add b,{six_lines},@end",
-    "@add a,{six_lines},@remove b",
-  )
-  expect handout_for(short, "shorten: 5") == handout_for(short)
-  expect not handout_for("top,@add a,{six_lines},@remove b").contains("left-out")
 }

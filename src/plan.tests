@@ -37,7 +37,7 @@ test "a lesson's needs may be on several lines" {
   expect plan.courses["x"].lessons[0].needs == ["a", "b"]
 }
 
-fn complaint(text: Str) -> Text {
+pub fn complaint(text: Str) -> Text {
   _ = parse(text) catch e { return "{e}" }
   "accepted"
 }
@@ -159,22 +159,4 @@ test "a course teaches a lesson up to and including the part that it names" {
 test "a plain name in a need stands for the last part" {
   plan = parse("{three_parts}lesson b: B\nneeds: a, a.q, a.r\ncourse x: a")
   expect plan.lessons["b"].needs == ["a.r", "a.q"]
-}
-
-test "shorten: may stand anywhere, and doesn't end its lesson or part" {
-  lines: List<Text> = ["lesson a: A", "> Hi", "part p: P", "see: A dot.", "course x: a"]
-  without = parse(lines.join("\n"))
-  at = each(0..=lines.size)
-  (written, number) = each(("5", 5), ("06", 6), ("999", 999))
-  plan = parse("{lines[..at].join("\n")}\n  shorten: {written}\n{lines[at..].join("\n")}")
-  expect without.shorten is none and plan.shorten == number
-  expect plan.lessons == without.lessons
-}
-
-test "shorten: takes only a whole number from 5 to 999, and only once" {
-  value = each("", "0", "4", "1000", "-6", "+6", "6.0", "6 lines", "six", "6:", "9".repeat(30))
-  expect complaint("title: Dots\nshorten: {value}")
-    == "lessons.txt:2: `shorten:` takes a whole number from 5 to 999"
-  expect complaint("shorten: 6\nlesson a: A\ncourse x: a\nshorten: 6")
-    == "lessons.txt:4: there's a `shorten:` already"
 }

@@ -39,7 +39,6 @@ pub const long_summary = """
   """
 
 pub const three_lessons = "lesson a: A\nlesson b: B\nlesson c: C\n"
-
 pub const whole_course = "{three_lessons}course all: a, b, c\n"
 
 pub const held_back = "k\n// @@ add b\nsecret\n// @@ end\n"
