@@ -1,4 +1,7 @@
+import server/scenarios { CommandResult, run_command }
 import ./helpers { annotated, complaint, copy_advice, in_each_encoding, is_kept_as_asset }
+import ./main { with_files }
+import ./samples { two_lessons }
 
 test "a file with markers in another encoding is refused, and not handed out" {
   text = annotated("@add a,x,@end")
@@ -29,4 +32,12 @@ test "markers in UTF-16 that were appended to a UTF-8 file are refused" {
   appended = annotated("@add a,x,@end").replace("\n", each("\n", "\r\n", "\r"))
   bytes = first.bytes + appended.bytes.flat_map(byte => [byte, 0])
   expect complaint(bytes) == "s.js: a file with markers has to be saved as UTF-8"
+}
+
+test "check refuses markers in UTF-16 that's also valid UTF-8" with scenarios {
+  wide = annotated("@add b,f();,@end,").char_list().map(c => "{c}\u{0}").join("")
+  with_files([("lessons.txt", two_lessons), ("x.js", wide)], () => {
+    stderr = "unfold: x.js: a file with markers has to be saved as UTF-8\n"
+    expect run_command("check in") == CommandResult { exit_code: 1, stderr }
+  })
 }

@@ -34,6 +34,19 @@ test "check reports each course that's refused, and lists the rest" with scenari
   })
 }
 
+test "check lists a sound course that's written below those that it refuses" with scenarios {
+  plan = "lesson a: A\nlesson b: B\n  needs: a\nlesson c: C\n  needs: b\n"
+    + "course one: a, c\ncourse two: b, a\ncourse three: a, b\n"
+  with_files([("lessons.txt", plan), ("x.js", "k\n// @@ add b\nf();\n// @@ end\n")], () => {
+    expect run_command("check in") == CommandResult {
+      exit_code: 1,
+      stdout: "three: 2 lessons\n  01-a  0 edits  A\n  02-b  1 edit   B\n",
+      stderr: "unfold: lessons.txt:6: course `one` skips `b`, which `c` needs\n"
+        + "unfold: lessons.txt:7: course `two` has `a` too late: `b` needs it first\n",
+    }
+  })
+}
+
 test "a mistake in the sketch exits with 1, and a missing file with 2" with scenarios {
   with_files(drawing, () => {
     write_file("in/lib/a.js", "\n// @@ add color\n")

@@ -90,3 +90,11 @@ test "a passage or a lesson's name shows that a file with a stray control charac
   line = each("// @2 add b", "// @@ ad b", "x; // @@ add b", "// @@ add z")
   expect complaint("\u{1}\n{line}\n").starts_with("s.js:2: ")
 }
+
+test "a slip that names a lesson is refused beside a stray control character" with scenarios {
+  with_files([("lessons.txt", two_lessons), ("x.js", "s = '\u{1}';\n// @2 add b\nf();\n")], () => {
+    run = run_command("build in x out")
+    expect run.exit_code == 1 and run.stdout == ""
+    expect run.stderr.starts_with("unfold: x.js:2: this looks like a marker with a slip")
+  })
+}

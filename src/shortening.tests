@@ -4,6 +4,7 @@ import server/scenarios { CommandResult, read_file, run_command, write_file }
 import ./handout { handout_for }
 import ./main { with_files }
 import ./plan { complaint, parse }
+import ./samples { one_edit_in_b, two_lessons }
 
 const dots_plan = "lesson a: Dots\nlesson b: No dots\ncourse all: a, b\n"
 const dots_summary = "all: 2 lessons\n  01-a  1 edit  Dots\n  02-b  1 edit  No dots\n"
@@ -144,5 +145,16 @@ test "a rebuild with another shorten: has the same folders, and prints the same"
       expect read_file("out/02-b/solution/x.js") == "size(400);\nclear();\nshow();\nwait();\n"
       expect scenarios.holds(read_file("out/02-b/handout.html"), "dot(4);") == (limit == 999)
     }
+  })
+}
+
+test "a step has all its lines and no row if no context would tell its places apart"
+    with scenarios {
+  passage = "step();\nturn();\nstep();\nturn();\ndot();\nline();\n"
+  x = "// @@ start\n{passage}// @@ remove b\nshow();\nwait();\nstop();\n"
+  with_files([("lessons.txt", "shorten: 5\n{two_lessons}"), ("x.js", x)], () => {
+    expect run_command("build in x out") == CommandResult { stdout: one_edit_in_b }
+    page = read_file("out/02-b/handout.html") else panic("it was built")
+    expect page.count("<del data-line") == 6 and not page.contains("left-out")
   })
 }

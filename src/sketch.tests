@@ -1,4 +1,7 @@
+import server/scenarios { CommandResult, read_file, run_command }
 import ./helpers { annotated, complaint, is_kept_as_asset, shown, sketch_of }
+import ./main { files_in, with_files }
+import ./samples { three_lessons, two_lessons }
 
 test "a passage arrives, changes and disappears" {
   text = "top,@add a,one,@change b,two,@remove c,bottom"
@@ -65,4 +68,53 @@ test "each mistake is reported with its line" {
   for (text, start) in cases {
     expect complaint(annotated(text)).first_bytes(start.size) == start
   }
+}
+
+test "a passage that's never closed is a mistake at its first marker" with scenarios {
+  x = "k\n// @@ add a\n// @@ add b\nf();\n// @@ end\n"
+  with_files([("lessons.txt", two_lessons), ("x.js", x)], () => {
+    stderr = "unfold: x.js:2: this passage is never closed by `@@ end` or `@@ remove LESSON`\n"
+    expect run_command("check in") == CommandResult { exit_code: 1, stderr }
+  })
+}
+
+test "each file of a sketch is unfolded in its own style, or copied" with scenarios {
+  page = "\u{feff}<body>\r\n  <!-- @@ add a -->\r\n  <!-- @@ | <p>Hoi</p> -->\r\n"
+    + "  <!-- @@ change c -->\r\n  <h1>Tuin</h1>\r\n  <!-- @@ end -->\r\n</body>"
+  style = "/* @@ add a */\n/* @@ | p \{ color: red; } */\n/* @@ add b */\n"
+    + "/* @@ | p \{ margin: 0; } */\n/* @@ end */\n/* @@ remove c */\n"
+  library = "// @@match logic\r\nrun();"
+  pixels = "\u{1}\u{2}\n#@@|\u{3}"
+  files: List<(Text, Text)> = [
+    ("lessons.txt", "{three_lessons}course x: a, b, c\n"),
+    ("index.html", page),
+    ("try.css", style),
+    ("lib.js", library),
+    ("x.js", "s = '\u{1}';\n// @@ add b\nf();\n// @@ end\n"),
+    ("raw.gray", pixels),
+  ]
+  with_files(files, () => {
+    stdout = "x: 3 lessons\n  01-a  2 edits  A\n  02-b  2 edits  B\n  03-c  2 edits  C\n"
+    for _ in 0..2 {
+      expect run_command("build in x out") == CommandResult { stdout }
+    }
+
+    for (name, text) in [
+      ("01-a/starter/index.html", "\u{feff}<body>\r\n</body>\r\n"),
+      ("01-a/starter/x.js", "s = '\u{1}';\n"),
+      ("01-a/starter/lib.js", library),
+      ("01-a/starter/raw.gray", pixels),
+      ("01-a/solution/index.html", "\u{feff}<body>\r\n  <p>Hoi</p>\r\n</body>\r\n"),
+      ("01-a/solution/try.css", "p \{ color: red; }\n"),
+      ("02-b/solution/try.css", "p \{ color: red; }\np \{ margin: 0; }\n"),
+      ("02-b/solution/x.js", "s = '\u{1}';\nf();\n"),
+      ("03-c/solution/index.html", "\u{feff}<body>\r\n  <h1>Tuin</h1>\r\n</body>\r\n"),
+    ] {
+      expect read_file("out/{name}") == text
+    }
+
+    for folder in ["01-a/starter", "03-c/solution"] {
+      expect files_in("out/{folder}") == ["index.html", "lib.js", "raw.gray", "x.js"]
+    }
+  })
 }

@@ -148,6 +148,15 @@ test "a wrong key in a marker's @@ is a mistake at its line" with scenarios {
   })
 }
 
+test "a mistyped marker in an unknown kind of comment is a mistake at its line" with scenarios {
+  x = "# @@ add a\n# @@ | old()\n' @@ chnage b\nnew()\n# @@ end\n"
+  with_files([("lessons.txt", two_lessons), ("x.py", x)], () => {
+    run = run_command("build in x out")
+    expect run.exit_code == 1 and run.stdout == ""
+    expect run.stderr.starts_with("unfold: x.py:3: this looks like a marker with a slip")
+  })
+}
+
 test "a no-break space after the bar is a mistake at its line" with scenarios {
   x = "# @@ add a\n# @@ |\u{a0}print(1)\n# @@ change b\nprint(2)\n# @@ end\n"
   with_files([("lessons.txt", two_lessons), ("x.py", x)], () => {
