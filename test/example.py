@@ -1,18 +1,17 @@
 #!/usr/bin/env python3
 """Builds both of the example's courses, and takes them as a pupil."""
-import os
-import subprocess
 import sys
 from pathlib import Path
 
 sys.dont_write_bytecode = True
+from program import build, printed_by
 from pupil import read_folder, take_course
 
 sketch = Path(__file__).resolve().parent.parent / "examples" / "bloementuin"
 
 
-def build(course):
-    subprocess.run([os.environ["PROGRAM"], "build", sketch, course, "out"], check=True)
+def stages_of(course):
+    printed_by(build(sketch, "out", course))
     return take_course(Path("out"))
 
 
@@ -21,10 +20,10 @@ finished = {
     name: b"".join(line for line in data.splitlines(True) if b"@@" not in line)
     for name, data in read_folder(sketch).items() if name != "lessons.txt"
 }
-long = build("lang")
+long = stages_of("lang")
 assert len(long) == 8 and long[-1] == finished
 
-short = build("kort")
+short = stages_of("kort")
 assert len(short) == 5
 assert ["bloem.js" in files for files in short] == [False, False, True, True, True]
 assert not any(b"fill" in data for files in short for data in files.values())

@@ -3,12 +3,12 @@
 import os
 import random
 import re
-import subprocess
 import sys
 from collections import Counter
 from pathlib import Path
 
 sys.dont_write_bytecode = True
+from program import build, write_sketch
 from pupil import Handout, take_course
 
 LESSONS = ["a", "b", "c", "d", "ë"]
@@ -219,10 +219,6 @@ def spoiled(rng, file):
     return file.saved(), f":{at + 1}: "
 
 
-def build(sketch, out):
-    return subprocess.run([os.environ["PROGRAM"], "build", sketch, "x", out], capture_output=True)
-
-
 seen = Counter()
 for seed in range(1000):
     rng = random.Random(seed)
@@ -232,15 +228,13 @@ for seed in range(1000):
     files = {name: File(rng, plan, 12 if shortens else 5) for name in ["s.js", "lib/t & u.js"]}
 
     sketch, out = Path(f"sketch-{seed}"), Path(f"out-{seed}")
-    (sketch / "lib").mkdir(parents=True)
-    (sketch / "lessons.txt").write_bytes(plan.saved() + b"shorten: 5\n" * shortens)
-    for name, file in files.items():
-        (sketch / name).write_bytes(file.saved())
+    write_sketch(sketch, {"lessons.txt": plan.saved() + b"shorten: 5\n" * shortens})
+    write_sketch(sketch, {name: file.saved() for name, file in files.items()})
 
     run = build(sketch, out)
     if refusal := plan.refusal():
         assert run.returncode == 1 and not out.exists(), (seed, run)
-        assert run.stderr.decode().endswith(f": course `x` {refusal}\n"), (seed, run)
+        assert run.stderr.endswith(f": course `x` {refusal}\n"), (seed, run)
         seen["refused for a part"] += "." in refusal
         seen["refused course"] += 1
         continue
@@ -260,7 +254,7 @@ for seed in range(1000):
         seen["parts left off"] += parts != plan.parts[name]
 
     warnings = list(expected_warnings(files, taught))
-    listed = run.stdout.decode().splitlines()[1:]
+    listed = run.stdout.splitlines()[1:]
     assert listed == [*expected_list(plan, out), *warnings], (seed, run)
     for cause in ["skips", "taught first"]:
         seen[cause] += any(cause in warning for warning in warnings)
@@ -275,10 +269,10 @@ for seed in range(1000):
     seen["commented-out code"] += any("|" in file.lines[at] for at in file.markers)
 
     data, complaint = spoiled(rng, file)
-    (sketch / name).write_bytes(data)
+    write_sketch(sketch, {name: data})
     run = build(sketch, out)
     assert run.returncode == 1, (seed, data, run)
-    assert run.stderr.decode().startswith(f"unfold: {name}{complaint}"), (seed, data, run)
+    assert run.stderr.startswith(f"unfold: {name}{complaint}"), (seed, data, run)
     seen["slip"] += 1
 
 assert len(seen) == 11 and min(seen.values()) > 20 and seen["slip"] > 100, seen

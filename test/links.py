@@ -1,37 +1,38 @@
 #!/usr/bin/env python3
 """Links on a real disk: none is handed out, and none leads a build to the teacher's own files."""
 import os
-import subprocess
+import sys
 from pathlib import Path
 
-
-def build(out):
-    run = subprocess.run([os.environ["PROGRAM"], "build", "sketch", "x", out], capture_output=True)
-    return run.returncode, run.stderr.decode()
+sys.dont_write_bytecode = True
+from program import build, write_sketch
 
 
-Path("sketch").mkdir()
-Path("sketch/lessons.txt").write_text("lesson a: A\ncourse x: a\n")
-Path("sketch/s.js").write_text("x();\n")
-assert build("out") == (0, "")
+def outcome(out):
+    run = build("sketch", out)
+    return run.returncode, run.stderr
+
+
+write_sketch("sketch", {"lessons.txt": "lesson a: A\ncourse x: a\n", "s.js": "x();\n"})
+assert outcome("out") == (0, "")
 
 # OUT is the sketch by another name, or a link to an earlier build.
 os.symlink("sketch", "alias")
-assert build("alias/out") == (2, "unfold: OUT has to be outside the sketch's folder\n")
+assert outcome("alias/out") == (2, "unfold: OUT has to be outside the sketch's folder\n")
 assert sorted(os.listdir("sketch")) == ["lessons.txt", "s.js"]
 os.symlink("out", "shortcut")
-assert build("shortcut")[0] == 2 and Path("shortcut").is_symlink()
+assert outcome("shortcut")[0] == 2 and Path("shortcut").is_symlink()
 
 # A link in OUT is the teacher's work, even if it reads as the file that was built there.
 built = Path("out/01-a/starter/s.js")
 built.unlink()
 built.symlink_to("../solution/s.js")
-code, message = build("out")
+code, message = outcome("out")
 assert code == 2 and f"{built} isn't as a build left it" in message and built.is_symlink(), message
 
 for target in ["s.js", "../out", "missing"]:
     os.symlink(target, "sketch/link")
-    code, message = build("other")
+    code, message = outcome("other")
     assert code == 1 and message.startswith("unfold: link: this is a link"), message
     assert not Path("other").exists()
     os.unlink("sketch/link")
@@ -43,13 +44,13 @@ os.symlink("missing", "sketch/notes/link")
 os.mkfifo("sketch/notes/pipe")
 plan = "ignore: link\nignore: notes\nlesson a: A\ncourse x: a\n"
 Path("sketch/lessons.txt").write_text(plan)
-assert build("other") == (0, "") and os.listdir("other/01-a/solution") == ["s.js"]
+assert outcome("other") == (0, "") and os.listdir("other/01-a/solution") == ["s.js"]
 Path("sketch/lessons.txt").write_text(f"{plan}ignore: link/01-a\n")
-code, message = build("other")
+code, message = outcome("other")
 assert code == 1 and message.startswith("unfold: lessons.txt:5: there's no file"), message
 
 # `copy:` doesn't let a link through.
 for path, link in [("link", "link"), ("notes", "notes/link")]:
     Path("sketch/lessons.txt").write_text(plan.replace(f"ignore: {path}", f"copy: {path}"))
-    code, message = build("other")
+    code, message = outcome("other")
     assert code == 1 and message.startswith(f"unfold: {link}: this is a link"), message

@@ -5,6 +5,9 @@ import subprocess
 import sys
 from itertools import count
 
+sys.dont_write_bytecode = True
+from program import build, check, write_sketch
+
 cases = count()
 
 
@@ -25,21 +28,21 @@ def is_written(name, lesson="a", culprit="petal", part_count=0):
     sketch = f"s{next(cases)}"
     out = f"{sketch}-out"
     open_below(sketch, name, os.O_CREAT)
-    with open(f"{sketch}/lessons.txt", "w", encoding="utf-8") as plan:
-        parts = "".join(f"part p{n}: P\n" for n in range(part_count))
-        plan.write(f"lesson z: Z\nlesson {lesson}: A\n{parts}course x: z {lesson}\n")
+    parts = "".join(f"part p{n}: P\n" for n in range(part_count))
+    plan = f"lesson z: Z\nlesson {lesson}: A\n{parts}course x: z {lesson}\n"
+    write_sketch(sketch, {"lessons.txt": plan})
 
-    check, build = [subprocess.run([os.environ["PROGRAM"], *words], capture_output=True)
-                    for words in (["check", sketch], ["build", sketch, "x", out])]
-    case = (name[:20], len(name), len(lesson), check.returncode, build.returncode, build.stderr[-80:])
-    assert (check.returncode, check.stderr) == (build.returncode, build.stderr), case
-    if build.returncode == 0:
+    checked, built = check(sketch), build(sketch, out)
+    case = (name[:20], len(name), len(lesson), checked.returncode, built.returncode,
+            built.stderr[-80:])
+    assert (checked.returncode, checked.stderr) == (built.returncode, built.stderr), case
+    if built.returncode == 0:
         open_below(out, f"02-{lesson}/solution/{name}", os.O_RDONLY)
     else:
-        assert build.returncode == 1 and not os.path.exists(out), case
-        assert build.stderr.startswith(f"unfold: {culprit}".encode()), case
+        assert built.returncode == 1 and not os.path.exists(out), case
+        assert built.stderr.startswith(f"unfold: {culprit}"), case
     subprocess.run(["rm", "-rf", sketch, out], check=True)
-    return build.returncode == 0
+    return built.returncode == 0
 
 
 def path_of_size(size):

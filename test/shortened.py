@@ -1,14 +1,13 @@
 #!/usr/bin/env python3
 """Builds random workshops with and without `shorten:`. Their passages differ mostly in the middle,
 which is just what a shortened step leaves out."""
-import os
 import random
-import subprocess
 import sys
 from collections import Counter
 from pathlib import Path
 
 sys.dont_write_bytecode = True
+from program import build, check, printed_by, write_sketch
 from pupil import LEFT_OUT, Handout, make_edit, places_of, take_course, texts
 
 PLAN = "lesson a: A\nlesson b: B\npart p: P\npart q: Q\ncourse x: a, b\n"
@@ -40,20 +39,17 @@ def monotonous_program(rng):
     return f"{lines(0, 6)}// @@ start\n{lines(5, 20)}// @@ remove b\n{lines(1, 6)}"
 
 
-def build(name, plan, program):
+def results_of(name, plan, program):
     """What's printed, the program after each unit, and all the steps."""
     sketch, out = Path(name), Path(f"{name}-out")
-    sketch.mkdir()
-    (sketch / "lessons.txt").write_text(plan)
-    (sketch / "s.js").write_text(program)
-    printed = [subprocess.check_output([os.environ["PROGRAM"], *args])
-               for args in (["check", sketch], ["build", sketch, "x", out])]
+    write_sketch(sketch, {"lessons.txt": plan, "s.js": program})
+    printed = [printed_by(check(sketch)), printed_by(build(sketch, out))]
     steps = [step for page in sorted(out.glob("*/handout.html")) for step in Handout(page).steps]
     return printed, take_course(out), steps
 
 
 def shortened(find, limit):
-    """The ticket's rule."""
+    """With more lines to delete than the limit, only the first two and the last two are shown."""
     marked = [at for at, (tag, _, _) in enumerate(find) if tag == "del"]
     middle = marked[2:-2] if len(marked) > limit else []
     return [LEFT_OUT if at in middle else row for at, row in enumerate(find)]
@@ -65,8 +61,8 @@ for seed in range(500):
     program = random_program(rng) if seed < 300 else monotonous_program(rng)
     limit = rng.randint(5, 8)
     plan = f"language: {rng.choice(['en', 'nl'])}\n{PLAN}"
-    printed, stages, full_steps = build(f"full-{seed}", plan, program)
-    *same, short_steps = build(f"short-{seed}", f"{plan}shorten: {limit}\n", program)
+    printed, stages, full_steps = results_of(f"full-{seed}", plan, program)
+    *same, short_steps = results_of(f"short-{seed}", f"{plan}shorten: {limit}\n", program)
     assert same == [printed, stages] and len(short_steps) == len(full_steps), seed
 
     lines = stages[0]["s.js"].decode().splitlines()
