@@ -1,5 +1,6 @@
 // Copes with the ways in which an editor may have saved a file.
-import ./markers { Names, has_marker, lesson_in, names_a_lesson, read_line }
+import ./markers { has_marker, names_a_unit, read_line, unit_in }
+import ./plan { Spellings }
 
 // Where an ASCII character's byte is in its unit. The unit's other bytes are zeros.
 table Encoding | unit_size: Size | ascii_at: Size {
@@ -13,8 +14,8 @@ table Encoding | unit_size: Size | ascii_at: Size {
 // A lone CR ends a line too, as it does in an editor and on a handout.
 pub fn unify_line_endings(text: Str) -> Text { text.replace("\r\n", "\n").replace("\r", "\n") }
 
-// Whether the file has markers but isn't plain UTF-8. Copying it would give its lessons away.
-pub fn hides_markers(bytes: [u8], lessons: Names) -> Bool {
+// Whether the file has markers but isn't plain UTF-8. Copying it would give its passages away.
+pub fn hides_markers(bytes: [u8], spellings: Spellings) -> Bool {
   claim if not result and plain_text(bytes) is none and bytes.utf8() is some(text) {
     has_no_flawless_marker(text)
   }
@@ -24,7 +25,7 @@ pub fn hides_markers(bytes: [u8], lessons: Names) -> Bool {
   if not is_netpbm(bytes) {
     for encoding in Encoding.all {
       text = encoding.read_text(bytes) else continue
-      if unify_line_endings(text).lines().any(line => has_marker(line, lessons)) { return true }
+      if unify_line_endings(text).lines().any(line => has_marker(line, spellings)) { return true }
     }
   }
 
@@ -37,14 +38,14 @@ pub fn hides_markers(bytes: [u8], lessons: Names) -> Bool {
 }
 
 // Whether what passes for a text is a picture with no header. A program may have a stray control
-// character too, but then a passage's marker or a lesson's name shows what it is.
-pub fn is_raw_pixels(text: Str, lessons: Names) -> Bool {
+// character too, but then a passage's marker or a unit's name shows what it is.
+pub fn is_raw_pixels(text: Str, spellings: Spellings) -> Bool {
   claim if result { has_stray_control(text) and has_no_flawless_marker(text) }
 
   has_stray_control(text)
     and not unify_line_endings(text)
       .lines()
-      .any(line => is_flawless(line) or names_a_lesson(line, lessons))
+      .any(line => is_flawless(line) or names_a_unit(line, spellings))
 }
 
 // Texts have those from bell to carriage return, an old end-of-file mark, and a terminal's escape.
@@ -63,23 +64,23 @@ pub spec fn has_no_flawless_marker(text: Str) -> Bool {
   }
 }
 
-// The index of a line with a flawless marker for one of these lessons, in whatever encoding.
-pub fn find_lesson_marker(bytes: [u8], lessons: Names) -> Size? {
-  claim if result is none and bytes.utf8() is some(text) { names_no_lesson(text, lessons) }
+// The index of a line with a flawless marker for one of these units, in whatever encoding.
+pub fn find_unit_marker(bytes: [u8], spellings: Spellings) -> Size? {
+  claim if result is none and bytes.utf8() is some(text) { names_no_unit(text, spellings) }
 
   if bytes.utf8() is some(text) {
     at = unify_line_endings(text)
       .lines()
-      .find_where(line => { lesson_in(line) is some(name) and lessons.has(name) })
+      .find_where(line => { unit_in(line) is some(name) and spellings.has(name) })
 
     if at is not none { return at }
   }
 
-  known = Set.of(lessons.map((name, _) => ascii_in(name)))
+  known = Set.of(spellings.map((name, _) => ascii_in(name)))
   for text in guesses(bytes) {
     at = unify_line_endings(text)
       .lines()
-      .find_where(line => { lesson_in(line) is some(name) and known.has(ascii_in(name)) })
+      .find_where(line => { unit_in(line) is some(name) and known.has(ascii_in(name)) })
 
     if at is not none { return at }
   }
@@ -87,12 +88,12 @@ pub fn find_lesson_marker(bytes: [u8], lessons: Names) -> Size? {
   none
 }
 
-// No line reads as an `add`, a `change` or a `remove` for one of these lessons.
-pub spec fn names_no_lesson(text: Str, lessons: Names) -> Bool {
+// No line reads as an `add`, a `change` or a `remove` for one of these units.
+pub spec fn names_no_unit(text: Str, spellings: Spellings) -> Bool {
   every line in unify_line_endings(text).lines() {
     if read_line(line) returns reading
         and reading is :marker(:add(name) | :change(name) | :remove(name)) {
-      not lessons.has(name)
+      not spellings.has(name)
     }
   }
 }
@@ -143,7 +144,7 @@ pub fn guesses(bytes: [u8]) -> List<Text> {
 
 fn ascii_in(bytes: [u8]) -> Text { bytes.filter(byte => 0 < byte < 0x80).utf8_lossy() }
 
-// Markers are ASCII apart from lessons' names, so one letter stands for every other character.
+// Markers are ASCII apart from units' names, so one letter stands for every other character.
 // Returns none if there's a control character that text doesn't have, as there is in any picture.
 fn Encoding.read_text(self, bytes: [u8]) -> Text? {
   var text = ""

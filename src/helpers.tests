@@ -1,6 +1,5 @@
 // Helpers for the tests that need a sketch of just one file, s.js.
-import ./markers { Names }
-import ./plan { Plan }
+import ./plan { Plan, Spellings }
 import ./sketch { Asset, Sketch, Source }
 
 // In `short`, a comma ends a line, and @ stands for `// @@ `.
@@ -8,12 +7,12 @@ pub fn annotated(short: Str) -> Text { short.replace("@", "// @@ ").replace(",",
 
 pub fn source_of(short: Str, parsed: Plan) -> Source {
   var sketch = Sketch {}
-  sketch.add_file("s.js", annotated(short).bytes, parsed.unit_names())
+  sketch.add_file("s.js", annotated(short).bytes, parsed.spellings())
   sketch.sources[0]
 }
 
 // These lessons, and a lesson p with the parts p.q and p.r.
-fn names(list: Str) -> Names {
+fn spellings_of(list: Str) -> Spellings {
   var found = Map.of("{list} p.q p.r".words().list(), word => ("{word}", "{word}"))
   found["p"] = "p.r"
   found
@@ -23,7 +22,7 @@ pub fn units(list: Str) -> List<Text> { list.words().map(word => "{word}") }
 
 pub fn sketch_of(bytes: [u8]) -> Sketch {
   var sketch = Sketch {}
-  sketch.add_file("s.js", bytes, names("a b c"))
+  sketch.add_file("s.js", bytes, spellings_of("a b c"))
   sketch
 }
 
@@ -63,7 +62,7 @@ pub fn in_any_encoding(text: Str) -> List<u8> {
 // The line at which `copy:` refuses the file, or none if it's kept byte for byte.
 pub fn refused_copy_at(bytes: [u8]) -> Size? {
   var sketch = Sketch {}
-  sketch.add_copy("s.js", bytes, names("a b café ë")) catch e {
+  sketch.add_copy("s.js", bytes, spellings_of("a b café ë")) catch e {
     return e.line else panic("no line")
   }
 

@@ -1,19 +1,17 @@
 // Recognizes the teacher's comments, such as `// @@ add colour`, in any language's text.
-// A marker treats a part as a lesson, so wherever markers are read, "lesson" covers parts too.
+// A marker names a unit, which is a part or a lesson that has none.
 import unicode
+import ./plan { Spellings }
 import ./whitespace
 
 pub type Marker =
-  | start         // opens a passage that's there before the first lesson
-  | add(Text)     // opens a passage that arrives in this lesson
-  | change(Text)  // begins the version that this lesson puts in its place
-  | remove(Text)  // closes a passage that disappears in this lesson
+  | start         // opens a passage that's there before the first unit
+  | add(Text)     // opens a passage that arrives in this unit
+  | change(Text)  // begins the version that this unit puts in its place
+  | remove(Text)  // closes a passage that disappears in this unit
   | end           // closes a passage that stays
 
 pub type Reading = code(Text) | marker(Marker)
-
-// Each name that a marker may use, and what it stands for, as `bee` does for `bee.fly`.
-pub type Names = Map<Text, Text>
 
 pub table BadMarker | message: Str {
   unknown           | "expected `start`, `add LESSON`, `change LESSON`, `remove LESSON`, `end` or `|` after @@"
@@ -50,46 +48,47 @@ pub fn read_line(line: Str) -> Reading {
 
   match words.words().list() {
     ["start"] => :marker(:start)
-    ["add", lesson] => :marker(:add(lesson))
-    ["change", lesson] => :marker(:change(lesson))
-    ["remove", lesson] => :marker(:remove(lesson))
+    ["add", unit] => :marker(:add(unit))
+    ["change", unit] => :marker(:change(unit))
+    ["remove", unit] => :marker(:remove(unit))
     ["end"] => :marker(:end)
     else => fail BadMarker.unknown
   }
 }
 
-// Gives a marker's lesson its full name. An unknown one is left for the parser to refuse.
-pub fn in_full(reading: Reading, lessons: Names) -> Reading {
-  claim is_in_full(result, reading, lessons)
+// Gives a marker's unit its full name. An unknown one is left for the parser to refuse.
+pub fn in_full(reading: Reading, spellings: Spellings) -> Reading {
+  claim is_in_full(result, reading, spellings)
 
   match reading {
-    :marker(:add(name)) if lessons.get(name) is some(full) => :marker(:add(full))
-    :marker(:change(name)) if lessons.get(name) is some(full) => :marker(:change(full))
-    :marker(:remove(name)) if lessons.get(name) is some(full) => :marker(:remove(full))
+    :marker(:add(name)) if spellings.get(name) is some(full) => :marker(:add(full))
+    :marker(:change(name)) if spellings.get(name) is some(full) => :marker(:change(full))
+    :marker(:remove(name)) if spellings.get(name) is some(full) => :marker(:remove(full))
     else => reading
   }
 }
 
-pub spec fn is_in_full(full: Reading, written: Reading, lessons: Names) -> Bool {
+pub spec fn is_in_full(full: Reading, written: Reading, spellings: Spellings) -> Bool {
   match (full, written) {
     (:marker(:add(meant)), :marker(:add(name)))
       | (:marker(:change(meant)), :marker(:change(name)))
-      | (:marker(:remove(meant)), :marker(:remove(name))) => meant == (lessons.get(name) else name)
+      | (:marker(:remove(meant)), :marker(:remove(name))) =>
+        meant == (spellings.get(name) else name)
     else => full == written
   }
 }
 
-// The lesson that the line names, if it's a flawless `add`, `change` or `remove`.
-pub fn lesson_in(line: Str) -> Text? {
+// The unit that the line names, if it's a flawless `add`, `change` or `remove`.
+pub fn unit_in(line: Str) -> Text? {
   reading = read_line(line) catch _ { return none }
-  if reading is :marker(:add(lesson) | :change(lesson) | :remove(lesson)) { lesson } else { none }
+  if reading is :marker(:add(unit) | :change(unit) | :remove(unit)) { unit } else { none }
 }
 
 // Whether the line is a marker with no slip in it. `@@ |` is one too.
-pub fn is_sound(line: Str, lessons: Names) -> Bool {
+pub fn is_sound(line: Str, spellings: Spellings) -> Bool {
   reading = read_line(line) catch _ { return false }
   if reading is :code(code) {
-    check_code(code, lessons) catch _ { return false }
+    check_code(code, spellings) catch _ { return false }
   }
 
   reading != :code(line)
@@ -97,11 +96,11 @@ pub fn is_sound(line: Str, lessons: Names) -> Bool {
 
 // Whether the line shows that its file has markers, even if this one is faulty. A comment can
 // begin with @@ and not show that, as `// @@match logic` does in a library.
-pub fn has_marker(line: Str, lessons: Names) -> Bool {
+pub fn has_marker(line: Str, spellings: Spellings) -> Bool {
   claim if not result { is_unmarked(line) }
 
   _ = as_code(line) catch _ { return true }
-  if names_a_lesson(line, lessons) { return true }
+  if names_a_unit(line, spellings) { return true }
 
   reading = read_line(line) catch _ { return has_keyword(line) }
   reading != :code(line)
@@ -118,21 +117,21 @@ fn has_keyword(line: Str) -> Bool {
 }
 
 // Fails if what was read as code is a marker that's too badly typed for `read_line` to know.
-pub fn check_code(code: Str, lessons: Names) {
-  if names_a_lesson(code, lessons) or is_mistyped_bar(code) { fail BadMarker.mistyped }
+pub fn check_code(code: Str, spellings: Spellings) {
+  if names_a_unit(code, spellings) or is_mistyped_bar(code) { fail BadMarker.mistyped }
 }
 
-// A lesson's name gives away `// @ change mouse` and `' @@ chnage mouse`. With one @ the word has
+// A unit's name gives away `// @ change mouse` and `' @@ chnage mouse`. With one @ the word has
 // to be a marker's, since `// @param mouse` is common.
-pub fn names_a_lesson(line: Str, lessons: Names) -> Bool {
-  if mendings(line).any(mended => { lesson_in(mended) is some(name) and lessons.has(name) }) {
+pub fn names_a_unit(line: Str, spellings: Spellings) -> Bool {
+  if mendings(line).any(mended => { unit_in(mended) is some(name) and spellings.has(name) }) {
     return true
   }
 
   (before, some(after)) = line.cut('@') else return false
   text = without_closer(after).replace("@", "")
   [word, name] = text.words().list() else return false
-  lessons.has(name)
+  spellings.has(name)
     and (ends_with_opener(before) or not before.bytes.any(byte => word_bytes.has(byte)))
     and (after.has('@') or word.lower_ascii() is "add" | "change" | "remove")
 }

@@ -51,26 +51,26 @@ pub spec fn is_in_version(file: [Reading], marker: Int, line: Int) -> Bool {
     and stays_unchanged(file, depth(file, marker + 1), marker + 1, line)
 }
 
-pub spec fn lesson_of(file: [Reading], marker: Int) -> Text {
+pub spec fn unit_of(file: [Reading], marker: Int) -> Text {
   match file.get(marker) {
-    some(:marker(:add(lesson) | :change(lesson) | :remove(lesson))) => lesson
+    some(:marker(:add(unit) | :change(unit) | :remove(unit))) => unit
     else => ""
   }
 }
 
-// Pupils have had every lesson that brings the line, and none that takes it away.
+// Pupils have had every unit that brings the line, and none that takes it away.
 pub spec fn is_shown(file: [Reading], line: Int, taught: [Text]) -> Bool {
   every marker in 0..file.size {
-    (if brings(file, marker, line) { taught.has(lesson_of(file, marker)) })
-      and if takes_away(file, marker, line) { not taught.has(lesson_of(file, marker)) }
+    (if brings(file, marker, line) { taught.has(unit_of(file, marker)) })
+      and if takes_away(file, marker, line) { not taught.has(unit_of(file, marker)) }
   }
 }
 
-// No line of this marker's version is shown, before the first of these lessons or after any.
-pub spec fn is_never_shown(file: [Reading], marker: Int, lessons: [Text]) -> Bool {
-  every count in 0..lessons.size + 1 {
+// No line of this marker's version is shown, before the first of these units or after any.
+pub spec fn is_never_shown(file: [Reading], marker: Int, units: [Text]) -> Bool {
+  every count in 0..units.size + 1 {
     every line in 0..file.size {
-      if is_in_version(file, marker, line) { not is_shown(file, line, lessons[..count]) }
+      if is_in_version(file, marker, line) { not is_shown(file, line, units[..count]) }
     }
   }
 }
@@ -85,7 +85,7 @@ pub spec fn shown_above(file: [Reading], end: Int, taught: [Text]) -> [Text] {
   }
 }
 
-// The file as pupils have it after these lessons. With only blank lines, it isn't there.
+// The file as pupils have it after these units. With only blank lines, it isn't there.
 pub spec fn shown(file: [Reading], taught: [Text]) -> [Text] {
   lines = shown_above(file, file.size, taught)
   if every line in lines { line.is_blank() } { [] } else { lines }

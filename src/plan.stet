@@ -88,8 +88,10 @@ pub type Plan {
     }
   }
 
-// Each name that a marker may use, and the unit that it stands for.
-pub fn Plan.unit_names(self) -> Map<Text, Text> {
+// Each name that a marker may use, and the unit that it stands for, as `bee` does for `bee.fly`.
+pub type Spellings = Map<Text, Text>
+
+pub fn Plan.spellings(self) -> Spellings {
   var found = Map<Text, Text>()
   for name, lesson in @lessons {
     found[name] = lesson.last_unit()

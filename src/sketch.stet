@@ -1,11 +1,11 @@
-// Reads the annotated program, and says how each of its files looks after any set of lessons.
+// Reads the annotated program, and says how each of its files looks after any set of units.
 part proofs/sketch
 
 import ./encodings
-import ./markers { Marker, Names, Reading }
+import ./markers { Marker, Reading }
 import ./mistake { Mistake }
 import ./passages
-import ./plan
+import ./plan { Spellings }
 
 // A file with no markers, such as a picture or a library, or one that the plan says to copy. Every
 // folder gets it as it is.
@@ -26,25 +26,24 @@ pub type Source {
 pub data Line {
   number: Size,  // in the annotated file
   text: Text,
-  arrives_with: List<Text>,  // The line is there once all of these lessons have been taught,
+  arrives_with: List<Text>,  // The line is there once all of these units have been taught,
   leaves_with: List<Text>,   // until any of these has.
 }
 
-// What an `add` or a `change` marker begins. Only its own passage's lessons are named here.
+// What an `add` or a `change` marker begins. Only its own passage's units are named here.
 pub data Version {
   line: Size,  // the number of its marker's line
-  lesson: Text,
+  unit: Text,
   opened_at: Size,  // the number of the line with its passage's first marker
   added_by: Text?,
-  leaves_with: Set<Text> = Set(),  // the lessons that change or remove the passage lower down
+  leaves_with: Set<Text> = Set(),  // the units that change or remove the passage lower down
 }
 
 pub data Sketch { sources: List<Source> = [], assets: List<Asset> = [] }
 
 const byte_order_mark = "\u{feff}"
 
-// `lessons` are the names that its markers may use.
-pub fn Sketch.add_file(edit self, name: Str, take bytes: List<u8>, lessons: Names) {
+pub fn Sketch.add_file(edit self, name: Str, take bytes: List<u8>, spellings: Spellings) {
   spec contents = old bytes
   spec is_binary = contents.has(0) or encodings.is_netpbm(contents)
 
@@ -54,7 +53,7 @@ pub fn Sketch.add_file(edit self, name: Str, take bytes: List<u8>, lessons: Name
     @sources.last() is some(source)
       and identical(@sources, old @sources + [source])
       and contents.utf8() is some(text)
-      and source.is_read_from(name, text, lessons)
+      and source.is_read_from(name, text, spellings)
   }
 
   claim if succeeds and @assets != old @assets {
@@ -72,31 +71,31 @@ pub fn Sketch.add_file(edit self, name: Str, take bytes: List<u8>, lessons: Name
   // A picture is never rewritten, even if it happens to be valid UTF-8.
   claim if succeeds and is_binary { @assets == old @assets + [Asset { name, bytes: contents }] }
 
-  if encodings.hides_markers(bytes, lessons) {
+  if encodings.hides_markers(bytes, spellings) {
     guessed = encodings.guesses(bytes).join("\n")
     text = encodings.unify_line_endings("{guessed}\n{bytes.utf8() else ""}")
-    message = "a file with markers has to be saved as UTF-8{advice(name, text.lines(), lessons)}"
+    message = "a file with markers has to be saved as UTF-8{advice(name, text.lines(), spellings)}"
     fail Mistake { file: name, line: none, message }
   }
 
   if encodings.plain_text(bytes) is some(text)
-      and not encodings.is_raw_pixels(text, lessons)
-      and parse(name, text, lessons) is some(source) {
+      and not encodings.is_raw_pixels(text, spellings)
+      and parse(name, text, spellings) is some(source) {
     @sources.push(source)
   } else {
     @assets.push(Asset { name, bytes })
   }
 }
 
-// Adds the file as an asset whatever @s it has, unless it's plainly meant to follow the lessons.
-pub fn Sketch.add_copy(edit self, name: Str, take bytes: List<u8>, lessons: Names) {
+// Adds the file as an asset whatever @s it has, unless it's plainly meant to follow the units.
+pub fn Sketch.add_copy(edit self, name: Str, take bytes: List<u8>, spellings: Spellings) {
   claim identical(@sources, old @sources)
   claim if succeeds { @assets == old @assets + [Asset { name, bytes: old bytes }] }
   claim if succeeds and (old bytes).utf8() is some(text) {
-    encodings.names_no_lesson(text, lessons)
+    encodings.names_no_unit(text, spellings)
   }
 
-  if encodings.find_lesson_marker(bytes, lessons) is some(at) {
+  if encodings.find_unit_marker(bytes, spellings) is some(at) {
     message =
       "this is a marker for a lesson, but `copy:` would hand out the whole file from the start"
     fail Mistake { file: name, line: at + 1, message }
@@ -105,7 +104,7 @@ pub fn Sketch.add_copy(edit self, name: Str, take bytes: List<u8>, lessons: Name
   @assets.push(Asset { name, bytes })
 }
 
-// The file's lines once these lessons have been taught, in whatever order. With no lines, the file
+// The file's lines once these units have been taught, in whatever order. With no lines, the file
 // isn't there.
 pub fn Source.lines_after(self, taught: [Text]) -> List<Line> {
   claim every line in result { @lines.has(line) and is_due(line, taught) }
@@ -118,8 +117,8 @@ pub fn Source.lines_after(self, taught: [Text]) -> List<Line> {
   proof due_lines_are_shown(@lines, @readings, taught, @readings.size)
   known = Set.of(taught)
   lines = @lines.filter(line => {
-    line.arrives_with.all(lesson => known.has(lesson))
-      and not line.leaves_with.any(lesson => known.has(lesson))
+    line.arrives_with.all(unit => known.has(unit))
+      and not line.leaves_with.any(unit => known.has(unit))
   })
 
   // The blank lines between passages don't make a file of their own.
@@ -127,8 +126,8 @@ pub fn Source.lines_after(self, taught: [Text]) -> List<Line> {
 }
 
 spec fn is_due(line: Line, taught: [Text]) -> Bool {
-  (every lesson in line.arrives_with { taught.has(lesson) })
-    and every lesson in line.leaves_with { not taught.has(lesson) }
+  (every unit in line.arrives_with { taught.has(unit) })
+    and every unit in line.leaves_with { not taught.has(unit) }
 }
 
 // Joins lines into a file in this one's style.
@@ -147,10 +146,10 @@ pub spec fn Source.saved_as(self, lines: [Text]) -> [u8] {
 }
 
 // Returns none if the text has no markers.
-fn parse(name: Str, text: Str, lessons: Names) -> Source? {
+fn parse(name: Str, text: Str, spellings: Spellings) -> Source? {
   claim if succeeds {
     match result {
-      some(source) => source.is_read_from(name, text, lessons)
+      some(source) => source.is_read_from(name, text, spellings)
       none => has_no_markers(text)
     }
   }
@@ -159,10 +158,10 @@ fn parse(name: Str, text: Str, lessons: Names) -> Source? {
 
   written = encodings.unify_line_endings(text)
   lines = written.lines()
-  if not lines.any(line => markers.has_marker(line, lessons)) { return none }
+  if not lines.any(line => markers.has_marker(line, spellings)) { return none }
 
-  readings = read_lines(name, lines, lessons)
-  parser = read_passages(name, readings, lessons)
+  readings = read_lines(name, lines, spellings)
+  parser = read_passages(name, readings, spellings)
   Source {
     name,
     readings: proof_only(readings),
@@ -173,8 +172,9 @@ fn parse(name: Str, text: Str, lessons: Names) -> Source? {
   }
 }
 
-spec fn Source.is_read_from(self, name: Str, text: Str, lessons: Names) -> Bool {
-  @name == name and are_readings_of(@readings, encodings.unify_line_endings(text).lines(), lessons)
+spec fn Source.is_read_from(self, name: Str, text: Str, spellings: Spellings) -> Bool {
+  @name == name
+    and are_readings_of(@readings, encodings.unify_line_endings(text).lines(), spellings)
 }
 
 spec fn has_no_markers(text: Str) -> Bool {
@@ -182,26 +182,26 @@ spec fn has_no_markers(text: Str) -> Bool {
     or every line in encodings.unify_line_endings(text).lines() { markers.is_unmarked(line) }
 }
 
-spec fn are_readings_of(readings: [Reading], lines: [Str], lessons: Names) -> Bool {
+spec fn are_readings_of(readings: [Reading], lines: [Str], spellings: Spellings) -> Bool {
   readings.size == lines.size and every at, line in lines {
-    markers.read_line(line) returns reading and markers.is_in_full(readings[at], reading, lessons)
+    markers.read_line(line) returns reading and markers.is_in_full(readings[at], reading, spellings)
   }
 }
 
-fn read_lines(name: Str, lines: [Str], lessons: Names) -> List<Reading> {
-  claim if succeeds { are_readings_of(result, lines, lessons) }
+fn read_lines(name: Str, lines: [Str], spellings: Spellings) -> List<Reading> {
+  claim if succeeds { are_readings_of(result, lines, spellings) }
 
   var readings = List<Reading>()
   for at, line in lines {
     {
       reading = markers.read_line(line)
-      if reading is :code(code) { markers.check_code(code, lessons) }
-      readings.push(markers.in_full(reading, lessons))
+      if reading is :code(code) { markers.check_code(code, spellings) }
+      readings.push(markers.in_full(reading, spellings))
     } catch e {
       fail Mistake {
         file: name,
         line: at + 1,
-        message: "{e.message}{advice(name, lines, lessons)}",
+        message: "{e.message}{advice(name, lines, spellings)}",
       }
     }
   }
@@ -210,13 +210,13 @@ fn read_lines(name: Str, lines: [Str], lessons: Names) -> List<Reading> {
 }
 
 // What to add to the refusal of a faulty marker. With no sound one, the @s may be the file's own.
-fn advice(name: Str, lines: [Str], lessons: Names) -> Text {
-  if lines.any(line => markers.is_sound(line, lessons)) { return "" }
+fn advice(name: Str, lines: [Str], spellings: Spellings) -> Text {
+  if lines.any(line => markers.is_sound(line, spellings)) { return "" }
   ". If it's meant to have no markers, add `copy: {name}` to {plan.file_name}"
 }
 
-// Works out which lessons bring each line of code and each version, and which take it away.
-fn read_passages(name: Str, file: [Reading], lessons: Names) -> Parser {
+// Works out which units bring each line of code and each version, and which take it away.
+fn read_passages(name: Str, file: [Reading], spellings: Spellings) -> Parser {
   claim if succeeds { follow_markers(result.lines, file, file.size) }
   claim if succeeds {
     every version in result.versions { version.is_marked(file) }
@@ -224,7 +224,7 @@ fn read_passages(name: Str, file: [Reading], lessons: Names) -> Parser {
 
   var parser = Parser {}
   for at, reading in file {
-    // The lines so far have the right lessons, as far as the markers so far can tell.
+    // The lines so far have the right units, as far as the markers so far can tell.
     invariant follow_markers(parser.lines, file, at)
     invariant are_open(parser.open, file, at)
     invariant hold_their_lines(parser.open, parser.lines)
@@ -232,12 +232,12 @@ fn read_passages(name: Str, file: [Reading], lessons: Names) -> Parser {
 
     match reading {
       :code(code) => {
-        arrives_with = lessons_that_bring(parser.open)
+        arrives_with = units_that_bring(parser.open)
         proof open_passages_bring(parser.open, file, at, arrives_with)
         parser.lines.push(Line { number: at + 1, text: code, arrives_with, leaves_with: [] })
       }
       :marker(marker) => {
-        parser.add_marker(marker, at + 1, lessons) catch e {
+        parser.add_marker(marker, at + 1, spellings) catch e {
           fail Mistake { file: name, line: at + 1, message: e.message }
         }
 
@@ -270,42 +270,42 @@ type Parser { lines: List<Line> = [], versions: List<Version> = [], open: List<P
 
 type BadPassage { message: Text }
 
-fn lessons_that_bring(open: [Passage]) -> List<Text> {
-  claim are_lessons_of(result, open)
+fn units_that_bring(open: [Passage]) -> List<Text> {
+  claim are_units_of(result, open)
 
-  var lessons = List<Text>()
+  var units = List<Text>()
   for passage in open {
-    if passage.added_by is some(lesson) { lessons.push(lesson) }
-    if passage.changed_by.last() is some(lesson) { lessons.push(lesson) }
+    if passage.added_by is some(unit) { units.push(unit) }
+    if passage.changed_by.last() is some(unit) { units.push(unit) }
   }
 
-  lessons
+  units
 }
 
-fn Parser.add_marker(edit self, marker: Marker, number: Size, lessons: Names) {
-  if marker is :add(lesson) | :change(lesson) | :remove(lesson) and not lessons.has(lesson) {
-    fail BadPassage { message: plan.unknown_name(lesson) }
+fn Parser.add_marker(edit self, marker: Marker, number: Size, spellings: Spellings) {
+  if marker is :add(unit) | :change(unit) | :remove(unit) and not spellings.has(unit) {
+    fail BadPassage { message: plan.unknown_name(unit) }
   }
 
   match marker {
     :start => @open_passage(number, none)
-    :add(lesson) => @open_passage(number, lesson)
-    :change(lesson) => {
+    :add(unit) => @open_passage(number, unit)
+    :change(unit) => {
       var passage = @take_innermost()
-      @retire(passage, lesson)
-      passage.changed_by.push(lesson)
+      @retire(passage, unit)
+      passage.changed_by.push(unit)
       passage.version_at = number
       @open.push(passage)
     }
-    :remove(lesson) => @retire(@take_innermost(), lesson)
+    :remove(unit) => @retire(@take_innermost(), unit)
     :end => _ = @take_innermost()
   }
 
-  if marker is :add(lesson) | :change(lesson) {
+  if marker is :add(unit) | :change(unit) {
     passage = @open[@open.size - 1]
     @versions.push(Version {
       line: number,
-      lesson,
+      unit,
       opened_at: passage.opened_at,
       added_by: passage.added_by,
     })
@@ -328,20 +328,20 @@ fn Parser.take_innermost(edit self) -> Passage {
   }
 }
 
-// Makes all that the passage has held so far leave with this lesson.
-fn Parser.retire(edit self, passage: Passage, lesson: Str) {
+// Makes all that the passage has held so far leave with this unit.
+fn Parser.retire(edit self, passage: Passage, unit: Str) {
   claim @versions.size == (old @versions).size and every at, version in @versions {
-    version.is_retired_from((old @versions)[at], passage, lesson)
+    version.is_retired_from((old @versions)[at], passage, unit)
   }
 
-  if passage.added_by == lesson or passage.changed_by.has(lesson) {
+  if passage.added_by == unit or passage.changed_by.has(unit) {
     fail BadPassage {
-      message: "`{lesson}` already has a version of the passage from line {passage.opened_at}",
+      message: "`{unit}` already has a version of the passage from line {passage.opened_at}",
     }
   }
 
-  for edit line in @lines[passage.first_line..] { line.leaves_with.push(lesson) }
+  for edit line in @lines[passage.first_line..] { line.leaves_with.push(unit) }
   for edit version in @versions[passage.first_version..] {
-    if version.opened_at == passage.opened_at { version.leaves_with.add(lesson) }
+    if version.opened_at == passage.opened_at { version.leaves_with.add(unit) }
   }
 }

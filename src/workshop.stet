@@ -19,7 +19,7 @@ spec fn has_nothing_ignored(files: Sketch, parsed: Plan) -> Bool {
 
 pub fn load(folder: Path) -> Workshop {
   parsed = plan.parse(io.read_text("{folder}/{plan.file_name}"))
-  lessons = parsed.unit_names()
+  spellings = parsed.spellings()
   folders = parsed.courses.values().flat_map(outline => outline.program_folders())
   longest_folder = folders.max_by(name => name.size) else panic("a plan has a course with a lesson")
 
@@ -49,9 +49,9 @@ pub fn load(folder: Path) -> Workshop {
 
     bytes = io.read(entry.path)
     if parsed.lists(entry.name, :copied) {
-      files.add_copy(entry.name, bytes, lessons)
+      files.add_copy(entry.name, bytes, spellings)
     } else {
-      files.add_file(entry.name, bytes, lessons)
+      files.add_file(entry.name, bytes, spellings)
     }
   }
 

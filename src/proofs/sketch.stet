@@ -1,7 +1,7 @@
 // What the parser knows partway through a file, and why its lines are then the ones to show.
 part of sketch
 
-import ../passages { brings, depth, lesson_of, stays_open, stays_unchanged, takes_away }
+import ../passages { brings, depth, unit_of, stays_open, stays_unchanged, takes_away }
 
 // How many of the lines above this one are code.
 spec fn code_above(file: [Reading], line: Int) -> Int {
@@ -11,7 +11,7 @@ spec fn code_above(file: [Reading], line: Int) -> Int {
   code_above(file, line - 1) + if file[line - 1] is :code(_) { 1 } else { 0 }
 }
 
-// These are the code above line `end`, each with just the lessons that the markers there give it.
+// These are the code above line `end`, each with just the units that the markers there give it.
 spec fn follow_markers(lines: [Line], file: [Reading], end: Int) -> Bool {
   lines.size == code_above(file, end) and every at, line in lines {
     0 < line.number <= end
@@ -23,43 +23,41 @@ spec fn follow_markers(lines: [Line], file: [Reading], end: Int) -> Bool {
   }
 }
 
-spec fn arrives_as_marked(lessons: [Text], file: [Reading], line: Int) -> Bool {
+spec fn arrives_as_marked(units: [Text], file: [Reading], line: Int) -> Bool {
   (every marker in 0..line {
-    if brings(file, marker, line) { lessons.has(lesson_of(file, marker)) }
+    if brings(file, marker, line) { units.has(unit_of(file, marker)) }
   })
-    and every lesson in lessons {
-      any marker in 0..line {
-        brings(file, marker, line) and lesson_of(file, marker) == lesson
-      }
+    and every unit in units {
+      any marker in 0..line { brings(file, marker, line) and unit_of(file, marker) == unit }
     }
 }
 
-spec fn leaves_as_marked(lessons: [Text], file: [Reading], line: Int, end: Int) -> Bool {
+spec fn leaves_as_marked(units: [Text], file: [Reading], line: Int, end: Int) -> Bool {
   (every marker in 0..end {
-    if takes_away(file, marker, line) { lessons.has(lesson_of(file, marker)) }
+    if takes_away(file, marker, line) { units.has(unit_of(file, marker)) }
   })
-    and every lesson in lessons {
+    and every unit in units {
       any marker in 0..end {
-        takes_away(file, marker, line) and lesson_of(file, marker) == lesson
+        takes_away(file, marker, line) and unit_of(file, marker) == unit
       }
     }
 }
 
-// The version has its marker's lesson, and any other lesson that it names is its own passage's.
+// The version has its marker's unit, and any other unit that it names is its own passage's.
 pub spec fn Version.is_marked(self, file: [Reading]) -> Bool {
   level = depth(file, @line)
   0 < @opened_at <= @line <= file.size
     and file[@line - 1] is :marker(:add(named) | :change(named))
-    and named == @lesson
+    and named == @unit
     and depth(file, @opened_at - 1) == level - 1
     and depth(file, @opened_at) == level
     and stays_open(file, level, @opened_at, @line)
-    and (if @added_by is some(lesson) {
-      file[@opened_at - 1] is :marker(:add(first)) and first == lesson
+    and (if @added_by is some(unit) {
+      file[@opened_at - 1] is :marker(:add(first)) and first == unit
     })
-    and every lesson in @leaves_with {
+    and every unit in @leaves_with {
       any lower in @line..file.size {
-        ends_version(file, @line, lower) and lesson_of(file, lower) == lesson
+        ends_version(file, @line, lower) and unit_of(file, lower) == unit
       }
     }
 }
@@ -71,12 +69,12 @@ spec fn ends_version(file: [Reading], line: Int, lower: Int) -> Bool {
     and stays_open(file, depth(file, line), line, lower)
 }
 
-// It's as it was, except that it may leave with this lesson if it's in this passage.
-spec fn Version.is_retired_from(self, before: Version, passage: Passage, lesson: Str) -> Bool {
-  (@line, @lesson, @opened_at, @added_by)
-      == (before.line, before.lesson, before.opened_at, before.added_by)
+// It's as it was, except that it may leave with this unit if it's in this passage.
+spec fn Version.is_retired_from(self, before: Version, passage: Passage, unit: Str) -> Bool {
+  (@line, @unit, @opened_at, @added_by)
+      == (before.line, before.unit, before.opened_at, before.added_by)
     and every name in @leaves_with {
-      before.leaves_with.has(name) or (name == lesson and @opened_at == passage.opened_at)
+      before.leaves_with.has(name) or (name == unit and @opened_at == passage.opened_at)
     }
 }
 
@@ -93,11 +91,11 @@ spec fn is_open(passage: Passage, level: Int, file: [Reading], line: Int) -> Boo
     and stays_open(file, level, passage.opened_at, line)
     and stays_unchanged(file, level, passage.version_at, line)
     and match passage.added_by {
-      some(lesson) => file[passage.opened_at - 1] is :marker(:add(named)) and named == lesson
+      some(unit) => file[passage.opened_at - 1] is :marker(:add(named)) and named == unit
       none => file[passage.opened_at - 1] is :marker(:start)
     }
     and match passage.changed_by.last() {
-      some(lesson) => file[passage.version_at - 1] is :marker(:change(named)) and named == lesson
+      some(unit) => file[passage.version_at - 1] is :marker(:change(named)) and named == unit
       none => passage.version_at == passage.opened_at
     }
 }
@@ -111,23 +109,23 @@ spec fn hold_their_lines(open: [Passage], lines: [Line]) -> Bool {
   }
 }
 
-spec fn are_lessons_of(lessons: [Text], open: [Passage]) -> Bool {
+spec fn are_units_of(units: [Text], open: [Passage]) -> Bool {
   (every passage in open {
-    (if passage.added_by is some(lesson) { lessons.has(lesson) })
-      and if passage.changed_by.last() is some(lesson) { lessons.has(lesson) }
+    (if passage.added_by is some(unit) { units.has(unit) })
+      and if passage.changed_by.last() is some(unit) { units.has(unit) }
   })
-    and every lesson in lessons {
+    and every unit in units {
       any passage in open {
-        passage.added_by == lesson or passage.changed_by.last() == lesson
+        passage.added_by == unit or passage.changed_by.last() == unit
       }
     }
 }
 
 // The passages that are open at a line are just those whose markers bring it.
-proof fn open_passages_bring(open: [Passage], file: [Reading], line: Int, lessons: [Text]) {
-  require 0 <= line <= file.size and are_open(open, file, line) and are_lessons_of(lessons, open)
+proof fn open_passages_bring(open: [Passage], file: [Reading], line: Int, units: [Text]) {
+  require 0 <= line <= file.size and are_open(open, file, line) and are_units_of(units, open)
 
-  claim arrives_as_marked(lessons, file, line)
+  claim arrives_as_marked(units, file, line)
 }
 
 // The lines that are due are the code that the markers show.

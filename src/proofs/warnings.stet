@@ -3,11 +3,11 @@ part of warnings
 
 import ../markers { Reading }
 
-// Pupils have had its own lesson and its passage's first, and none of the lower ones.
+// Pupils have had its own unit and its passage's first, and none of the lower ones.
 spec fn is_due(version: Version, taught: [Text]) -> Bool {
-  taught.has(version.lesson)
-    and (if version.added_by is some(lesson) { taught.has(lesson) })
-    and every lesson in version.leaves_with { not taught.has(lesson) }
+  taught.has(version.unit)
+    and (if version.added_by is some(unit) { taught.has(unit) })
+    and every unit in version.leaves_with { not taught.has(unit) }
 }
 
 spec fn is_never_due(version: Version, taught: [Text]) -> Bool {
