@@ -8,10 +8,11 @@ import ./plan
 pub fn handout_for(short: Str, settings: Str = "") -> Text {
   parsed = plan.parse("lesson a: A\nlesson b: B & B\n{settings}\ncourse x: a b")
   chosen = course.approve(parsed.courses["x"])
-  steps = history.follow(source_of(short, parsed), chosen, parsed.shorten).steps
-  units = List.filled_by(steps.size - 1, i => {
-    work = FileWork { name: "s.js", instructions: instructions.for_step(steps[i + 1]) }
-    UnitWork { files: [work], folder: names.stage_folder(i + 1, steps.size - 1) }
+  file = history.follow(source_of(short, parsed), chosen, parsed.shorten)
+  transitions = file.transitions[1..]
+  units = List.filled_by(transitions.size, i => {
+    work = FileWork { name: "s.js", instructions: instructions.for_transition(transitions[i]) }
+    UnitWork { files: [work], folder: names.stage_folder(i + 1, transitions.size) }
   })
 
   page(parsed, chosen, 1, units).into_text()

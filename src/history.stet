@@ -6,26 +6,28 @@ import ./passages
 import ./plan { DeletionLimit }
 import ./sketch { Line, Source }
 
-// What one unit does to one file. A version with no lines is a file that isn't there.
-pub type Step {
-  pub readonly starter: List<Text>,
-  pub readonly solution: List<Text>,
+// What one unit does to one file. With no lines, the file isn't there.
+pub type Transition {
+  pub readonly before: List<Text>,
+  pub readonly after: List<Text>,
   pub readonly edits: List<Edit>,
 }
-  claim after_edits(@starter, @edits) == @solution
-  claim each_has_one_place(@starter, @edits)
-  claim each_has_context(@starter, @edits)
+  claim after_edits(@before, @edits) == @after
+  claim each_has_one_place(@before, @edits)
+  claim each_has_context(@before, @edits)
 
-// A file's steps, one for each unit of a course.
-pub type History { pub readonly source: Source, pub readonly steps: List<Step> }
-  claim every at in 1..@steps.size { @steps[at].starter == @steps[at - 1].solution }
+// A file's transitions, one for each unit of a course.
+pub type History { pub readonly source: Source, pub readonly transitions: List<Transition> }
+  claim every at in 1..@transitions.size { @transitions[at].before == @transitions[at - 1].after }
 
-// Each step goes from the file as the markers show it before that unit, to the file after it.
+// Each transition goes from the file as the markers show it before that unit, to the file after it.
 pub spec fn History.follows(self, source: Source, course: Course) -> Bool {
-  identical(@source, source) and @steps.size == course.units.size and every at, step in @steps {
-    step.starter == shown_after(source, course.units[..at])
-      and step.solution == shown_after(source, course.units[..at + 1])
-  }
+  identical(@source, source)
+    and @transitions.size == course.units.size
+    and every at, transition in @transitions {
+      transition.before == shown_after(source, course.units[..at])
+        and transition.after == shown_after(source, course.units[..at + 1])
+    }
 }
 
 pub spec fn shown_after(source: Source, taught: [Text]) -> [Text] {
@@ -35,29 +37,17 @@ pub spec fn shown_after(source: Source, taught: [Text]) -> [Text] {
 pub fn follow(source: Source, course: Course, limit: DeletionLimit?) -> History {
   claim result.follows(source, course)
 
-  var steps = List<Step>()
+  var transitions = List<Transition>()
   for at in 0..course.units.size {
-    before = version(source, course.units[..at])
-    after = version(source, course.units[..at + 1])
-    starter = texts(before)
-    solution = texts(after)
-    changes = edits.edits_between(starter, solution, alignment.anchors(before, after), limit)
-    steps.push(Step { starter, solution, edits: changes })
+    old_lines = source.lines_after(course.units[..at])
+    new_lines = source.lines_after(course.units[..at + 1])
+    before = texts(old_lines)
+    after = texts(new_lines)
+    changes = edits.edits_between(before, after, alignment.anchors(old_lines, new_lines), limit)
+    transitions.push(Transition { before, after, edits: changes })
   }
 
-  History { source, steps }
-}
-
-fn version(source: Source, taught: [Text]) -> List<Line> {
-  // Nothing is given away early, and nothing outstays the unit that takes it away.
-  claim every line in result {
-    (every name in line.arrives_with { taught.has(name) })
-      and every name in taught { not line.leaves_with.has(name) }
-  }
-
-  claim result.map(line => line.text) == shown_after(source, taught)
-
-  source.lines_after(taught)
+  History { source, transitions }
 }
 
 fn texts(lines: [Line]) -> List<Text> { lines.map(line => line.text) }

@@ -2,14 +2,14 @@ import ./course
 import ./helpers { source_of }
 import ./plan
 
-fn steps_of(short: Str, lessons: Str) -> List<Step> {
+fn transitions_of(short: Str, lessons: Str) -> List<Transition> {
   parsed = plan.parse("lesson a: A\nlesson b: B\ncourse x: {lessons}")
-  follow(source_of(short, parsed), course.approve(parsed.courses["x"]), none).steps
+  follow(source_of(short, parsed), course.approve(parsed.courses["x"]), none).transitions
 }
 
 // Each edit of lesson a, without its context, as "removed>added".
 fn changes_in(short: Str) -> List<Text> {
-  steps_of(short, "a")[0].edits.map(step => {
+  transitions_of(short, "a")[0].edits.map(step => {
     removed = step.find[step.above..step.find.size - step.below]
     added = step.replacement[step.above..step.replacement.size - step.below]
     "{removed.join(",")}>{added.join(",")}"
@@ -17,9 +17,9 @@ fn changes_in(short: Str) -> List<Text> {
 }
 
 test "each lesson starts where the last one ended, in the course's order" {
-  steps = steps_of("top,@add a,one,@end,@add b,two,@end", "b a")
-  expect steps.map(step => step.starter.join(",")) == ["top", "top,two"]
-  expect steps.map(step => step.solution.join(",")) == ["top,two", "top,one,two"]
+  transitions = transitions_of("top,@add a,one,@end,@add b,two,@end", "b a")
+  expect transitions.map(unit => unit.before.join(",")) == ["top", "top,two"]
+  expect transitions.map(unit => unit.after.join(",")) == ["top,two", "top,one,two"]
 }
 
 test "a passage is added whole, even if it ends as its neighbor does" {

@@ -1,6 +1,6 @@
 // Decides what a handout tells a pupil to do to a file, apart from the words and the layout.
 import ./edits { Edit, Gap, after_edits, fits_only_at, has_word }
-import ./history { Step }
+import ./history { Transition }
 
 pub type Instruction = create_file(List<Text>) | delete_file | change_lines(Change)
 
@@ -14,9 +14,9 @@ pub data Change {
   left_out: Size,  // This many from the middle of `removed` aren't printed.
 }
 
-// A pupil who starts with `starter` can follow each instruction in turn, and ends with `solution`.
-pub spec fn lead_to(instructions: [Instruction], starter: [Text], solution: [Text]) -> Bool {
-  can_follow_all(starter, instructions) and after_all(starter, instructions) == solution
+// A pupil who starts with `before` can follow each instruction in turn, and ends with `after`.
+pub spec fn lead_to(instructions: [Instruction], before: [Text], after: [Text]) -> Bool {
+  can_follow_all(before, instructions) and after_all(before, instructions) == after
 }
 
 spec fn can_follow_all(file: [Text], instructions: [Instruction]) -> Bool {
@@ -65,18 +65,22 @@ spec fn is_easy_to_find(file: [Text], change: Change) -> Bool {
       or (change.below.size >= 2 and has_word(change.below[change.below.size - 1])))
 }
 
-pub fn for_step(step: Step) -> List<Instruction> {
-  claim lead_to(result, step.starter, step.solution)
+pub fn for_transition(transition: Transition) -> List<Instruction> {
+  claim lead_to(result, transition.before, transition.after)
 
-  if step.starter == step.solution { return [] }
-  if step.starter.is_empty() { return [:create_file(step.solution)] }
-  if step.solution.is_empty() { return [:delete_file] }
+  if transition.before == transition.after { return [] }
+  if transition.before.is_empty() { return [:create_file(transition.after)] }
+  if transition.after.is_empty() { return [:delete_file] }
 
   var instructions = List<Instruction>()
-  for at, each_edit in step.edits {
-    invariant lead_to(instructions, step.starter, after_edits(step.starter, step.edits[..at]))
+  for at, each_edit in transition.edits {
+    invariant lead_to(
+      instructions,
+      transition.before,
+      after_edits(transition.before, transition.edits[..at]),
+    )
 
-    proof edits.holds_partway(step.starter, step.edits, at + 1)
+    proof edits.holds_partway(transition.before, transition.edits, at + 1)
     instructions.push(:change_lines(split_up(each_edit)))
   }
 

@@ -46,7 +46,7 @@ pub fn Materials.summary(self) -> Text {
 
 // How many edits the units in first..end take together, in words.
 fn Materials.edit_count(self, first: Size, end: Size) -> Text {
-  count = @histories.sum(file => file.steps[first..end].sum(step => step.edits.size))
+  count = @histories.sum(file => file.transitions[first..end].sum(unit => unit.edits.size))
   count.with_noun("edit", "edits")
 }
 
@@ -109,12 +109,12 @@ fn Materials.pass_on_program<E>(self, at: Size, done: Size, add: fn(Str, [u8]) f
   first = @course.starts[at]
   for file in @histories {
     lines = if done == 0 {
-      file.steps[first].starter
+      file.transitions[first].before
     } else {
-      file.steps[first + done - 1].solution
+      file.transitions[first + done - 1].after
     }
 
-    // The steps were worked out from the markers, so either end of one is what they call for.
+    // Either end of a transition is what the markers call for.
     prove lines == shown_after(file.source, taught)
     if not lines.is_empty() {
       pass_on("{folder}/{file.source.name}", file.source.contents(lines), add)
@@ -210,7 +210,8 @@ fn Materials.file_work(self, unit: Size) -> List<FileWork> {
   claim @leads_through(result, unit)
 
   @histories.map(file => {
-    FileWork { name: file.source.name, instructions: instructions.for_step(file.steps[unit]) }
+    transition = file.transitions[unit]
+    FileWork { name: file.source.name, instructions: instructions.for_transition(transition) }
   })
 }
 
