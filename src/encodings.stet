@@ -1,5 +1,5 @@
 // Copes with the ways in which an editor may have saved a file.
-import ./markers { has_marker, names_a_unit, read_line, unit_in }
+import ./markers { judge, marker_in, names_a_unit, unit_in }
 import ./plan { Spellings }
 
 // Where an ASCII character's byte is in its unit. The unit's other bytes are zeros.
@@ -17,7 +17,7 @@ pub fn unify_line_endings(text: Str) -> Text { text.replace("\r\n", "\n").replac
 // Whether the file has markers but isn't plain UTF-8. Copying it would give its passages away.
 pub fn hides_markers(bytes: [u8], spellings: Spellings) -> Bool {
   claim if not result and plain_text(bytes) is none and bytes.utf8() is some(text) {
-    has_no_flawless_marker(text)
+    has_no_passage_marker(text)
   }
 
   if plain_text(bytes) is not none { return false }
@@ -25,27 +25,29 @@ pub fn hides_markers(bytes: [u8], spellings: Spellings) -> Bool {
   if not is_netpbm(bytes) {
     for encoding in Encoding.all {
       text = encoding.read_text(bytes) else continue
-      if unify_line_endings(text).lines().any(line => has_marker(line, spellings)) { return true }
+      if unify_line_endings(text).lines().any(line => judge(line, spellings).shows_markers()) {
+        return true
+      }
     }
   }
 
   // It may still be text, as in a mix of encodings. But a large picture will have `@@ |` somewhere
-  // by chance, so here only a flawless marker counts.
+  // by chance, so here only a well-formed marker counts.
   (bytes.utf8() is some(text)
       and text.contains("@")
-      and unify_line_endings(text).lines().any(is_flawless))
-    or ascii_in(bytes).split_in(ascii_set("\r\n")).any(is_flawless)
+      and unify_line_endings(text).lines().any(is_marker))
+    or ascii_in(bytes).split_in(ascii_set("\r\n")).any(is_marker)
 }
 
 // Whether what passes for a text is a picture with no header. A program may have a stray control
 // character too, but then a passage's marker or a unit's name shows what it is.
 pub fn is_raw_pixels(text: Str, spellings: Spellings) -> Bool {
-  claim if result { has_stray_control(text) and has_no_flawless_marker(text) }
+  claim if result { has_stray_control(text) and has_no_passage_marker(text) }
 
   has_stray_control(text)
     and not unify_line_endings(text)
       .lines()
-      .any(line => is_flawless(line) or names_a_unit(line, spellings))
+      .any(line => is_marker(line) or names_a_unit(line, spellings))
 }
 
 // Texts have those from bell to carriage return, an old end-of-file mark, and a terminal's escape.
@@ -53,20 +55,18 @@ pub fn has_stray_control(text: Str) -> Bool {
   text.bytes.any(byte => byte < ' ' and byte is not 7..=13 | 26 | 27)
 }
 
-fn is_flawless(line: Str) -> Bool {
-  (read_line(line) is :marker(_)) catch _ { false }
-}
+fn is_marker(line: Str) -> Bool { marker_in(line) is not none }
 
 // No line opens, changes or closes a passage.
-pub spec fn has_no_flawless_marker(text: Str) -> Bool {
+pub spec fn has_no_passage_marker(text: Str) -> Bool {
   not text.contains("@") or every line in unify_line_endings(text).lines() {
-    if read_line(line) returns reading { reading is :code(_) }
+    if marker_in(line) returns marker { marker is none }
   }
 }
 
-// The index of a line with a flawless marker for one of these units, in whatever encoding.
+// The index of a line with a well-formed marker for one of these units, in whatever encoding.
 pub fn find_unit_marker(bytes: [u8], spellings: Spellings) -> Size? {
-  claim if result is none and bytes.utf8() is some(text) { names_no_unit(text, spellings) }
+  claim if result is none and bytes.utf8() is some(text) { has_no_unit_marker(text, spellings) }
 
   if bytes.utf8() is some(text) {
     at = unify_line_endings(text)
@@ -89,10 +89,10 @@ pub fn find_unit_marker(bytes: [u8], spellings: Spellings) -> Size? {
 }
 
 // No line reads as an `add`, a `change` or a `remove` for one of these units.
-pub spec fn names_no_unit(text: Str, spellings: Spellings) -> Bool {
+pub spec fn has_no_unit_marker(text: Str, spellings: Spellings) -> Bool {
   every line in unify_line_endings(text).lines() {
-    if read_line(line) returns reading
-        and reading is :marker(:add(name) | :change(name) | :remove(name)) {
+    if marker_in(line) returns marker
+        and marker is some(:add(name) | :change(name) | :remove(name)) {
       not spellings.has(name)
     }
   }

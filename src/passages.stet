@@ -1,6 +1,10 @@
 // What the markers mean, as README.md has it, for claims to use. It looks only at where each marker
 // stands, and shares no code with the parser that it checks. A marker or a line is an index.
-import ./markers { Reading }
+import ./markers { Marker }
+
+// A line of a file that's accepted: the code that pupils may get, or a marker with its unit's full
+// name.
+pub type Reading = code(Text) | marker(Marker)
 
 // How many passages are open just above this line.
 pub spec fn depth(file: [Reading], line: Int) -> Int {

@@ -2,9 +2,9 @@
 part proofs/sketch
 
 import ./encodings
-import ./markers { Marker, Reading }
+import ./markers { Marker, judge }
 import ./mistake { Mistake }
-import ./passages
+import ./passages { Reading }
 import ./plan { Spellings }
 
 // A file with no markers, such as a picture or a library, or one that the plan says to copy. Every
@@ -61,9 +61,9 @@ pub fn Sketch.add_file(edit self, name: Str, take bytes: List<u8>, spellings: Sp
       and @assets == old @assets + [Asset { name, bytes: contents }]
       and if contents.utf8() is some(text) {
         if is_binary or encodings.has_stray_control(text) {
-          encodings.has_no_flawless_marker(text)
+          encodings.has_no_passage_marker(text)
         } else {
-          has_no_markers(text)
+          has_no_markers(text, spellings)
         }
       }
   }
@@ -92,7 +92,7 @@ pub fn Sketch.add_copy(edit self, name: Str, take bytes: List<u8>, spellings: Sp
   claim identical(@sources, old @sources)
   claim if succeeds { @assets == old @assets + [Asset { name, bytes: old bytes }] }
   claim if succeeds and (old bytes).utf8() is some(text) {
-    encodings.names_no_unit(text, spellings)
+    encodings.has_no_unit_marker(text, spellings)
   }
 
   if encodings.find_unit_marker(bytes, spellings) is some(at) {
@@ -150,7 +150,7 @@ fn parse(name: Str, text: Str, spellings: Spellings) -> Source? {
   claim if succeeds {
     match result {
       some(source) => source.is_read_from(name, text, spellings)
-      none => has_no_markers(text)
+      none => has_no_markers(text, spellings)
     }
   }
 
@@ -158,7 +158,7 @@ fn parse(name: Str, text: Str, spellings: Spellings) -> Source? {
 
   written = encodings.unify_line_endings(text)
   lines = written.lines()
-  if not lines.any(line => markers.has_marker(line, spellings)) { return none }
+  if not lines.any(line => judge(line, spellings).shows_markers()) { return none }
 
   readings = read_lines(name, lines, spellings)
   parser = read_passages(name, readings, spellings)
@@ -177,14 +177,30 @@ spec fn Source.is_read_from(self, name: Str, text: Str, spellings: Spellings) ->
     and are_readings_of(@readings, encodings.unify_line_endings(text).lines(), spellings)
 }
 
-spec fn has_no_markers(text: Str) -> Bool {
-  not text.contains("@")
-    or every line in encodings.unify_line_endings(text).lines() { markers.is_unmarked(line) }
+// No marker is spelled anywhere, and no line can be read as anything but itself.
+spec fn has_no_markers(text: Str, spellings: Spellings) -> Bool {
+  not text.contains("@") or every line in encodings.unify_line_endings(text).lines() {
+    markers.spells_no_marker(line)
+      and if judge(line, spellings) returns verdict { verdict is :code | :suspect(_) }
+  }
 }
 
 spec fn are_readings_of(readings: [Reading], lines: [Str], spellings: Spellings) -> Bool {
   readings.size == lines.size and every at, line in lines {
-    markers.read_line(line) returns reading and markers.is_in_full(readings[at], reading, spellings)
+    match (readings[at], judge(line, spellings)) {
+      (:code(code), :code) => code == line
+      (:code(code), :bar_line(written)) => code == written
+      (:marker(full), :marker(written)) => is_in_full(full, written, spellings)
+      else => false
+    }
+  }
+}
+
+spec fn is_in_full(full: Marker, written: Marker, spellings: Spellings) -> Bool {
+  match (full, written) {
+    (:add(meant), :add(name)) | (:change(meant), :change(name)) | (:remove(meant), :remove(name)) =>
+      meant == (spellings.get(name) else name)
+    else => full == written
   }
 }
 
@@ -193,15 +209,13 @@ fn read_lines(name: Str, lines: [Str], spellings: Spellings) -> List<Reading> {
 
   var readings = List<Reading>()
   for at, line in lines {
-    {
-      reading = markers.read_line(line)
-      if reading is :code(code) { markers.check_code(code, spellings) }
-      readings.push(markers.in_full(reading, spellings))
-    } catch e {
-      fail Mistake {
-        file: name,
-        line: at + 1,
-        message: "{e.message}{advice(name, lines, spellings)}",
+    match judge(line, spellings) {
+      :code => readings.push(:code(line))
+      :bar_line(code) => readings.push(:code(code))
+      :marker(marker) => readings.push(:marker(in_full(marker, spellings)))
+      :slip(slip) | :suspect(slip) => {
+        message = "{slip.message}{advice(name, lines, spellings)}"
+        fail Mistake { file: name, line: at + 1, message }
       }
     }
   }
@@ -209,9 +223,21 @@ fn read_lines(name: Str, lines: [Str], spellings: Spellings) -> List<Reading> {
   readings
 }
 
-// What to add to the refusal of a faulty marker. With no sound one, the @s may be the file's own.
+// Gives a marker's unit its full name. An unknown one is left for the parser to refuse.
+fn in_full(marker: Marker, spellings: Spellings) -> Marker {
+  claim is_in_full(result, marker, spellings)
+
+  match marker {
+    :add(name) if spellings.get(name) is some(full) => :add(full)
+    :change(name) if spellings.get(name) is some(full) => :change(full)
+    :remove(name) if spellings.get(name) is some(full) => :remove(full)
+    else => marker
+  }
+}
+
+// What to add to the refusal of a slip. If no line is well formed, the @s may be the file's own.
 fn advice(name: Str, lines: [Str], spellings: Spellings) -> Text {
-  if lines.any(line => markers.is_sound(line, spellings)) { return "" }
+  if lines.any(line => judge(line, spellings) is :marker(_) | :bar_line(_)) { return "" }
   ". If it's meant to have no markers, add `copy: {name}` to {plan.file_name}"
 }
 

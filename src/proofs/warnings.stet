@@ -1,7 +1,7 @@
 // Why a version that gets a warning is never shown.
 part of warnings
 
-import ../markers { Reading }
+import ../passages { Reading }
 
 // Pupils have had its own unit and its passage's first, and none of the lower ones.
 spec fn is_due(version: Version, taught: [Text]) -> Bool {
