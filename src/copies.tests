@@ -1,6 +1,5 @@
 // What `copy:` hands out, and what it still refuses.
 import server/scenarios { CommandResult, read_file, run_command }
-import ./encodings
 import ./helpers { in_any_encoding, refused_copy_at }
 import ./main { with_files }
 import ./samples { all_parts, held_back, one_edit, two_dots, whole_course }
@@ -47,10 +46,10 @@ test "a copy may have any @s but a flawless marker for a lesson" {
 test "a copy with a flawless marker for a lesson is refused at its line, in any encoding" {
   line =
     each("// @@ add b", "\t#@@change café", "<!-- @@ remove ë -->", "# @@ add p", "; @@ add p.q")
-  above = each("", "‘上’\n\n", "// @@ add z\r\n", "#@@|x#\r")
+  (above, number) = each(("", 1), ("‘上’\n\n", 3), ("// @@ add z\r\n", 2), ("#@@|x#\r", 2))
   bytes = in_any_encoding("{above}{line}\n// @@ add a\n")
   added = if bytes[0] == 0xe9 { 1 } else { 0 }  // The line that makes it Latin-1.
-  expect refused_copy_at(bytes) == encodings.unify_line_endings(above).count("\n") + added + 1
+  expect refused_copy_at(bytes) == number + added
 }
 
 test "a copy's marker is found in a damaged file, or a mix of encodings" {

@@ -1,4 +1,5 @@
 // Copes with the ways in which an editor may have saved a file.
+import ./line_endings { lines_of }
 import ./markers { judge, marker_in, names_a_unit, unit_in }
 import ./plan { Spellings }
 
@@ -11,9 +12,6 @@ table Encoding | unit_size: Size | ascii_at: Size {
   utf32_big    | 4               | 3
 }
 
-// A lone CR ends a line too, as it does in an editor and on a handout.
-pub fn unify_line_endings(text: Str) -> Text { text.replace("\r\n", "\n").replace("\r", "\n") }
-
 // Whether the file has markers but isn't plain UTF-8. Copying it would give its passages away.
 pub fn hides_markers(bytes: [u8], spellings: Spellings) -> Bool {
   claim if not result and plain_text(bytes) is none and bytes.utf8() is some(text) {
@@ -25,18 +23,14 @@ pub fn hides_markers(bytes: [u8], spellings: Spellings) -> Bool {
   if not is_netpbm(bytes) {
     for encoding in Encoding.all {
       text = encoding.read_text(bytes) else continue
-      if unify_line_endings(text).lines().any(line => judge(line, spellings).shows_markers()) {
-        return true
-      }
+      if lines_of(text).any(line => judge(line, spellings).shows_markers()) { return true }
     }
   }
 
   // It may still be text, as in a mix of encodings. But a large picture will have `@@ |` somewhere
   // by chance, so here only a well-formed marker counts.
-  (bytes.utf8() is some(text)
-      and text.contains("@")
-      and unify_line_endings(text).lines().any(is_marker))
-    or ascii_in(bytes).split_in(ascii_set("\r\n")).any(is_marker)
+  (bytes.utf8() is some(text) and text.contains("@") and lines_of(text).any(is_marker))
+    or lines_of(ascii_in(bytes)).any(is_marker)
 }
 
 // Whether what passes for a text is a picture with no header. A program may have a stray control
@@ -45,9 +39,7 @@ pub fn is_raw_pixels(text: Str, spellings: Spellings) -> Bool {
   claim if result { has_stray_control(text) and has_no_passage_marker(text) }
 
   has_stray_control(text)
-    and not unify_line_endings(text)
-      .lines()
-      .any(line => is_marker(line) or names_a_unit(line, spellings))
+    and not lines_of(text).any(line => is_marker(line) or names_a_unit(line, spellings))
 }
 
 // Texts have those from bell to carriage return, an old end-of-file mark, and a terminal's escape.
@@ -59,7 +51,7 @@ fn is_marker(line: Str) -> Bool { marker_in(line) is not none }
 
 // No line opens, changes or closes a passage.
 pub spec fn has_no_passage_marker(text: Str) -> Bool {
-  not text.contains("@") or every line in unify_line_endings(text).lines() {
+  not text.contains("@") or every line in lines_of(text) {
     if marker_in(line) returns marker { marker is none }
   }
 }
@@ -69,17 +61,14 @@ pub fn find_unit_marker(bytes: [u8], spellings: Spellings) -> Size? {
   claim if result is none and bytes.utf8() is some(text) { has_no_unit_marker(text, spellings) }
 
   if bytes.utf8() is some(text) {
-    at = unify_line_endings(text)
-      .lines()
-      .find_where(line => { unit_in(line) is some(name) and spellings.has(name) })
+    at = lines_of(text).find_where(line => { unit_in(line) is some(name) and spellings.has(name) })
 
     if at is not none { return at }
   }
 
   known = Set.of(spellings.map((name, _) => ascii_in(name)))
   for text in guesses(bytes) {
-    at = unify_line_endings(text)
-      .lines()
+    at = lines_of(text)
       .find_where(line => { unit_in(line) is some(name) and known.has(ascii_in(name)) })
 
     if at is not none { return at }
@@ -90,7 +79,7 @@ pub fn find_unit_marker(bytes: [u8], spellings: Spellings) -> Size? {
 
 // No line reads as an `add`, a `change` or a `remove` for one of these units.
 pub spec fn has_no_unit_marker(text: Str, spellings: Spellings) -> Bool {
-  every line in unify_line_endings(text).lines() {
+  every line in lines_of(text) {
     if marker_in(line) returns marker
         and marker is some(:add(name) | :change(name) | :remove(name)) {
       not spellings.has(name)

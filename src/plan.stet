@@ -1,7 +1,7 @@
 // Reads lessons.txt, which lists the lessons and their parts, what each one needs, the courses, and
 // the files to copy or leave out.
 import unicode
-import ./encodings
+import ./line_endings { lines_of }
 import ./mistake { Mistake }
 import ./names
 
@@ -123,8 +123,7 @@ type BadLine { message: Text }
 
 pub fn parse(text: Str) -> Plan {
   var plan = Plan {}
-  written = encodings.unify_line_endings(text)
-  for index, line in written.lines() {
+  for index, line in lines_of(text) {
     plan.add_line(line.trim(), index + 1) catch e {
       fail Mistake { file: file_name, line: index + 1, message: e.message }
     }

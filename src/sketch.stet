@@ -2,6 +2,7 @@
 part proofs/sketch
 
 import ./encodings
+import ./line_endings { lines_of }
 import ./markers { Marker, judge }
 import ./mistake { Mistake }
 import ./passages { Reading }
@@ -73,8 +74,9 @@ pub fn Sketch.add_file(edit self, name: Str, take bytes: List<u8>, spellings: Sp
 
   if encodings.hides_markers(bytes, spellings) {
     guessed = encodings.guesses(bytes).join("\n")
-    text = encodings.unify_line_endings("{guessed}\n{bytes.utf8() else ""}")
-    message = "a file with markers has to be saved as UTF-8{advice(name, text.lines(), spellings)}"
+    text = "{guessed}\n{bytes.utf8() else ""}"
+    message =
+      "a file with markers has to be saved as UTF-8{advice(name, lines_of(text), spellings)}"
     fail Mistake { file: name, line: none, message }
   }
 
@@ -156,8 +158,7 @@ fn parse(name: Str, text: Str, spellings: Spellings) -> Source? {
 
   if not text.contains("@") { return none }
 
-  written = encodings.unify_line_endings(text)
-  lines = written.lines()
+  lines = lines_of(text)
   if not lines.any(line => judge(line, spellings).shows_markers()) { return none }
 
   readings = read_lines(name, lines, spellings)
@@ -173,13 +174,12 @@ fn parse(name: Str, text: Str, spellings: Spellings) -> Source? {
 }
 
 spec fn Source.is_read_from(self, name: Str, text: Str, spellings: Spellings) -> Bool {
-  @name == name
-    and are_readings_of(@readings, encodings.unify_line_endings(text).lines(), spellings)
+  @name == name and are_readings_of(@readings, lines_of(text), spellings)
 }
 
 // No marker is spelled anywhere, and no line can be read as anything but itself.
 spec fn has_no_markers(text: Str, spellings: Spellings) -> Bool {
-  not text.contains("@") or every line in encodings.unify_line_endings(text).lines() {
+  not text.contains("@") or every line in lines_of(text) {
     markers.spells_no_marker(line)
       and if judge(line, spellings) returns verdict { verdict is :code | :suspect(_) }
   }
