@@ -2,6 +2,7 @@
 part proofs/sketch
 
 import ./encodings
+import ./file_kinds
 import ./line_endings { lines_of }
 import ./markers { Marker, judge }
 import ./mistake { Mistake }
@@ -46,10 +47,8 @@ const byte_order_mark = "\u{feff}"
 
 pub fn Sketch.add_file(edit self, name: Str, take bytes: List<u8>, spellings: Spellings) {
   spec contents = old bytes
-  spec is_binary = contents.has(0) or encodings.is_netpbm(contents)
 
-  // The file is added in one way or the other. If it's UTF-8, it's only an asset if it's unmarked,
-  // though a picture's pixels may spell `@@ |` or a faulty marker.
+  // The file is added in one way or the other.
   claim if succeeds and @assets == old @assets {
     @sources.last() is some(source)
       and identical(@sources, old @sources + [source])
@@ -60,32 +59,23 @@ pub fn Sketch.add_file(edit self, name: Str, take bytes: List<u8>, spellings: Sp
   claim if succeeds and @assets != old @assets {
     identical(@sources, old @sources)
       and @assets == old @assets + [Asset { name, bytes: contents }]
-      and if contents.utf8() is some(text) {
-        if is_binary or encodings.has_stray_control(text) {
-          encodings.has_no_passage_marker(text)
-        } else {
-          has_no_markers(text, spellings)
-        }
-      }
+      and file_kinds.is_safe_to_copy(contents, spellings)
   }
 
   // A picture is never rewritten, even if it happens to be valid UTF-8.
-  claim if succeeds and is_binary { @assets == old @assets + [Asset { name, bytes: contents }] }
-
-  if encodings.hides_markers(bytes, spellings) {
-    guessed = encodings.guesses(bytes).join("\n")
-    text = "{guessed}\n{bytes.utf8() else ""}"
-    message =
-      "a file with markers has to be saved as UTF-8{advice(name, lines_of(text), spellings)}"
-    fail Mistake { file: name, line: none, message }
+  claim if succeeds and file_kinds.is_binary(contents) {
+    @assets == old @assets + [Asset { name, bytes: contents }]
   }
 
-  if encodings.plain_text(bytes) is some(text)
-      and not encodings.is_raw_pixels(text, spellings)
-      and parse(name, text, spellings) is some(source) {
-    @sources.push(source)
-  } else {
-    @assets.push(Asset { name, bytes })
+  match file_kinds.kind_of(bytes, spellings) {
+    :annotated(text) => @sources.push(parse(name, text, spellings))
+    :unmarked => @assets.push(Asset { name, bytes })
+    :misencoded => {
+      guessed = "{encodings.guesses(bytes).join("\n")}\n{bytes.utf8() else ""}"
+      ending = advice(name, lines_of(guessed), spellings)
+      message = "a file with markers has to be saved as UTF-8{ending}"
+      fail Mistake { file: name, line: none, message }
+    }
   }
 }
 
@@ -94,10 +84,10 @@ pub fn Sketch.add_copy(edit self, name: Str, take bytes: List<u8>, spellings: Sp
   claim identical(@sources, old @sources)
   claim if succeeds { @assets == old @assets + [Asset { name, bytes: old bytes }] }
   claim if succeeds and (old bytes).utf8() is some(text) {
-    encodings.has_no_unit_marker(text, spellings)
+    file_kinds.has_no_unit_marker(text, spellings)
   }
 
-  if encodings.find_unit_marker(bytes, spellings) is some(at) {
+  if file_kinds.find_unit_marker(bytes, spellings) is some(at) {
     message =
       "this is a marker for a lesson, but `copy:` would hand out the whole file from the start"
     fail Mistake { file: name, line: at + 1, message }
@@ -147,21 +137,10 @@ pub spec fn Source.saved_as(self, lines: [Text]) -> [u8] {
     + lines.flat_map(line => line.bytes + @line_ending.bytes)
 }
 
-// Returns none if the text has no markers.
-fn parse(name: Str, text: Str, spellings: Spellings) -> Source? {
-  claim if succeeds {
-    match result {
-      some(source) => source.is_read_from(name, text, spellings)
-      none => has_no_markers(text, spellings)
-    }
-  }
+fn parse(name: Str, text: Str, spellings: Spellings) -> Source {
+  claim if succeeds { result.is_read_from(name, text, spellings) }
 
-  if not text.contains("@") { return none }
-
-  lines = lines_of(text)
-  if not lines.any(line => judge(line, spellings).shows_markers()) { return none }
-
-  readings = read_lines(name, lines, spellings)
+  readings = read_lines(name, lines_of(text), spellings)
   parser = read_passages(name, readings, spellings)
   Source {
     name,
@@ -175,14 +154,6 @@ fn parse(name: Str, text: Str, spellings: Spellings) -> Source? {
 
 spec fn Source.is_read_from(self, name: Str, text: Str, spellings: Spellings) -> Bool {
   @name == name and are_readings_of(@readings, lines_of(text), spellings)
-}
-
-// No marker is spelled anywhere, and no line can be read as anything but itself.
-spec fn has_no_markers(text: Str, spellings: Spellings) -> Bool {
-  not text.contains("@") or every line in lines_of(text) {
-    markers.spells_no_marker(line)
-      and if judge(line, spellings) returns verdict { verdict is :code | :suspect(_) }
-  }
 }
 
 spec fn are_readings_of(readings: [Reading], lines: [Str], spellings: Spellings) -> Bool {
