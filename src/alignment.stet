@@ -1,6 +1,7 @@
 // Chooses which lines a pupil leaves alone, so that the edits follow the teacher's passages.
 import diff
-import ./edits { Anchor }
+import ./context
+import ./cutting { Anchor }
 import ./sketch { Line }
 
 // Both versions come from one annotated file, so a line's number says that it's the same line.
@@ -32,7 +33,7 @@ fn retyped_lines(removed: [Line], added: [Line], offset: Anchor) -> List<Anchor>
 
     // A bracket that happens to match isn't worth cutting an edit in two.
     is_worth_keeping = pairs.any(pair => {
-      edits.is_landmark(removed[pair.before].text)
+      context.is_landmark(removed[pair.before].text)
         or pair == Anchor { before: 0, after: 0 }
         or (pair.before == removed.size - 1 and pair.after == added.size - 1)
     })

@@ -1,6 +1,7 @@
 // Follows one annotated file through a course.
 import ./alignment
 import ./course { Course }
+import ./cutting
 import ./edits { Edit, after_edits, each_has_context, each_has_one_place }
 import ./passages
 import ./plan { DeletionLimit }
@@ -43,7 +44,7 @@ pub fn follow(source: Source, course: Course, limit: DeletionLimit?) -> History 
     new_lines = source.lines_after(course.units[..at + 1])
     before = texts(old_lines)
     after = texts(new_lines)
-    changes = edits.edits_between(before, after, alignment.anchors(old_lines, new_lines), limit)
+    changes = cutting.edits_between(before, after, alignment.anchors(old_lines, new_lines), limit)
     transitions.push(Transition { before, after, edits: changes })
   }
 

@@ -1,5 +1,5 @@
 // What `shorten:` accepts, and what it changes in a handout. That a shortened step still fits only
-// one place is tested with the search for context.
+// one place is tested in context.tests.
 import server/scenarios { CommandResult, read_file, run_command, write_file }
 import ./handout { handout_for }
 import ./main { with_files }

@@ -1,14 +1,27 @@
 import server/scenarios { CommandResult, read_file, run_command }
+import ./cutting { Anchor, edits_between }
+import ./edits { Edit }
 import ./main { with_files }
+import ./plan { DeletionLimit }
 import ./samples { one_edit_in_b, two_lessons }
 
-fn lines(text: Str) -> List<Text> { text.split('|').map(line => "{line}") }
+pub fn lines(text: Str) -> List<Text> { text.split('|').map(line => "{line}") }
 
-// The edit that puts "new" in front of the line with this index.
-fn insertion(text: Str, at: Size) -> Edit {
-  var file = Draft(lines(text))
-  make_edit(edit file, at, at, ["new"]) else panic("an insertion changes the file")
+// The edit that puts these lines in place of those in start..end.
+fn edit_of(text: Str, start: Size, end: Size, added: [Text], limit: DeletionLimit?) -> Edit {
+  file = lines(text)
+  anchors = List.filled_by(start, i => Anchor { before: i, after: i })
+    + List.filled_by(file.size - end, i => Anchor {
+      before: end + i,
+      after: start + added.size + i,
+    })
+
+  edits = edits_between(file, file[..start] + added + file[end..], anchors, limit)
+  expect edits.size == 1
+  edits[0]
 }
+
+fn insertion(text: Str, at: Size) -> Edit { edit_of(text, at, at, ["new"], none) }
 
 test "an edit has two lines of context on each side" {
   expect insertion("a|b|c|d|e|f", 3)
@@ -25,52 +38,6 @@ test "a rule, a picture or a no-break space isn't a word, but a letter of any al
 
 test "context grows while another place looks the same, whatever its indentation" {
   expect insertion("one|a|b|c|d|two|  a|  b|  c|  d|three", 3).find == lines("one|a|b|c|d|two")
-}
-
-test "a new file has nothing to find, and an unchanged one has no edits" {
-  expect edits_between([], ["a"], [])
-    == [Edit { at: 0, find: [], replacement: ["a"], above: 0, below: 0 }]
-  expect edits_between(["a"], ["a"], []).is_empty()
-}
-
-test "anchors cut the work into edits, and a later one's context has the earlier ones made" {
-  edits = edits_between(lines("a|b|c"), lines("x|b|y"), [Anchor { before: 1, after: 1 }])
-  expect edits.map(step => step.find.join("|")) == ["a|b|c", "x|b|c"]
-}
-
-// With so few lines, generated files repeat themselves a lot.
-table Sample | text: Str {
-  call       | "a()"
-  indented   | "  a()"
-  other      | "b()"
-  bracket    | "}"
-  blank      | ""
-}
-
-test "a pupil who searches for each edit's lines ends with the new version" (
-  old_lines: List<Sample>,
-  new_lines: List<Sample>,
-  pairs: List<(u8, u8)>,
-) {
-  before = old_lines.map(line => "{line.text}")
-  after = new_lines.map(line => "{line.text}")
-  anchors = pairs.map(((i, j)) => Anchor { before: i % 16, after: j % 16 })
-  var file = copy before
-  for step in edits_between(before, after, anchors) {
-    var places = List<Int>()
-    for at in 0..=file.size - step.find.size {
-      here = file[at..at + step.find.size]
-      if here.map(line => line.trim()) == step.find.map(line => line.trim()) { places.push(at) }
-    }
-
-    expect places == [step.at]
-    expect step.find != step.replacement
-    expect step.find.first_items(step.above) == step.replacement.first_items(step.above)
-    expect step.find.last_items(step.below) == step.replacement.last_items(step.below)
-    file = file[..step.at] + step.replacement + file[step.at + step.find.size..]
-  }
-
-  expect file == after
 }
 
 // Lines as they may be pasted from a web page, and the same with plain spaces.
@@ -108,10 +75,7 @@ test "a step shows the same lines whatever kinds of space they have" (
 }
 
 // The edit that deletes these lines under `shorten: 5`.
-fn deletion(text: Str, start: Size, end: Size) -> Edit {
-  var file = Draft(lines(text))
-  make_edit(edit file, start, end, [], 5) else panic("a deletion changes the file")
-}
+fn deletion(text: Str, start: Size, end: Size) -> Edit { edit_of(text, start, end, [], 5) }
 
 test "only an edit with more lines to delete than the limit leaves any out" {
   expect deletion("a|b|1|2|3|4|5|6|7|c", 2, 7).left_out == 0
