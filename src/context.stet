@@ -1,6 +1,6 @@
 // Searches for the lines to show around a change, so that a pupil finds it in only one place.
 import unicode
-import ./edits { fits_only_at, gap_after, has_word, kept_per_side, looks_like, Gap }
+import ./edits { Gap, fits_only_there, has_word, looks_like }
 import ./whitespace { look_of, on_paper }
 
 // A file as the pupil has it between two edits. Each edit searches all of it, so how each line
@@ -25,40 +25,35 @@ pub fn Draft.replace(edit self, start: Size, end: Size, added: [Text]) {
 
 const least_context = 2
 
-// A step shows file[top..bottom], but for this many from the middle of its lines to delete.
-pub data Excerpt { top: Size, bottom: Size, left_out: Size }
-
-spec fn Excerpt.has_one_place(self, file: [Text], start: Size) -> Bool {
-  @top <= start <= @bottom <= file.size
-    and fits_only_at(file, @top, file[@top..@bottom], gap_after(start - @top, @left_out))
-}
+// A step shows file[top..bottom], but for the gap.
+pub data Excerpt { top: Size, bottom: Size, gap: Gap? }
 
 // Widens start..end until what's printed of it is found in only one place. To leave lines out never
 // takes context away. If no amount of it makes up for those lines, they're printed after all.
-pub fn context_around(file: Draft, start: Size, end: Size, left_out: Size) -> Excerpt {
+pub fn context_around(file: Draft, start: Size, end: Size, gap: Gap?) -> Excerpt {
   require start <= end <= file.lines.size
-  require left_out == 0 or start + kept_per_side + left_out <= end
+  require if gap is some(hidden) { start <= hidden.start < hidden.end <= end }
 
   claim terminates
   claim result.top <= start and end <= result.bottom <= file.lines.size
   claim result.top == 0 or (result.top + 2 <= start and has_word(file.lines[result.top]))
   claim result.bottom == file.lines.size
     or (result.bottom >= end + 2 and has_word(file.lines[result.bottom - 1]))
-  claim result.left_out == 0 or result.left_out == left_out
-  claim result.has_one_place(file.lines, start)
+  claim result.gap is none or result.gap == gap
+  claim fits_only_there(file.lines, result.top, result.bottom, result.gap)
 
   top = landmark_above(file.lines, max(start - least_context + 1, 0))
   bottom = landmark_below(file.lines, min(end + least_context - 1, file.lines.size))
-  in_full = widened(file, top, bottom, start, 0) else panic("a whole file has only one place")
-  if left_out == 0 { return in_full }
-  widened(file, in_full.top, in_full.bottom, start, left_out) else in_full
+  in_full = widened(file, top, bottom, none) else panic("a whole file has only one place")
+  if gap is none { return in_full }
+  widened(file, in_full.top, in_full.bottom, gap) else in_full
 }
 
 // Takes in landmarks until file[from..to] has only one place, or returns none if even the whole
-// file has more. The lines to delete begin at `start`.
-fn widened(file: Draft, from: Size, to: Size, start: Size, left_out: Size) -> Excerpt? {
-  require from <= start <= to <= file.lines.size
-  require left_out == 0 or start + kept_per_side + left_out <= to
+// file has more.
+fn widened(file: Draft, from: Size, to: Size, gap: Gap?) -> Excerpt? {
+  require from <= to <= file.lines.size
+  require if gap is some(hidden) { from <= hidden.start < hidden.end <= to }
 
   claim terminates
   claim match result {
@@ -68,24 +63,25 @@ fn widened(file: Draft, from: Size, to: Size, start: Size, left_out: Size) -> Ex
       and (wide.bottom == to
         or wide.bottom == file.lines.size
         or has_word(file.lines[wide.bottom - 1]))
-      and wide.left_out == left_out
-      and wide.has_one_place(file.lines, start)
-    none => left_out > 0
+      and wide.gap == gap
+      and fits_only_there(file.lines, wide.top, wide.bottom, gap)
+    none => gap is not none
   }
 
+  unprinted = if gap is some(hidden) { hidden.end - hidden.start } else { 0 }
   var top = from, bottom = to
-  while is_repeated(file, top, bottom, gap_after(start - top, left_out)) {
+  while is_repeated(file, top, bottom, gap) {
     decreases file.lines.size - (bottom - top)
 
     if bottom - top == file.lines.size { return none }
 
     // Long strides keep a file with thousands of equal lines quick.
-    stride = (bottom - top - left_out) / 16
+    stride = (bottom - top - unprinted) / 16
     top = landmark_above(file.lines, max(top - stride, 0))
     bottom = landmark_below(file.lines, min(bottom + stride, file.lines.size))
   }
 
-  Excerpt { top, bottom, left_out }
+  Excerpt { top, bottom, gap }
 }
 
 // Whether a pupil would recognize the line, unlike a blank one or a lone bracket.
@@ -114,19 +110,17 @@ fn landmark_below(file: [Text], bottom: Size) -> Size {
   bottom + distance + 1
 }
 
-fn is_repeated(file: Draft, top: Size, bottom: Size, gap: Gap) -> Bool {
-  require top <= bottom <= file.lines.size and 0 <= gap.start <= gap.end <= bottom - top
+fn is_repeated(file: Draft, top: Size, bottom: Size, gap: Gap?) -> Bool {
+  require top <= bottom <= file.lines.size
+  require if gap is some(hidden) { top <= hidden.start < hidden.end <= bottom }
 
-  claim if result and gap.start == gap.end { bottom - top < file.lines.size }
-  claim if not result { fits_only_at(file.lines, top, file.lines[top..bottom], gap) }
+  claim if result and gap is none { bottom - top < file.lines.size }
+  claim if not result { fits_only_there(file.lines, top, bottom, gap) }
 
-  if gap.start == gap.end { return is_also_in(file, top, bottom, 0, file.lines.size) }
+  Gap { start, end } = gap else return is_also_in(file, top, bottom, 0, file.lines.size)
 
   // Any second place has another beginning above this one's ending, or the other way around.
-  pause = top + gap.start
-  resume = top + gap.end
-  is_also_in(file, top, pause, 0, resume)
-    or is_also_in(file, resume, bottom, pause, file.lines.size)
+  is_also_in(file, top, start, 0, end) or is_also_in(file, end, bottom, start, file.lines.size)
 }
 
 // Whether other lines of file[from..to] look like file[top..bottom].

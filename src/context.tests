@@ -7,6 +7,12 @@ import ./samples { one_edit_in_b, two_lessons }
 
 pub fn lines(text: Str) -> List<Text> { text.split('|').map(line => "{line}") }
 
+pub fn to_find(step: Edit) -> List<Text> { step.above + step.removed + step.below }
+
+fn left_out(step: Edit) -> Int {
+  if step.gap is some(gap) { gap.end - gap.start } else { 0 }
+}
+
 // The edit that puts these lines in place of those in start..end.
 fn edit_of(text: Str, start: Size, end: Size, added: [Text], limit: DeletionLimit?) -> Edit {
   file = lines(text)
@@ -25,19 +31,19 @@ fn insertion(text: Str, at: Size) -> Edit { edit_of(text, at, at, ["new"], none)
 
 test "an edit has two lines of context on each side" {
   expect insertion("a|b|c|d|e|f", 3)
-    == Edit { at: 1, find: lines("b|c|d|e"), replacement: lines("b|c|new|d|e"), above: 2, below: 2 }
+    == Edit { at: 1, above: ["b", "c"], removed: [], added: ["new"], below: ["d", "e"] }
 }
 
 test "context reaches past blank lines and brackets to a line with a word" {
-  expect insertion("a|b|}||}||c|d", 4).find == lines("b|}||}||c")
+  expect to_find(insertion("a|b|}||}||c|d", 4)) == lines("b|}||}||c")
 }
 
 test "a rule, a picture or a no-break space isn't a word, but a letter of any alphabet is" {
-  expect insertion("a|b|───|\u{a0}|🌷|·|é|c", 4).find == lines("b|───|\u{a0}|🌷|·|é")
+  expect to_find(insertion("a|b|───|\u{a0}|🌷|·|é|c", 4)) == lines("b|───|\u{a0}|🌷|·|é")
 }
 
 test "context grows while another place looks the same, whatever its indentation" {
-  expect insertion("one|a|b|c|d|two|  a|  b|  c|  d|three", 3).find == lines("one|a|b|c|d|two")
+  expect to_find(insertion("one|a|b|c|d|two|  a|  b|  c|  d|three", 3)) == lines("one|a|b|c|d|two")
 }
 
 // Lines as they may be pasted from a web page, and the same with plain spaces.
@@ -68,7 +74,8 @@ test "a step shows the same lines whatever kinds of space they have" (
         Anchor { before: above.size + removed.size + i, after: above.size + 2 + i }
       })
 
-    edits_between(file, after, anchors, limit).map(step => (step.at, step.find.size, step.left_out))
+    edits = edits_between(file, after, anchors, limit)
+    edits.map(step => (step.at, to_find(step).size, left_out(step)))
   })
 
   expect extents[0] == extents[1]
@@ -78,9 +85,9 @@ test "a step shows the same lines whatever kinds of space they have" (
 fn deletion(text: Str, start: Size, end: Size) -> Edit { edit_of(text, start, end, [], 5) }
 
 test "only an edit with more lines to delete than the limit leaves any out" {
-  expect deletion("a|b|1|2|3|4|5|6|7|c", 2, 7).left_out == 0
-  expect deletion("a|b|1|2|3|4|5|6|7|c", 2, 8).left_out == 2
-  expect edits_between(["a"], lines("1|2|3|4|5|6|7"), [], 5)[0].left_out == 0
+  expect left_out(deletion("a|b|1|2|3|4|5|6|7|c", 2, 7)) == 0
+  expect left_out(deletion("a|b|1|2|3|4|5|6|7|c", 2, 8)) == 2
+  expect left_out(edits_between(["a"], lines("1|2|3|4|5|6|7"), [], 5)[0]) == 0
 }
 
 test "context grows, by no more than it must, if only left-out lines tell two places apart" {
@@ -88,7 +95,7 @@ test "context grows, by no more than it must, if only left-out lines tell two pl
   red = "a|b|1|2|{"red|".repeat(size)}3|4|c|d"
   blue = "a|b|1|2|{"blue|".repeat(size)}3|4|c|d"
   step = deletion("top|one|{red}|two|{blue}|end", 4, size + 8)
-  expect step.find == lines("one|{red}|two") and step.left_out == size
+  expect to_find(step) == lines("one|{red}|two") and left_out(step) == size
 }
 
 const reds = "a|b|1|2|red|red|3|4|c|d"
@@ -97,26 +104,26 @@ test "context stays as it is if no other first line goes with a last line, or th
   ends_otherwise = reds.replace(each("3", "c"), "x")
   begins_otherwise = reds.replace(each("a", "2"), "x")
   step = deletion("one|{begins_otherwise}|two|{reds}|three|{ends_otherwise}|end", 14, 20)
-  expect step.find == lines(reds) and step.left_out == 2
+  expect to_find(step) == lines(reds) and left_out(step) == 2
 }
 
 test "context grows if a passage lower down ends the same, whatever its length and beginning" {
   other = each(reds.replace(each("a", "2"), "x"), reds.replace("3", "red|3"))
   step = deletion("one|{reds}|two|{other}|end", 3, 9)
-  expect step.find == lines("one|{reds}|two") and step.left_out == 2
+  expect to_find(step) == lines("one|{reds}|two") and left_out(step) == 2
 }
 
 test "context grows if the first or the last lines also stand among those left out" {
   passage = "1|2|{each("a|b|1|2", "3|4|c|d", "red|3|4|c|d", "a|b|1|2|red")}|3|4"
   step = deletion("top|one|a|b|{passage}|c|d|two|end", 4, 4 + lines(passage).size)
-  expect step.find == lines("one|a|b|{passage}|c|d|two") and step.left_out > 0
+  expect to_find(step) == lines("one|a|b|{passage}|c|d|two") and left_out(step) > 0
 }
 
 test "a passage is printed in full, with its usual context, if no more context would do" {
   expect deletion("1|2|1|2|3|4|c|d|e", 0, 6)
-    == Edit { at: 0, find: lines("1|2|1|2|3|4|c|d"), replacement: lines("c|d"), above: 0, below: 2 }
+    == Edit { at: 0, above: [], removed: lines("1|2|1|2|3|4"), added: [], below: ["c", "d"] }
   expect deletion("x|a|b|1|2|3|4|3|4", 3, 9)
-    == Edit { at: 1, find: lines("a|b|1|2|3|4|3|4"), replacement: lines("a|b"), above: 2, below: 0 }
+    == Edit { at: 1, above: ["a", "b"], removed: lines("1|2|3|4|3|4"), added: [], below: [] }
 }
 
 fn shape(first: Int, count: Size) -> Text {

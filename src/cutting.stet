@@ -1,9 +1,6 @@
 // Cuts the difference between two versions of a file into edits.
 import ./context { Draft, Excerpt, context_around }
-import ./edits {
-  Edit, after_edit, after_edits, each_has_context, each_has_one_place, has_enough_context,
-  has_one_place, kept_per_side, marks_its_change,
-}
+import ./edits { Edit, Gap, after_edit, after_edits, can_make, can_make_all }
 import ./plan { DeletionLimit }
 
 // Proposes that a line of the old version lives on as a line of the new one.
@@ -18,14 +15,13 @@ pub fn edits_between(
   limit: DeletionLimit? = none,
 ) -> List<Edit> {
   claim after_edits(before, result) == after
-  claim each_has_one_place(before, result)
-  claim each_has_context(before, result)
+  claim can_make_all(before, result)
 
   var edits = List<Edit>(), file = Draft(before)
   var old_done: Size = 0, new_done: Size = 0
   for anchor in anchors {
     invariant file.lines == after[..new_done] + before[old_done..]
-    invariant after_edits(before, edits) == file.lines and each_has_one_place(before, edits)
+    invariant after_edits(before, edits) == file.lines and can_make_all(before, edits)
 
     is_usable = old_done <= anchor.before < before.size
       and new_done <= anchor.after < after.size
@@ -54,35 +50,38 @@ fn make_edit(
   start: Size,
   end: Size,
   added: [Text],
-  limit: DeletionLimit? = none,
+  limit: DeletionLimit?,
 ) -> Edit? {
   require start <= end <= file.lines.size
 
   claim file.lines == (old file.lines)[..start] + added + (old file.lines)[end..]
   claim match result {
-    some(step) =>
-      has_one_place(old file.lines, step) and after_edit(old file.lines, step) == file.lines
+    some(step) => can_make(old file.lines, step) and after_edit(old file.lines, step) == file.lines
     none => file.lines == old file.lines
-  }
-
-  claim if result is some(step) {
-    marks_its_change(step) and has_enough_context(old file.lines, step)
   }
 
   if file.lines[start..end] == added { return none }
 
-  is_long = limit is some(most) and end - start > most
-  middle = if is_long { end - start - 2 * kept_per_side } else { 0 }
-  Excerpt { top, bottom, left_out } = context_around(file, start, end, middle)
+  Excerpt { top, bottom, gap } = context_around(file, start, end, middle_of(start, end, limit))
   step = Edit {
     at: top,
-    find: copy file.lines[top..bottom],
-    replacement: file.lines[top..start] + added + file.lines[end..bottom],
-    above: start - top,
-    below: bottom - end,
-    left_out,
+    above: file.lines[top..start],
+    removed: file.lines[start..end],
+    added,
+    below: file.lines[end..bottom],
+    gap,
   }
 
   file.replace(start, end, added)
   step
+}
+
+// A shortened edit prints this many of its lines to delete above its gap, and as many below.
+const kept_per_side = 2
+
+// The lines that `shorten:` would leave out of those to delete.
+fn middle_of(start: Size, end: Size, limit: DeletionLimit?) -> Gap? {
+  most = try limit
+  if end - start <= most { return none }
+  Gap { start: start + kept_per_side, end: end - kept_per_side }
 }

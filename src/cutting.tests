@@ -1,14 +1,14 @@
-import ./context { lines }
+import ./context { lines, to_find }
 
 test "a new file has nothing to find, and an unchanged one has no edits" {
   expect edits_between([], ["a"], [])
-    == [Edit { at: 0, find: [], replacement: ["a"], above: 0, below: 0 }]
+    == [Edit { at: 0, above: [], removed: [], added: ["a"], below: [] }]
   expect edits_between(["a"], ["a"], []).is_empty()
 }
 
 test "anchors cut the work into edits, and a later one's context has the earlier ones made" {
   edits = edits_between(lines("a|b|c"), lines("x|b|y"), [Anchor { before: 1, after: 1 }])
-  expect edits.map(step => step.find.join("|")) == ["a|b|c", "x|b|c"]
+  expect edits.map(step => to_find(step).join("|")) == ["a|b|c", "x|b|c"]
 }
 
 // With so few lines, generated files repeat themselves a lot.
@@ -30,17 +30,16 @@ test "a pupil who searches for each edit's lines ends with the new version" (
   anchors = pairs.map(((i, j)) => Anchor { before: i % 16, after: j % 16 })
   var file = copy before
   for step in edits_between(before, after, anchors) {
+    find = to_find(step)
     var places = List<Int>()
-    for at in 0..=file.size - step.find.size {
-      here = file[at..at + step.find.size]
-      if here.map(line => line.trim()) == step.find.map(line => line.trim()) { places.push(at) }
+    for at in 0..=file.size - find.size {
+      here = file[at..at + find.size]
+      if here.map(line => line.trim()) == find.map(line => line.trim()) { places.push(at) }
     }
 
     expect places == [step.at]
-    expect step.find != step.replacement
-    expect step.find.first_items(step.above) == step.replacement.first_items(step.above)
-    expect step.find.last_items(step.below) == step.replacement.last_items(step.below)
-    file = file[..step.at] + step.replacement + file[step.at + step.find.size..]
+    expect step.removed != step.added
+    file = file[..step.at] + step.above + step.added + step.below + file[step.at + find.size..]
   }
 
   expect file == after

@@ -1,8 +1,8 @@
 // Lays out a lesson's edits as one web page, to read on a screen or to print.
 import markup
 import ./course { Course }
-import ./edits { kept_per_side }
-import ./instructions { Change, Instruction }
+import ./edits { Edit }
+import ./instructions { Instruction }
 import ./phrases { Phrases, phrases_in }
 import ./plan { Part, Plan }
 
@@ -59,7 +59,7 @@ pub fn page(plan: Plan, course: Course, at: Size, units: [UnitWork]) -> Html {
 }
 
 fn is_shortened(file: FileWork) -> Bool {
-  file.instructions.any(step => step is :change_lines(change) and change.left_out > 0)
+  file.instructions.any(instruction => instruction is :change_lines(step) and step.gap is not none)
 }
 
 fn opening(part: Part, number: Int, words: Phrases) -> Html {
@@ -97,18 +97,18 @@ fn explanation(instruction: Instruction, words: Phrases) -> Html {
   match instruction {
     :create_file(lines) => "<p>{words.create_file}</p>\n<pre>\n{rows(0, lines, :added)}</pre>"
     :delete_file => "<p>{words.delete_file}</p>"
-    :change_lines(change) => {
-      action = if change.removed.is_empty() {
+    :change_lines(step) => {
+      action = if step.removed.is_empty() {
         words.add
-      } else if change.added.is_empty() {
+      } else if step.added.is_empty() {
         words.remove
       } else {
         words.replace
       }
 
-      start = change.at + change.above.size
-      find = listing(change, removed_rows(start, change, words), change.removed.size)
-      outcome = listing(change, rows(start, change.added, :added), change.added.size)
+      start = step.at + step.above.size
+      find = listing(step, removed_rows(start, step, words), step.removed.size)
+      outcome = listing(step, rows(start, step.added, :added), step.added.size)
       "<p>{words.find}</p>\n{find}\n<p>{action}</p>\n{outcome}"
     }
   }
@@ -116,23 +116,22 @@ fn explanation(instruction: Instruction, words: Phrases) -> Html {
 
 type Mark = context | added | removed
 
-// Shows one side of a change: the rows for its marked lines, between the same context as the other
+// Shows one side of an edit: the rows for its marked lines, between the same context as the other
 // side has.
-fn listing(change: Change, marked: [Html], line_count: Size) -> Html {
-  above = rows(change.at, change.above, :context)
-  below = rows(change.at + change.above.size + line_count, change.below, :context)
+fn listing(step: Edit, marked: [Html], line_count: Size) -> Html {
+  above = rows(step.at, step.above, :context)
+  below = rows(step.at + step.above.size + line_count, step.below, :context)
   "<pre>\n{above}{marked}{below}</pre>"
 }
 
-// One row with no number stands for the lines that are left out.
-fn removed_rows(at: Int, change: Change, words: Phrases) -> List<Html> {
-  if change.left_out == 0 { return rows(at, change.removed, :removed) }
+// The lines to delete begin at this index. One row with no number stands for those in the gap.
+fn removed_rows(start: Int, step: Edit, words: Phrases) -> List<Html> {
+  gap = step.gap else return rows(start, step.removed, :removed)
 
-  how_many = words.more_lines.replace("COUNT", "{change.left_out}")
-  rest = kept_per_side + change.left_out
-  var found = rows(at, change.removed[..kept_per_side], :removed)
+  how_many = words.more_lines.replace("COUNT", "{gap.end - gap.start}")
+  var found = rows(start, step.removed[..gap.start - start], :removed)
   found.push("<del class=\"left-out\">{how_many}</del>\n")
-  found + rows(at + rest, change.removed[rest..], :removed)
+  found + rows(gap.end, step.removed[gap.end - start..], :removed)
 }
 
 // The first of the lines has this index. They're numbered from 1, as in the pupil's editor.

@@ -2,7 +2,7 @@
 import ./alignment
 import ./course { Course }
 import ./cutting
-import ./edits { Edit, after_edits, each_has_context, each_has_one_place }
+import ./edits { Edit, after_edits, can_make_all }
 import ./passages
 import ./plan { DeletionLimit }
 import ./sketch { Line, Source }
@@ -14,8 +14,7 @@ pub type Transition {
   pub readonly edits: List<Edit>,
 }
   claim after_edits(@before, @edits) == @after
-  claim each_has_one_place(@before, @edits)
-  claim each_has_context(@before, @edits)
+  claim can_make_all(@before, @edits)
 
 // A file's transitions, one for each unit of a course.
 pub type History { pub readonly source: Source, pub readonly transitions: List<Transition> }

@@ -9,11 +9,8 @@ fn transitions_of(short: Str, lessons: Str) -> List<Transition> {
 
 // Each edit of lesson a, without its context, as "removed>added".
 fn changes_in(short: Str) -> List<Text> {
-  transitions_of(short, "a")[0].edits.map(step => {
-    removed = step.find[step.above..step.find.size - step.below]
-    added = step.replacement[step.above..step.replacement.size - step.below]
-    "{removed.join(",")}>{added.join(",")}"
-  })
+  edits = transitions_of(short, "a")[0].edits
+  edits.map(step => "{step.removed.join(",")}>{step.added.join(",")}")
 }
 
 test "each lesson starts where the last one ended, in the course's order" {
