@@ -48,7 +48,7 @@ pub fn Course.unit_count(self, at: Size) -> Size {
 
   claim result == max(@lessons[at].parts.size, 1) and @starts[at] + result == @starts[at + 1]
 
-  @starts[at + 1] - @starts[at]
+  @lessons[at].unit_count()
 }
 
 pub fn approve(outline: Outline) -> Course {

@@ -1,4 +1,4 @@
-// Decides what's in a course's folder, and what it's all called.
+// Decides what's in a course's folder.
 import unicode
 import ./course { Course }
 import ./handout { FileWork, UnitWork }
@@ -8,7 +8,11 @@ import ./names
 import ./warnings
 import ./workshop { Workshop }
 
-pub type Materials { workshop: read Workshop, course: Course, histories: List<History> }
+pub type Materials {
+  workshop: read Workshop,
+  pub readonly course: Course,
+  histories: List<History>,
+}
   claim @histories.size == @workshop.sketch.sources.size
   claim every i, source in @workshop.sketch.sources { @histories[i].follows(source, @course) }
 
@@ -25,7 +29,7 @@ pub fn Materials.summary(self) -> Text {
   var rows = List<List<Text>>()
   for at, lesson in @course.lessons {
     edit_count = @edit_count(@course.starts[at], @course.starts[at + 1])
-    rows.push(["  {@lesson_folder(at)}", edit_count, lesson.title])
+    rows.push(["  {names.lesson_folder(@course.lessons, at)}", edit_count, lesson.title])
   }
 
   var summary = "{@course.name}: {@course.lessons.size.with_noun("lesson", "lessons")}\n"
@@ -50,23 +54,6 @@ fn Materials.edit_count(self, first: Size, end: Size) -> Text {
   count.with_noun("edit", "edits")
 }
 
-fn Materials.lesson_folder(self, at: Size) -> Text {
-  names.lesson_folder(@course.lessons[at].name, at, @course.lessons.size)
-}
-
-// The folders that have to be there even with no file in them, as a first starter may be.
-pub fn Materials.folders(self) -> List<Text> {
-  var folders = List<Text>()
-  for at in 0..@course.lessons.size {
-    count = @course.unit_count(at)
-    for done in 0..=count {
-      folders.push("{@lesson_folder(at)}/{names.stage_folder(done, count)}")
-    }
-  }
-
-  folders
-}
-
 // Passes on each file's name and contents, one at a time, since there may be many large pictures.
 pub fn Materials.each_file<E>(self, add: fn(Str, [u8]) fails E) {
   // Whatever is passed on belongs to the lesson in whose folder it goes.
@@ -82,7 +69,7 @@ pub fn Materials.each_file<E>(self, add: fn(Str, [u8]) fails E) {
   for at in 0..@course.lessons.size {
     invariant every earlier in 0..at { @is_complete(earlier) }
 
-    lesson = @lesson_folder(at)
+    lesson = names.lesson_folder(@course.lessons, at)
     page = handout.page(@workshop.plan, @course, at, @work(at))
     pass_on("{lesson}/handout.html", page.text(), add)
 
@@ -102,7 +89,7 @@ fn Materials.pass_on_program<E>(self, at: Size, done: Size, add: fn(Str, [u8]) f
   claim if succeeds { @has_stage(at, done) } except [add]
 
   spec taught = @taught_by(at, done)
-  folder = "{@lesson_folder(at)}/{names.stage_folder(done, @course.unit_count(at))}"
+  folder = names.program_folder(@course.lessons, at, done)
   prove folder.bytes == @stage_path(at, done)
   for asset in @workshop.sketch.assets { pass_on("{folder}/{asset.name}", asset.bytes, add) }
 
@@ -126,7 +113,7 @@ fn Materials.pass_on_program<E>(self, at: Size, done: Size, add: fn(Str, [u8]) f
 fn pass_on<E>(name: Str, bytes: [u8], add: fn(Str, [u8]) fails E) { add(name, bytes) }
 
 spec fn Materials.belongs_to(self, at: Size, name: [u8], bytes: [u8]) -> Bool {
-  lesson = @lesson_folder(at)
+  lesson = names.lesson_folder(@course.lessons, at)
   (name == "{lesson}/handout.html"
       and bytes == handout.page(@workshop.plan, @course, at, @work(at)).text())
     or any done in 0..@course.unit_count(at) + 1 { @is_in_stage(at, done, name, bytes) }
@@ -137,7 +124,7 @@ spec fn Materials.is_in_stage(self, at: Size, done: Size, name: [u8], bytes: [u8
 }
 
 spec fn Materials.stage_path(self, at: Size, done: Size) -> [u8] {
-  @lesson_folder(at).bytes + "/" + @stage_name(at, done)
+  names.lesson_folder(@course.lessons, at).bytes + "/" + @stage_name(at, done)
 }
 
 // What the folder is called that has the program after this many of a lesson's units.
@@ -169,7 +156,7 @@ spec fn Materials.is_in_program(
 }
 
 spec fn Materials.is_complete(self, at: Size) -> Bool {
-  lesson = @lesson_folder(at)
+  lesson = names.lesson_folder(@course.lessons, at)
   was_passed_on("{lesson}/handout.html")
     and every done in 0..@course.unit_count(at) + 1 { @has_stage(at, done) }
 }

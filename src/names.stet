@@ -1,4 +1,6 @@
-// Says which names a build can write, so that the others are refused before it begins.
+// Names the folders of a build, and says which names it can write, so that the others are refused
+// before it begins.
+import ./plan { Lesson }
 
 // A path in OUT may have this many parts, and this many bytes.
 pub const max_depth = 128
@@ -7,15 +9,35 @@ pub const max_path_bytes = 4096
 // Disks allow no more in one part of a path.
 pub const max_part_bytes = 255
 
-// The numbers are all as long as each other, so that the folders sort in the course's order.
-pub fn lesson_folder(lesson: Str, at: Size, lesson_count: Size) -> Text {
-  width = max("{lesson_count}".size, 2)
-  "{(at + 1).zero_pad(width)}-{lesson}"
+// The folder of a course's lesson at this index. The numbers are all as long as each other, so that
+// the folders sort in the course's order.
+pub fn lesson_folder(lessons: [Lesson], at: Size) -> Text {
+  require at < lessons.size
+
+  width = max("{lessons.size}".size, 2)
+  "{(at + 1).zero_pad(width)}-{lessons[at].name}"
 }
 
 // The folder, inside a lesson's, with the program after this many of its units.
 pub fn stage_folder(done: Size, unit_count: Size) -> Text {
   if done == 0 { "starter" } else if done == unit_count { "solution" } else { "part-{done}" }
+}
+
+// The path in OUT of the program after this many of a lesson's units.
+pub fn program_folder(lessons: [Lesson], at: Size, done: Size) -> Text {
+  require at < lessons.size
+
+  "{lesson_folder(lessons, at)}/{stage_folder(done, lessons[at].unit_count())}"
+}
+
+// The path of each folder that has the whole program: the starters, the parts and the solutions.
+pub fn program_folders(lessons: [Lesson]) -> List<Text> {
+  var found = List<Text>()
+  for at, lesson in lessons {
+    for done in 0..=lesson.unit_count() { found.push(program_folder(lessons, at, done)) }
+  }
+
+  found
 }
 
 // Why one of the sketch's files can't be written in this folder of OUT, or none if it can.

@@ -51,7 +51,8 @@ pub fn save(materials: Materials, sketch: Path, out: Path) {
   }
 
   file_trees.save_tree_with(out, options, tree => {
-    for name in materials.folders() { tree.add_folder(name) }
+    // These have to be there even with no file in them, as a first starter may be.
+    for name in names.program_folders(materials.course.lessons) { tree.add_folder(name) }
 
     var record = ""
     materials.each_file((name, bytes) => {

@@ -36,6 +36,8 @@ pub fn Lesson.units(self) -> List<Text> {
   if @parts.is_empty() { [@name] } else { @parts.map(part => part.name) }
 }
 
+pub fn Lesson.unit_count(self) -> Size { max(@parts.size, 1) }
+
 fn Lesson.last_unit(self) -> Text { @parts.last()?.name else @name }
 
 // It's that lesson, except that some of the parts after the first may be left off the end.
@@ -50,22 +52,6 @@ pub spec fn Lesson.is_start_of(self, whole: Lesson) -> Bool {
 // A course as the teacher wrote it, which may still skip a needed lesson. Its lessons have only the
 // parts that it teaches.
 pub data Outline { name: Text, line: Size, lessons: List<Lesson> }
-
-// The name of each lesson's folder.
-pub fn Outline.folders(self) -> List<Text> {
-  List.filled_by(@lessons.size, at => names.lesson_folder(@lessons[at].name, at, @lessons.size))
-}
-
-// The path of each folder that has the whole program: the starters, the parts and the solutions.
-pub fn Outline.program_folders(self) -> List<Text> {
-  var found = List<Text>()
-  for at, folder in @folders() {
-    count = @lessons[at].units().size
-    for done in 0..=count { found.push("{folder}/{names.stage_folder(done, count)}") }
-  }
-
-  found
-}
 
 pub type Treatment = copied | ignored
 
@@ -314,12 +300,15 @@ fn Plan.add_course(edit self, name: Str, list: Str, line: Size) {
 
   if lessons.is_empty() { fail BadLine { message: "the course has no lessons" } }
 
-  outline = Outline { name, line, lessons }
-  if outline.folders().first_where(folder => folder.size > names.max_part_bytes) is some(folder) {
-    fail BadLine { message: "`{folder}` is too long for a folder. Give the lesson a shorter name" }
+  for at in 0..lessons.size {
+    folder = names.lesson_folder(lessons, at)
+    if folder.size > names.max_part_bytes {
+      message = "`{folder}` is too long for a folder. Give the lesson a shorter name"
+      fail BadLine { message }
+    }
   }
 
-  @courses[name] = outline
+  @courses[name] = Outline { name, line, lessons }
 }
 
 fn names_in(list: Str) -> List<Str> {

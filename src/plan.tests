@@ -153,7 +153,8 @@ const three_parts = "lesson a: A\npart p: P\npart q: Q\npart r: R\n"
 test "a course teaches a lesson up to and including the part that it names" {
   (name, units) = each(("a.p", "a.p"), ("a.q", "a.p a.q"), (each("a.r", "a"), "a.p a.q a.r"))
   outline = parse("{three_parts}course x: {name}").courses["x"]
-  expect outline.lessons[0].units().join(" ") == units and outline.folders() == ["01-a"]
+  expect outline.lessons[0].units().join(" ") == units
+  expect outline.lessons.size == 1 and names.lesson_folder(outline.lessons, 0) == "01-a"
 }
 
 test "a plain name in a need stands for the last part" {

@@ -20,7 +20,7 @@ spec fn has_nothing_ignored(files: Sketch, parsed: Plan) -> Bool {
 pub fn load(folder: Path) -> Workshop {
   parsed = plan.parse(io.read_text("{folder}/{plan.file_name}"))
   spellings = parsed.spellings()
-  folders = parsed.courses.values().flat_map(outline => outline.program_folders())
+  folders = parsed.courses.values().flat_map(outline => names.program_folders(outline.lessons))
   longest_folder = folders.max_by(name => name.size) else panic("a plan has a course with a lesson")
 
   var files = Sketch {}
