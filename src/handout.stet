@@ -4,7 +4,7 @@ import ./course { Course }
 import ./edits { Edit }
 import ./instructions { Instruction }
 import ./phrases { Phrases, phrases_in }
-import ./plan { Part, Plan }
+import ./plan { Lesson, Part, Plan }
 
 const style: Html = embed "style.html"
 const parts_style: Html = embed "parts_style.html"
@@ -23,24 +23,7 @@ pub fn page(plan: Plan, course: Course, at: Size, units: [UnitWork]) -> Html {
   lesson = course.lessons[at]
   language = plan.language else :en
   words = phrases_in(language)
-  workshop = if plan.title is some(title) { "{title} · " } else { "" }
-
-  var steps = List<Html>(), step_count: Size = 0
-  for i, unit in units {
-    numbered = sections(unit.files, step_count, words)
-    step_count += numbered.size
-    check: Html = "<p>{words.how_to_check.replace("FOLDER", unit.folder)}</p>"
-    if lesson.parts.get(i) is some(part) {
-      steps.push("\n{opening(part, i + 1, words)}{numbered}{what_to_see(part, words)}{check}")
-    } else if not numbered.is_empty() {
-      steps.push("\n{numbered}{check}")
-    }
-  }
-
-  start = if step_count == 0 { words.no_edits } else { words.how_to_start }
-  var styles: List<Html> = [style]
-  if not lesson.parts.is_empty() { styles.push(parts_style) }
-  if units.any(unit => unit.files.any(is_shortened)) { styles.push(shortened_style) }
+  start = if units.any(has_steps) { words.how_to_start } else { words.no_edits }
 
   """
     <!doctype html>
@@ -48,18 +31,54 @@ pub fn page(plan: Plan, course: Course, at: Size, units: [UnitWork]) -> Html {
     <meta charset="utf-8">
     <meta name="viewport" content="width=device-width, initial-scale=1">
     <title>{words.lesson} {at + 1}: {lesson.title}</title>
-    {styles}<header>
-    <p>{workshop}{words.lesson} {at + 1} {words.out_of} {course.lessons.size}</p>
-    <h1>{lesson.title}</h1>
-    </header>
-    {paragraphs(lesson.introduction)}<aside>{start}</aside>{steps}
+    {style_sheets(lesson, units)}{header(plan, course, at, words)}
+    {paragraphs(lesson.introduction)}<aside>{start}</aside>{body(lesson, units, words)}
     </html>
 
     """
 }
 
+fn has_steps(unit: UnitWork) -> Bool { unit.files.any(file => not file.instructions.is_empty()) }
+
+// A page carries only the styles that it uses. So parts elsewhere in the plan, or a `shorten:` that
+// shortens none of its steps, leave it byte for byte the same.
+fn style_sheets(lesson: Lesson, units: [UnitWork]) -> List<Html> {
+  var sheets: List<Html> = [style]
+  if not lesson.parts.is_empty() { sheets.push(parts_style) }
+  if units.any(unit => unit.files.any(is_shortened)) { sheets.push(shortened_style) }
+  sheets
+}
+
 fn is_shortened(file: FileWork) -> Bool {
   file.instructions.any(instruction => instruction is :change_lines(step) and step.gap is not none)
+}
+
+fn header(plan: Plan, course: Course, at: Size, words: Phrases) -> Html {
+  workshop = if plan.title is some(title) { "{title} · " } else { "" }
+  """
+    <header>
+    <p>{workshop}{words.lesson} {at + 1} {words.out_of} {course.lessons.size}</p>
+    <h1>{course.lessons[at].title}</h1>
+    </header>
+    """
+}
+
+// Each unit's steps and the folder to compare with. A part has its heading and words even if it has
+// no steps, while a lesson with no parts and no steps has nothing here.
+fn body(lesson: Lesson, units: [UnitWork], words: Phrases) -> List<Html> {
+  var found = List<Html>(), earlier_steps: Size = 0
+  for i, unit in units {
+    steps = numbered_steps(unit.files, earlier_steps, words)
+    earlier_steps += steps.size
+    check: Html = "<p>{words.how_to_check.replace("FOLDER", unit.folder)}</p>"
+    if lesson.parts.get(i) is some(part) {
+      found.push("\n{opening(part, i + 1, words)}{steps}{what_to_see(part, words)}{check}")
+    } else if not steps.is_empty() {
+      found.push("\n{steps}{check}")
+    }
+  }
+
+  found
 }
 
 fn opening(part: Part, number: Int, words: Phrases) -> Html {
@@ -70,8 +89,8 @@ fn what_to_see(part: Part, words: Phrases) -> Html {
   if part.see is some(see) { "<p class=\"see\">{words.run_it} {see}</p>\n" } else { "" }
 }
 
-// One for each step, numbered on from the lesson's earlier steps.
-fn sections(files: [FileWork], earlier_steps: Size, words: Phrases) -> List<Html> {
+// A section for each step, numbered on from the lesson's earlier steps.
+fn numbered_steps(files: [FileWork], earlier_steps: Size, words: Phrases) -> List<Html> {
   var found = List<Html>()
   for file in files {
     for instruction in file.instructions {
