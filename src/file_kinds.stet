@@ -22,9 +22,10 @@ pub fn kind_of(bytes: [u8], spellings: Spellings) -> Kind {
     :text(text) => if shows_markers(text, spellings) { :annotated(text) } else { :unmarked }
     :text_or_pixels(text) => if is_program(text, spellings) { :annotated(text) } else { :unmarked }
     :netpbm => if hides_passage(bytes) { :misencoded } else { :unmarked }
+    :other if hides_passage(bytes) => :misencoded
     :other => {
-      has_markers = encodings.decodings(bytes).any(text => shows_markers(text, spellings))
-      if has_markers or hides_passage(bytes) { :misencoded } else { :unmarked }
+      decodings = encodings.decodings(bytes)
+      if decodings.any(text => shows_markers(text, spellings)) { :misencoded } else { :unmarked }
     }
   }
 }

@@ -104,21 +104,27 @@ table Comment | opener: Str | closer: Str {
 pub fn marker_in(line: Str) -> Marker? { parse_marker(try marker_text(line)) }
 
 // The unit that the line names, if it's a well-formed `add`, `change` or `remove`.
-pub fn unit_in(line: Str) -> Text? {
-  if marker_in(line) is some(:add(unit) | :change(unit) | :remove(unit)) { unit } else { none }
+pub fn unit_in(line: Str) -> Text? { unit_named_by(try marker_text(line)) }
+
+fn unit_named_by(words: Str) -> Text? {
+  if parse_marker(words) is some(:add(unit) | :change(unit) | :remove(unit)) { unit } else { none }
 }
 
 // Returns what follows the @@, if the line is a comment that begins with it.
 fn marker_text(line: Str) -> Str? {
-  trimmed = line.trim()
+  trimmed = line.trim_start()
   for comment in Comment.all {
     inside = trimmed.strip_prefix(comment.opener) else continue
-    rest = try inside.trim_start().strip_prefix("@@")
-    if rest.starts_with("@") { return none }  // A row of them is decoration.
-    return (try rest.strip_suffix(comment.closer)).trim()
+    return comment.words_in(try inside.trim_start().strip_prefix("@@"))
   }
 
   none
+}
+
+// `rest` is the comment from just after its @@ to the end of the line.
+fn Comment.words_in(self, rest: Str) -> Str? {
+  if rest.starts_with("@") { return none }  // A row of them is decoration.
+  (try rest.trim_end().strip_suffix(@closer)).trim()
 }
 
 fn parse_marker(words: Str) -> Marker? {
@@ -192,7 +198,7 @@ fn ends_with_opener(text: Str) -> Bool {
 
 // Whether the line is meant as a marker for one of these units, however it's typed.
 pub fn names_a_unit(line: Str, spellings: Spellings) -> Bool {
-  mendings(line).any(mended => { unit_in(mended) is some(name) and spellings.has(name) })
+  mendings(line).any(words => { unit_named_by(words) is some(name) and spellings.has(name) })
     or is_word_and_unit(line, spellings)
 }
 
@@ -209,9 +215,7 @@ fn is_word_and_unit(line: Str, spellings: Spellings) -> Bool {
 
 fn is_mistyped_bar(line: Str) -> Bool {
   (lead, some(_)) = line.cut('|') else return false
-  is_opener_and_ats(lead) or mendings(line).any(mended => {
-    marker_text(mended) is some(words) and words.starts_with("|")
-  })
+  is_opener_and_ats(lead) or mendings(line).any(words => words.starts_with("|"))
 }
 
 // As before the bar of `/@/ | code`, `// @  @ | code` or a `/* @ | code` that's never closed.
@@ -222,20 +226,25 @@ fn is_opener_and_ats(lead: Str) -> Bool {
   Comment.all.any(comment => rest == comment.opener)
 }
 
-// Each way to read the line as a comment that begins with @@, but for one character that's missing,
-// wrong or extra there. One for `// @2 end` is `//@@ end`.
-fn mendings(line: Str) -> List<Text> {
-  var found = List<Text>()
+// What follows the @@ in each way to read the line as a comment that begins with it, but for one
+// character that's missing, wrong or extra there. One for `// @2 end` is `end`.
+fn mendings(line: Str) -> List<Str> {
+  var found = List<Str>()
   if not line.has('@') { return found }
 
+  trimmed = line.trim_start()
   for comment in Comment.all {
-    inside = line.trim_start().strip_prefix(comment.opener)?.trim_start() else continue
-    var sign = ""
+    inside = trimmed.strip_prefix(comment.opener)?.trim_start() else continue
+    var sign_end = 0, char_count = 0, at_count = 0
     for c in inside.chars {
-      sign.push_char(c)
-      if sign.char_count() > 3 { break }
-      if sign.count("@") >= max(sign.char_count() - 1, 1) {
-        found.push("{comment.opener}@@{inside[sign.size..]}")
+      sign_end += c.utf8_size()
+      char_count += 1
+      if c == '@' { at_count += 1 }
+      if char_count > 3 { break }
+
+      is_nearly_right = at_count >= max(char_count - 1, 1)
+      if is_nearly_right and comment.words_in(inside[sign_end..]) is some(words) {
+        found.push(words)
       }
     }
   }

@@ -89,7 +89,8 @@ fn Materials.pass_on_program<E>(self, at: Size, done: Size, add: fn(Str, [u8]) f
   claim if succeeds { @has_stage(at, done) } except [add]
 
   spec taught = @taught_by(at, done)
-  folder = names.program_folder(@course.lessons, at, done)
+  lesson = names.lesson_folder(@course.lessons, at)
+  folder = "{lesson}/{names.stage_folder(done, @course.unit_count(at))}"
   prove folder.bytes == @stage_path(at, done)
   for asset in @workshop.sketch.assets { pass_on("{folder}/{asset.name}", asset.bytes, add) }
 

@@ -23,18 +23,13 @@ pub fn stage_folder(done: Size, unit_count: Size) -> Text {
   if done == 0 { "starter" } else if done == unit_count { "solution" } else { "part-{done}" }
 }
 
-// The path in OUT of the program after this many of a lesson's units.
-pub fn program_folder(lessons: [Lesson], at: Size, done: Size) -> Text {
-  require at < lessons.size
-
-  "{lesson_folder(lessons, at)}/{stage_folder(done, lessons[at].unit_count())}"
-}
-
 // The path of each folder that has the whole program: the starters, the parts and the solutions.
 pub fn program_folders(lessons: [Lesson]) -> List<Text> {
   var found = List<Text>()
   for at, lesson in lessons {
-    for done in 0..=lesson.unit_count() { found.push(program_folder(lessons, at, done)) }
+    folder = lesson_folder(lessons, at)
+    count = lesson.unit_count()
+    for done in 0..=count { found.push("{folder}/{stage_folder(done, count)}") }
   }
 
   found
