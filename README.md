@@ -1,25 +1,111 @@
 # unfold
 
-Keep one finished drawing program, with comments that say in which lesson each passage arrives,
-changes or disappears. `unfold` makes a starter folder, a solution folder and a printable handout
-for every lesson of a course, short or long. It treats the code as plain text, so any programming
-language will do. Handouts are in Dutch or English.
+`unfold` is for a teacher whose class builds a program lesson by lesson. You keep one finished
+program, with comments that say in which lesson each passage arrives, changes or disappears. For
+every lesson of a course, `unfold` makes a starter folder, a solution folder and a printable handout
+with the steps from the one to the other. One program can serve both a short and a long course.
+
+It treats the code as plain text, so it isn't tied to a programming language. Handouts are in Dutch
+or English.
+
+## An example
+
+The folder examples/bloementuin has a Dutch workshop that draws flowers. These comments in its
+index.html say that a line arrives in the part `hart` of the lesson `bloem`:
+
+    <!-- @@ add bloem.hart -->
+    <script src="bloem.js"></script>
+    <!-- @@ end -->
+
+Run these commands at the top of this project. The first compiles `unfold`, and the second builds
+the short course, `kort`, in a new folder of that name.
 
     stet build -o unfold
-    ./unfold check examples/bloementuin
     ./unfold build examples/bloementuin kort kort
 
-`check SKETCH` looks for mistakes and lists every course. `build SKETCH COURSE OUT` makes the folder
-OUT, with `01-cirkel/starter/`, `01-cirkel/solution/`, `01-cirkel/handout.html` and so on. Build
-again whenever you like: it replaces the earlier build, unless you've changed or added a file there.
-OUT has to end in a folder's name, and not in `.` or `..`.
+The second one prints the course's lessons, and how much there is to do in each:
+
+    kort: 3 lessons
+      01-cirkel  2 edits  Je eerste cirkel
+      02-bloem   4 edits  Van cirkel naar bloem
+        part 1: 3 edits, Een eigen bestand
+        part 2: 1 edit, Blaadjes in een kring
+      03-muis    1 edit   Zelf planten
+        part 1: 1 edit, Klik en plant
+
+Each lesson now has a folder in kort/, with `starter`, `solution` and `handout.html`. Open
+kort/02-bloem/handout.html in a browser, and you'll see that the comments above became its second
+step. It tells pupils to find three lines, and to type in the one that's marked +.
+
+    Stap 2 index.html
+    Zoek dit op:
+    3   <title>Bloementuin</title>
+    4   <canvas id="doek" width="600" height="400"></canvas>
+    5   <script src="schets.js"></script>
+    Typ de code met + erbij, zodat je dit krijgt:
+    3   <title>Bloementuin</title>
+    4   <canvas id="doek" width="600" height="400"></canvas>
+    5 + <script src="bloem.js"></script>
+    6   <script src="schets.js"></script>
+
+## The commands
+
+`unfold build SKETCH COURSE OUT` makes the folder OUT for one course. You can build again whenever
+you like. That replaces the earlier build, unless you've changed or added a file there. OUT has to
+end in a folder's name, and not in `.` or `..`.
+
+`unfold check SKETCH` looks for mistakes and lists every course, without writing anything.
 
 The exit code is 1 for a mistake in your files or a refused course, and 2 for a wrong command line
 or a file or folder that can't be used.
 
+## What's proved
+
+The proofs cover every sketch that's accepted. They start once the plan has been read, and each line
+has been taken for code or for a marker. They stop at a handout's list of steps, before it becomes a
+page, and at the files' names and contents, before they're saved. These are the main promises:
+
+1. **The steps work.** A pupil who does them in order turns the starter's lines into exactly the
+   solution's. After each part of a lesson, she has the lines of the folder that's named there.
+2. **Each solution is the next starter.** Every folder has just the lines that your markers call for
+   by then, so no line comes early or stays too long. src/passages.stet defines what they call for.
+3. **Each step has one place.** What it says to find fits only one place in her file at that point,
+   even if she ignores indentation and the kind of a space, and even if the step is shortened.
+4. **A course that skips a needed lesson is refused.** It passes that check if, and only if, every
+   lesson comes after all that it and its taught parts need. Only the `needs:` that you write count.
+5. **A build looks before it replaces.** Nothing is written except by saving OUT as a whole. Before
+   that, each file found there is checked against the last build's record, apart from the record
+   itself and litter such as Thumbs.db.
+
+These smaller things are proved too:
+- Every lesson gets a handout, and its folders get every file that's due, of those that were found.
+- A step shows at least two lines on each side, out to one with a letter or a digit, unless the file
+  ends first. A shortened step leaves out only the middle of its lines to delete.
+- No folder has the code of a part that's left off, a version that gets a warning, or a file that
+  `ignore:` covers.
+- Pupils get no line of a plain UTF-8 text that still says `@@ |`, `@@ add `, `@@ change ` or
+  `@@ remove `, unless it's under `copy:` or taken for raw pixels. No file that's valid UTF-8 is
+  copied if it has a well-formed `add`, `change` or `remove` for one of your lessons.
+- A file that isn't UTF-8, has a zero byte or is known for a picture by its header is never
+  rewritten.
+
+## What's only tested
+
+- **The page that pupils read** is only tested, with its words, line numbers and parts. A script
+  follows the built handouts as a pupil would, on the example and on random workshops, and compares
+  the folders with a plain model.
+- **Reading your files** is only tested: finding them, understanding the plan, telling which marker
+  a line is, refusing slips and other encodings, and recognizing pictures. So is that a sound sketch
+  is accepted.
+- **Saving** is only tested: the folders' names, the line endings, that the record tells your work
+  from a build's, and that a crash, a full disk or a second build leaves a whole course.
+- So are the choice of what's left out or copied, that steps are small and go from the top down, and
+  which steps are shortened.
+- So are the commands' output and exit codes, and that every warning that's due is given.
+
 ## The plan
 
-SKETCH is a folder with your program and a `lessons.txt`:
+SKETCH is a folder with your program and a `lessons.txt`, which lists the lessons and the courses:
 
     # The title and the language (en or nl) may be left out.
     title: Flowers
@@ -39,6 +125,8 @@ A lesson can need any lessons above it. A course can have its lessons in any ord
 comes after those that it needs.
 
 ## The markers
+
+A comment that begins with `@@` is a marker. These go with the plan above:
 
     function draw() {
       // @@ start
@@ -154,72 +242,6 @@ the passage's own markers count, and the course is built all the same:
     warning: x.js:4: the version for `c` is never shown, as the course skips `b`
     warning: x.js:9: the version for `c` is never shown, as `b` is taught first
 
-## What's proved, and what's only tested
-
-The proofs start once each line has been read as code or as a marker, and the plan as lessons, parts
-and needs. So they say nothing of a marker that's mistyped and taken for code. They stop at a
-handout's list of steps, before it becomes a page, and at the files' names and contents, before
-they're saved. Between those, this is proved for every sketch that's accepted:
-- A starter has exactly the lines that your markers call for after the earlier lessons. A part's
-  folder has those after that part, and a solution those after that lesson, so it's the next
-  starter. No line comes early or stays too long, and `shorten:` changes none of them.
-  src/passages.stet defines what the markers call for.
-- What a part would bring is in no starter, part's folder or solution if the course leaves it off.
-- Every lesson gets a handout with its own steps, and its folders have every file that's due, of
-  those that were found in the sketch.
-- A pupil who does those steps in order, typing only what's marked + and deleting only what's
-  marked −, turns the starter's lines into exactly the solution's. After each part, she has the
-  lines of the folder that's named there. A step's unmarked lines are the same before and after it.
-- The lines that a step says to find are in exactly one place in her file at that point, even if
-  she ignores indentation and takes a no-break space, or another of Unicode's, for a plain one.
-  There are at least two on each side of the change, out to one with a letter or a digit, unless the
-  file ends first.
-- A shortened step leaves out only lines to delete, and never the first two or the last two. What it
-  prints fits only one first line and one last line, whatever number of lines the row stands for.
-- A UTF-8 text with a marker is never copied whole, and pupils get no line of it that still says
-  `@@ |`, `@@ add `, `@@ change ` or `@@ remove `. Under `copy:` less is proved: a UTF-8 file is
-  never copied if it has an `add`, `change` or `remove` marker for one of your lessons or parts.
-- A file that isn't UTF-8, has a zero byte or is known for a picture by its header doesn't count as
-  such a text. If it's handed out, that's byte for byte. One with a control character that texts
-  don't have may be copied too, as raw pixels. But outside `copy:`, no file that's valid UTF-8 is
-  copied if it has a flawless `start`, `add`, `change`, `remove` or `end`.
-- No folder or handout is made from a file that `ignore:` covers.
-- A course passes the check of needs if, and only if, every lesson comes after all that it and its
-  taught parts need. It then also comes after what those need, and so on. Only the `needs:` that you
-  write count.
-- No line of a version that gets a warning is in any starter, part or solution of that course.
-- Nothing is written except by saving OUT as a whole. Before that begins, each file that's found
-  there is checked against the last build's record of what it wrote. The exceptions are that record
-  and file managers' litter, such as Thumbs.db.
-
-Only tested:
-- Reading the plan, finding the sketch's files, and telling which marker a line is. That a sound
-  sketch is accepted. That markers in another encoding, a built course in the sketch and most
-  mistyped markers are refused. "Limits" lists the slips that get through.
-- Knowing a raw PBM, PGM, PPM or PAM by its header, and pixels with no header by their control
-  characters. That a picture isn't refused for an `@@ |` that its pixels happen to spell.
-- Which part a name in a marker, a need or a course stands for. That a handout shows each taught
-  part's words and folder beside its steps, and no words or code of a part that's left off.
-- That backups and hidden names are left out, and that what's ignored isn't examined. That just the
-  files under `copy:` are treated so, and that a path that names nothing is refused.
-- That `check` and `build` both refuse a name that can't be written.
-- That a lesson's folders get no other files than those above.
-- Turning steps into HTML, with its words and line numbers, naming a lesson's folder, choosing a
-  file's line endings and byte order mark, and writing the files. A script reads the built handouts
-  and follows them as a pupil would, on the example and on random workshops. It also compares those
-  with a plain model, and gives each a slip that has to be refused.
-- That the commands hand these parts the sketch and the course that you named, and their exit codes.
-- That every version that should get a warning does, with the right reason and in the right order,
-  and printing the warnings and the list of lessons and parts.
-- That just the steps above your `shorten:` number are shortened, get more context only if they need
-  it, and lose their row only if no context would do. That the number of steps stays the same, as
-  does what `check` and `build` print. That the page has the row and every line to type. A script
-  compares random workshops with and without `shorten:`.
-- That edits are small, keep to your passages and go from the top down.
-- That the record's fingerprints tell your work from a build's, what counts as litter, and that OUT
-  is looked at again once the course is written. That a crash, a full disk or a second build at the
-  same time leaves a whole course.
-
 ## Limits
 
 - Nothing checks that a lesson's program runs, since `unfold` doesn't know its language.
@@ -238,3 +260,9 @@ These slips in a marker can pass for code. Pupils may then get that line, or a p
 - The line has no `@` at all, as in `// 22 change mouse`, or two slips, as in `// @2 change muose`.
 - The slip is in the comment's opening, as in `/@/@ change mouse` or `/ @@|circle();`.
 - A bar comes straight after the `@@`, since `// @@| change mouse` is a `|` line.
+
+## Working on it
+
+`stet prove` checks the claims, and `stet test --scripts` runs the tests. Those in src/ are in files
+named for their subject, such as slips.tests or output.tests. The scripts in test/ run the built
+program on a real disk.
