@@ -107,12 +107,3 @@ pub spec fn looks_like(file: [Text], at: Int, lines: [Text]) -> Bool {
     and at + lines.size <= file.size
     and every i in 0..lines.size { on_paper(file[at + i]) == on_paper(lines[i]) }
 }
-
-pub proof fn holds_partway(file: [Text], edits: [Edit], count: Size) {
-  require count <= edits.size and can_make_all(file, edits)
-
-  claim can_make_all(file, edits[..count])
-  decreases edits.size
-
-  if count < edits.size { holds_partway(file, edits[..edits.size - 1], count) }
-}

@@ -48,7 +48,6 @@ pub fn for_transition(transition: Transition) -> List<Instruction> {
   for at, step in transition.edits {
     invariant lead_to(instructions, before, after_edits(before, transition.edits[..at]))
 
-    proof edits.holds_partway(before, transition.edits, at + 1)
     instructions.push(:change_lines(step))
   }
 
