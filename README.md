@@ -84,24 +84,26 @@ These smaller things are proved too:
 - No folder has the code of a part that's left off, a version that gets a warning, or a file that
   `ignore:` covers.
 - Pupils get no line of a plain UTF-8 text that still says `@@ |`, `@@ add `, `@@ change ` or
-  `@@ remove `, unless it's under `copy:` or taken for raw pixels. No file that's valid UTF-8 is
+  `@@ remove `, unless it's under `copy:` or taken for a picture. No file that's valid UTF-8 is
   copied if it has a well-formed `add`, `change` or `remove` for one of your lessons.
 - A file that isn't UTF-8, has a zero byte or is known for a picture by its header is never
   rewritten.
 
 ## What's only tested
 
-- **The page that pupils read** is only tested, with its words, line numbers and parts. A script
-  follows the built handouts as a pupil would, on the example and on random workshops, and compares
-  the folders with a plain model.
-- **Reading your files** is only tested: finding them, understanding the plan, telling which marker
-  a line is, refusing slips and other encodings, and recognizing pictures. So is that a sound sketch
-  is accepted.
-- **Saving** is only tested: the folders' names, the line endings, that the record tells your work
-  from a build's, and that a crash, a full disk or a second build leaves a whole course.
-- So are the choice of what's left out or copied, that steps are small and go from the top down, and
-  which steps are shortened.
-- So are the commands' output and exit codes, and that every warning that's due is given.
+- **The handout's page.** Its words, line numbers and parts are only tested. A script follows the
+  built handouts as a pupil would, on the example and on random workshops, and compares the folders
+  with a plain model.
+- **Reading your files.** Finding them, understanding the plan and telling which marker a line is
+  are only tested. So are refusing slips and other encodings, recognizing pictures, choosing what's
+  left out or copied, and accepting a sketch that has no mistakes.
+- **Saving.** The folders' names and the files' line endings are only tested. Tests also show that
+  the record tells your work from a build's, and that a crash, a full disk or a second build at the
+  same time leaves a whole course.
+- **The size of the steps.** It's only tested that they're small, that they go from the top down,
+  and that just the long deletions are shortened.
+- **What the commands print.** The lists, the messages and the exit codes are only tested, and so is
+  that every warning that's due is given.
 
 ## The plan
 
@@ -226,9 +228,9 @@ mistake.
     ignore: notes
 
 A folder stands for all that's in it. `ignore:` leaves it out unexamined, and wins where both apply.
-`copy:` hands it out byte for byte whatever @s it has, as text art or a map may. But a flawless
-`add`, `change` or `remove` for one of your lessons or parts is refused there, as are links and
-built courses.
+`copy:` hands it out byte for byte whatever @s it has, as text art or a map may. But a
+well-formed `add`, `change` or `remove` for one of your lessons or parts is refused there, as are
+links and built courses.
 
 These files and folders are always left out: Thumbs.db, desktop.ini, and any name that begins with a
 dot, ends in `~` or `.bak`, or begins and ends with `#`.

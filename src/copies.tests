@@ -25,7 +25,7 @@ test "what's copied is handed out byte for byte" with scenarios {
   })
 }
 
-test "a copy may have any @s but a flawless marker for a lesson" {
+test "a copy may have any @s but a well-formed marker for a lesson" {
   line = each(
     "\"| @@ |\",",
     "#@@|x#",
@@ -43,7 +43,7 @@ test "a copy may have any @s but a flawless marker for a lesson" {
   expect refused_copy_at(in_any_encoding("één\r\n{line}\rlast")) is none
 }
 
-test "a copy with a flawless marker for a lesson is refused at its line, in any encoding" {
+test "a copy with a well-formed marker for a lesson is refused at its line, in any encoding" {
   line =
     each("// @@ add b", "\t#@@change café", "<!-- @@ remove ë -->", "# @@ add p", "; @@ add p.q")
   (above, number) = each(("", 1), ("‘上’\n\n", 3), ("// @@ add z\r\n", 2), ("#@@|x#\r", 2))

@@ -66,7 +66,7 @@ test "a picture with no pixel above 127 is copied byte for byte" with scenarios 
   })
 }
 
-test "a flawless marker is refused in a file that isn't text, whatever its lesson's name" {
+test "a well-formed marker is refused in a file that isn't text, whatever its lesson's name" {
   marked = annotated(each("@add a,x,@end", "@add ë,x,@remove é"))
   expect complaint("{each(Header.all).text}\n{marked}")
     == "s.js: a file with markers has to be saved as UTF-8"

@@ -59,8 +59,8 @@ pub const in_parts = """
 
 pub const all_parts = "{in_parts}course all: a, b, c\n"
 
-pub const two_dots = "k\n// @@ add b.two\nuse();\n// @@ end\nm\n// @@ add b.one\n// @@ | dot(1);\n// @@ change b\ndot(2);\n"
-  + "// @@ end\n"
+pub const two_dots = "k\n// @@ add b.two\nuse();\n// @@ end\nm\n"
+  + "// @@ add b.one\n// @@ | dot(1);\n// @@ change b\ndot(2);\n// @@ end\n"
 
 pub const two_lessons = "lesson a: A\nlesson b: B\ncourse x: a, b\n"
 

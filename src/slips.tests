@@ -114,7 +114,7 @@ test "whichever key gets into a marker's @@, that line is refused or still means
   lines = words.map(marker => "  {opener}{gap}@@{gap}{marker}{closer}")
   at = each(0..4)
   for sign in with_stray_key() {
-    if sign == "@@|" { continue }  // That makes a flawless `@@ |` line.
+    if sign == "@@|" { continue }  // That makes a well-formed `@@ |` line.
 
     typed = lines[at].replace("@@", sign)
     file = (lines[..at] + [typed] + lines[at + 1..]).join("\n")
@@ -222,14 +222,14 @@ test "a comment that's further from a marker is handed out as it is" with scenar
   })
 }
 
-test "the refusal of a file with no sound marker mentions copy:" {
+test "the refusal of a file with no well-formed marker mentions copy:" {
   line = each("\"| @@ |\",", "// @@ ad b", "// @add b", "x; // @@ add b", "// @@ | // @add b")
   expect complaint(in_any_encoding("x\n{line}\n")).ends_with(copy_advice)
 }
 
-test "the refusal of a file with a sound marker doesn't mention copy:" {
-  sound = each("// @@ add a", "// @@ add z", "// @@ start", "// @@ end", "// @@ | x")
+test "the refusal of a file with a well-formed marker doesn't mention copy:" {
+  marker = each("// @@ add a", "// @@ add z", "// @@ start", "// @@ end", "// @@ | x")
   faulty = each("\"| @@ |\",", "// @add b")
-  said = complaint(in_any_encoding(each("{sound}\n{faulty}\n", "{faulty}\r{sound}")))
+  said = complaint(in_any_encoding(each("{marker}\n{faulty}\n", "{faulty}\r{marker}")))
   expect said.starts_with("s.js:") and not said.contains("copy:")
 }

@@ -10,3 +10,7 @@ test "an ASCII line loses only the spaces at its ends" (bytes: List<u8>) {
   line = bytes.map(byte => byte % 0x80).utf8_lossy()
   expect look_of(line) == line.trim() and look_of("\u{a0}{line}") == line.trim()
 }
+
+test "a tab inside a line, a second space and a look-alike letter do tell lines apart" {
+  expect look_of(each("a\tb", "a  b", "\u{430} b")) != look_of("a b")
+}
